@@ -1,0 +1,48 @@
+// Who is at the table, and on which team.
+
+pub const max_players = 12
+pub const max_name_size = 16
+
+// Stands for one connection, and is never used again. Secrets go by id and not by name, since
+// anyone may take a name once its owner has left.
+pub type PlayerId = distinct Int
+
+// Everyone sees a name, so it's only letters, and can't pass for one of the server's own lines.
+pub type Name = Text where 1 <= it.size <= max_name_size and it.bytes.all(byte => byte.is_letter())
+
+pub table Team | title: Str {
+  red          | "Red"
+  blue         | "Blue"
+}
+
+pub data Player { id: PlayerId, name: Name, team: Team }
+
+pub type JoinRefusal = name_taken | table_full
+
+pub type Roster { players: List<Player> = [], next_id: Int = 0 }
+
+pub fn Roster.new() -> Roster { Roster {} }
+
+pub fn Roster.ids(self) -> List<PlayerId> { @players.map(player => player.id) }
+
+pub fn Roster.members(self, team: Team) -> List<Player> {
+  @players.filter(player => player.team == team)
+}
+
+// Seats a newcomer on the smaller team.
+pub fn Roster.join(edit self, name: Name) -> Player {
+  if @players.size >= max_players { fail JoinRefusal.table_full }
+  if @players.any(player => player.name.equals_no_case_ascii(name)) { fail JoinRefusal.name_taken }
+
+  team: Team = if @members(:blue).size < @members(:red).size { :blue } else { :red }
+  player = Player { id: PlayerId(@next_id), name, team }
+  @next_id += 1
+  @players.push(player)
+  player
+}
+
+pub fn Roster.leave(edit self, id: PlayerId) { @players.retain(player => player.id != id) }
+
+pub fn Roster.at(self, id: PlayerId) -> Player {
+  @players.first_where(player => player.id == id) else panic("a connected player has a seat")
+}

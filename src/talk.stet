@@ -1,0 +1,91 @@
+// Handles one connection: it seats the player, passes on their commands and sends their output.
+import net
+import shared_state
+import tasks
+import server/listener
+import ./command
+import ./hall { Shared }
+import ./narration
+import ./players { Name, PlayerId }
+
+const max_line_size = 512
+
+pub const options: listener.Options = listener.Options {
+  shutdown_timeout: 4s,
+  files_per_connection: 0,
+  memory_per_connection: 256 << 10,
+  limits: tasks.Limits { cpu: :per_slice(10s), memory: 4 << 20 },
+}
+
+// However the connection ends, even in a panic, its Seat is dropped, and the player leaves.
+unique type Seat { id: PlayerId } cleanup leave(id)
+
+fn leave(id: PlayerId) {
+  shared_state.change(Shared, (state, tx) => state.leave(edit tx, id))
+}
+
+pub fn handle_connection(edit connection: listener.Connection) {
+  seat = take_seat(edit connection) else return
+  connection.idle_timeout = forever  // Players mostly listen. TCP keepalive drops a dead one.
+  loop {
+    outbox = shared_state.change(Shared, (state, _) => state.take_outbox(seat.id))
+    connection.send(outbox.text)
+    if outbox.is_last { return }
+
+    connection.mark_idle()
+    line = next_line(edit connection, seat.id) else continue
+    if line.is_blank() { continue }
+    parsed = command.parse(line) catch bad {
+      connection.send("{bad.advice}\n")
+      continue
+    }
+
+    shared_state.change(Shared, (state, tx) => state.run(edit tx, seat.id, parsed))
+  }
+}
+
+// Asks for a name until one will do. Returns none if the table is full.
+fn take_seat(edit connection: listener.Connection) -> Seat? {
+  connection.send("{narration.greeting}\n")
+  loop {
+    connection.mark_idle()
+    name = Name.of(connection.read_line(max_line_size).utf8_lossy().trim()) else {
+      connection.send("{narration.bad_name}\n")
+      continue
+    }
+
+    id = shared_state.change(Shared, (state, tx) => state.join(edit tx, name)) catch refusal {
+      connection.send("{narration.join_refusal(refusal)}\n")
+      if refusal is :table_full { return none }
+      continue
+    }
+
+    return Seat { id }
+  }
+}
+
+// Returns none if there's output to send first, or if the line was too long.
+fn next_line(edit connection: listener.Connection, id: PlayerId) -> Text? {
+  line = connection.read_line_or(
+    max_line_size,
+    hall.output_for(id),
+    () => shared_state.read(Shared, state => state.has_output(id)),
+  ) catch :too_long {
+    connection.send("That line is too long.\n")
+    connection.skip_line()
+    return none
+  }
+
+  (try line).utf8_lossy()
+}
+
+// The listener calls this whenever a connection ends, unless handle_connection returned normally.
+pub fn send_goodbye(socket: net.Conn, reason: listener.EndReason) {
+  match reason {
+    :full => _ = Net.write(socket, "The server is full. Goodbye.\n")
+    :draining => _ = Net.write(socket, "The server is shutting down. Goodbye.\n")
+    :idle => _ = Net.write(socket, "No name came. Goodbye.\n")
+    :too_long => _ = Net.write(socket, "That line is too long. Goodbye.\n")
+    :stopped(_) | :closed | :aborted => {}
+  }
+}
