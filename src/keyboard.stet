@@ -58,6 +58,7 @@ pub fn are_neighbors(a: u8, b: u8) -> Bool { neighbors(a).bytes.has(b) }
 // The published key distance: the cheapest way to turn one run of letters into the other.
 pub spec fn published_distance(from: [u8], to: [u8]) -> Int {
   claim 0 <= result <= 4 * (from.size + to.size)
+  claim (result == 0) == (from == to)
   claim result >= 4 * (from.size - to.size) and result >= 4 * (to.size - from.size)
 
   last_from = from.last() else return 4 * to.size
