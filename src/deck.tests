@@ -1,0 +1,24 @@
+test "a board has four choices for each blank, and offers the card that's dealt" (seed: Int) {
+  var rng = random.new(seed)
+  board = deal_board(edit rng)
+  for choices in [board.deeds, board.things, board.fixes, board.gifts] {
+    expect Set.of(choices).size == 4
+  }
+
+  card = board.deal_card(edit rng)
+  expect board.offers(card)
+  expect not board.offers(Card { ..card, deed: "zzz" })
+  expect not board.offers(Card { ..card, thing: "zzz" })
+  expect not board.offers(Card { ..card, fix: "zzz" })
+  expect not board.offers(Card { ..card, gift: "zzz" })
+}
+
+test "every word in the deck gets dealt" {
+  var rng = random.new(1), seen = Set<Word>()
+  for _ in 0..1000 {
+    card = deal_board(edit rng).deal_card(edit rng)
+    seen.extend([card.deed, card.thing, card.fix, card.gift])
+  }
+
+  expect seen == Set.of(all_words())
+}
