@@ -1,5 +1,6 @@
 import ./keyboard { Word }
 import ./memory { Memory, Pair }
+import ./word_list { WordList }
 
 pub fn words_of(text: Str) -> List<Word> {
   text.words().map(word => Word.of(word) else panic("not a word"))
@@ -15,4 +16,9 @@ pub fn memory_of(pairs: [Pair]) -> Memory {
   var learned = Memory.new()
   learned.learn(pairs)
   learned
+}
+
+// Long words that are far apart, so that every slip is repaired, and a lesson's effect is certain.
+pub fn sturdy_list() -> WordList {
+  WordList { words: words_of("sorry about yesterday kitten mitten flowers tomorrow") }
 }

@@ -23,9 +23,11 @@ pub type Memory { pub readonly pairs: List<Pair> = [] }
 
 pub fn Memory.new() -> Memory { Memory {} }
 
+pub spec fn most_recent(pairs: [Pair]) -> [Pair] { pairs[max(pairs.size - 40, 0)..] }
+
 pub fn Memory.learn(edit self, pairs: [Pair]) {
   // Only the oldest pairs are forgotten, and only to make room.
-  claim @pairs == (old @pairs + pairs)[max((old @pairs).size + pairs.size - 40, 0)..]
+  claim @pairs == most_recent(old @pairs + pairs)
 
   all = @pairs + pairs
   @pairs = copy all.last_items(memory_size)

@@ -5,7 +5,7 @@ import ./keyboard { Word, are_neighbors, neighbors }
 const words_per_slip = 3
 
 // Whether `typed` is `meant` with one letter changed to a key that touches it.
-spec fn is_one_slip(meant: [u8], typed: [u8]) -> Bool {
+pub spec fn is_one_slip(meant: [u8], typed: [u8]) -> Bool {
   typed.size == meant.size and any at in 0..meant.size {
     are_neighbors(meant[at], typed[at])
       and every i in 0..meant.size { i == at or typed[i] == meant[i] }

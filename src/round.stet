@@ -1,0 +1,159 @@
+// One message, from the deal to the guess. The card and the original are private to this module,
+// and get out only through `view`.
+import random
+import ./autocorrect { Correction, is_corrected }
+import ./deck { Board, Card }
+import ./keyboard { Word }
+import ./memory { Memory, Pair }
+import ./players { Player, PlayerId }
+import ./slips
+import ./word_list { WordList }
+
+pub const max_lessons = 3
+pub const max_apology_size = 10
+
+pub type Apology = List<Word> where 1 <= it.size <= max_apology_size
+pub type Phase = teaching | writing | guessing
+
+pub type Refusal =
+  | not_an_opponent
+  | not_the_writer
+  | no_lessons_left
+  | unknown_word(Word)
+  | still_teaching
+  | done_teaching
+  | already_sent
+
+pub type Round {
+  pub readonly writer: Player,
+  pub readonly guesser: Player,
+  pub readonly board: Board,
+  pub readonly phase: Phase = :teaching,
+  card: Card,
+  lessons: List<Pair> = [],
+  message: List<Correction> = [],
+}
+  claim @lessons.size <= 3
+  claim @message.is_empty() == (@phase is not :guessing)
+
+  // Nothing changes a message that's been sent, and nothing changes the card.
+  claim every method {
+    if old @phase is :guessing { @message == old @message }
+  }
+  claim every method { @card == old @card }
+
+pub fn Round.deal(edit rng: random.Rng, writer: Player, guesser: Player) -> Round {
+  board = deck.deal_board(edit rng)
+  Round { writer, guesser, board, card: board.deal_card(edit rng) }
+}
+
+// The writer waits until the lessons are used up, or teaching is ended. Any that are left can still
+// be taught later in the round.
+pub fn Round.teach(edit self, list: WordList, teacher: Player, first: Word, second: Word) {
+  claim succeeds
+    == (teacher.team != @writer.team
+      and (old @lessons).size < 3
+      and list.words.has(first)
+      and list.words.has(second))
+  claim if succeeds {
+    @lessons == old @lessons + [Pair { first, second, source: :taught(teacher.name) }]
+  }
+
+  claim if fails { self == old self }
+
+  if teacher.team == @writer.team { fail Refusal.not_an_opponent }
+  if @lessons.size == max_lessons { fail Refusal.no_lessons_left }
+  if not list.has(first) { fail Refusal.unknown_word(first) }
+  if not list.has(second) { fail Refusal.unknown_word(second) }
+
+  @lessons.push(Pair { first, second, source: :taught(teacher.name) })
+  if @lessons.size == max_lessons { @end_teaching() }
+}
+
+pub fn Round.pass(edit self, player: Player) {
+  claim succeeds == (player.team != @writer.team and old @phase is :teaching)
+
+  if player.team == @writer.team { fail Refusal.not_an_opponent }
+  if @phase is not :teaching { fail Refusal.done_teaching }
+  @end_teaching()
+}
+
+pub fn Round.end_teaching(edit self) {
+  claim self
+    == Round { ..old self, phase: if old @phase is :teaching { :writing } else { old @phase } }
+
+  if @phase is :teaching { @phase = :writing }
+}
+
+// Corrects the apology once and for all, by the memory `before` the round and the lessons so far.
+pub fn Round.send(
+  edit self,
+  edit rng: random.Rng,
+  list: WordList,
+  before: Memory,
+  sender: PlayerId,
+  apology: Apology,
+) {
+  claim succeeds == (sender == @writer.id and old @phase is :writing)
+  claim if fails { self == old self }
+  claim if succeeds {
+    @message.size == apology.size
+      and (every at, word in @message { word.meant == apology[at] })
+      and (every word in @message {
+        word.typed == word.meant or slips.is_one_slip(word.meant.bytes, word.typed.bytes)
+      })
+      and is_corrected(@message, list.words, memory.most_recent(before.pairs + @lessons))
+  }
+
+  if sender != @writer.id { fail Refusal.not_the_writer }
+  match @phase {
+    :teaching => fail Refusal.still_teaching
+    :guessing => fail Refusal.already_sent
+    :writing => {}
+  }
+
+  var habits = before
+  habits.learn(@lessons)
+  @message = autocorrect.correct(list, habits, apology, slips.add_slips(edit rng, apology))
+  @phase = :guessing
+}
+
+// All that one player may know while the round is on.
+pub data View {
+  writer: Player,
+  guesser: Player,
+  board: Board,
+  phase: Phase,
+  lessons_left: Int,
+  delivered: List<Word>,
+  card: Card?,           // only for the writer
+  lessons: List<Pair>?,  // only for the opponents
+}
+
+pub fn Round.view(self, viewer: Player) -> View {
+  claim result.delivered == @message.map(word => word.chosen.word)
+  claim result.card == if viewer.id == @writer.id { @card } else { none }
+  claim (result.lessons is none) == (viewer.team == @writer.team)
+
+  View {
+    writer: @writer,
+    guesser: @guesser,
+    board: @board,
+    phase: @phase,
+    lessons_left: max_lessons - @lessons.size,
+    delivered: @message.map(word => word.chosen.word),
+    card: if viewer.id == @writer.id { @card } else { none },
+    lessons: if viewer.team != @writer.team { @lessons } else { none },
+  }
+}
+
+// Whatever the card is, and whatever was typed to get the same result, it looks the same to
+// everyone but the writer.
+pub proof fn only_the_writer_sees_the_secret(a: Round, b: Round, viewer: Player) {
+  require viewer.id != a.writer.id
+  require a.writer == b.writer, a.guesser == b.guesser, a.board == b.board, a.phase == b.phase
+  require a.lessons == b.lessons
+  require a.message.map(word => word.chosen.word) == b.message.map(word => word.chosen.word)
+
+  claim a.view(viewer) == b.view(viewer)
+}

@@ -1,0 +1,72 @@
+import ./helpers { lesson, memory_of, sturdy_list, words_of }
+
+const ann = Player { id: PlayerId(0), name: "ann", team: :red }
+const bo = Player { id: PlayerId(1), name: "bo", team: :blue }
+const cy = Player { id: PlayerId(2), name: "cy", team: :red }
+
+// ann writes to cy, and bo teaches.
+fn new_round() -> Round {
+  var rng = random.new(1)
+  Round.deal(edit rng, ann, cy)
+}
+
+fn Round.write(edit self, sender: Player, text: Str, before: Memory = Memory.new()) {
+  var rng = random.new(1)
+  @send(edit rng, sturdy_list(), before, sender.id, words_of(text))
+}
+
+test "only opponents teach, only known words, and only three pairs" {
+  var round = new_round()
+  expect round.teach(sturdy_list(), cy, "sorry", "mitten") fails :not_an_opponent
+  expect round.teach(sturdy_list(), bo, "oops", "mitten") fails :unknown_word("oops")
+  expect round.teach(sturdy_list(), bo, "sorry", "oops") fails :unknown_word("oops")
+  for _ in 0..3 {
+    expect round.write(ann, "sorry") fails :still_teaching
+    round.teach(sturdy_list(), bo, "sorry", "mitten")
+  }
+
+  expect round.phase == :writing
+  expect round.teach(sturdy_list(), bo, "sorry", "mitten") fails :no_lessons_left
+}
+
+test "only the writer sends, and only once" {
+  var round = new_round()
+  expect round.pass(ann) fails :not_an_opponent
+  round.pass(bo)
+  expect round.pass(bo) fails :done_teaching
+  expect round.write(cy, "sorry") fails :not_the_writer
+  round.write(ann, "sorry")
+  expect round.write(ann, "flowers") fails :already_sent
+}
+
+test "a lesson counts if it comes before the message, and not after" {
+  var early = new_round(), late = new_round()
+  early.pass(bo)
+  early.teach(sturdy_list(), bo, "sorry", "mitten")
+  early.write(ann, "sorry kitten")
+  expect early.view(cy).delivered == words_of("sorry mitten")
+
+  late.pass(bo)
+  late.write(ann, "sorry kitten")
+  for _ in 0..3 { late.teach(sturdy_list(), bo, "sorry", "mitten") }
+  expect late.view(cy).delivered == words_of("sorry kitten")
+  expect late.phase == :guessing
+}
+
+test "what was learned in earlier rounds counts too" {
+  var round = new_round()
+  round.pass(bo)
+  round.write(ann, "sorry kitten", memory_of([lesson("sorry mitten")]))
+  expect round.view(cy).delivered == words_of("sorry mitten")
+}
+
+test "the card is shown to the writer, and the lessons to the opponents" {
+  var round = new_round()
+  round.teach(sturdy_list(), bo, "sorry", "mitten")
+  expect [ann, bo, cy].map(viewer => round.view(viewer).card is not none) == [true, false, false]
+  expect round.view(bo).lessons == [lesson("sorry mitten")]
+  expect round.view(ann).lessons is none and round.view(cy).lessons is none
+
+  // Taking the writer's name doesn't make someone the writer.
+  expect round.view(Player { ..ann, id: PlayerId(9) }).card is none
+}
