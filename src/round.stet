@@ -1,5 +1,5 @@
 // One message, from the deal to the guess. The card and the original are private to this module,
-// and get out only through `view`.
+// and get out only through `view`, and in the Reveal that ends the round.
 import random
 import ./autocorrect { Correction, is_corrected }
 import ./deck { Board, Card }
@@ -18,11 +18,14 @@ pub type Phase = teaching | writing | guessing
 pub type Refusal =
   | not_an_opponent
   | not_the_writer
+  | not_the_guesser
   | no_lessons_left
   | unknown_word(Word)
   | still_teaching
   | done_teaching
   | already_sent
+  | not_sent_yet
+  | not_on_the_board
 
 pub type Round {
   pub readonly writer: Player,
@@ -156,4 +159,68 @@ pub proof fn only_the_writer_sees_the_secret(a: Round, b: Round, viewer: Player)
   require a.message.map(word => word.chosen.word) == b.message.map(word => word.chosen.word)
 
   claim a.view(viewer) == b.view(viewer)
+}
+
+pub type Ending = guessed(Card) | out_of_time | walked_out
+
+// Everything about a round that's over. The message is empty if it was never sent.
+pub data Reveal {
+  writer: Player,
+  guesser: Player,
+  card: Card,
+  lessons: List<Pair>,
+  message: List<Correction>,
+  ending: Ending,
+}
+
+pub fn Round.guess(self, player: PlayerId, guess: Card) -> Reveal {
+  claim succeeds == (player == @guesser.id and @phase is :guessing and @board.offers(guess))
+  claim if succeeds {
+    result.ending == :guessed(guess) and result.card == @card and result.message == @message
+  }
+
+  if player != @guesser.id { fail Refusal.not_the_guesser }
+  if @phase is not :guessing { fail Refusal.not_sent_yet }
+  if not @board.offers(guess) { fail Refusal.not_on_the_board }
+  @disclose(:guessed(guess))
+}
+
+// Ends a phase that has run out of time. That ends the round too, unless it was the teaching.
+pub fn Round.time_out(edit self) -> Reveal? {
+  if @phase is not :teaching { return @disclose(:out_of_time) }
+  @end_teaching()
+  none
+}
+
+// Ends the round if it can't go on without this player.
+pub fn Round.lose_player(self, player: PlayerId) -> Reveal? {
+  is_needed = player == @guesser.id or (player == @writer.id and @phase is not :guessing)
+  if is_needed { @disclose(:walked_out) } else { none }
+}
+
+fn Round.disclose(self, ending: Ending) -> Reveal {
+  Reveal {
+    writer: @writer,
+    guesser: @guesser,
+    card: @card,
+    lessons: @lessons,
+    message: @message,
+    ending,
+  }
+}
+
+pub fn Reveal.got_offense(self) -> Bool {
+  @ending is :guessed(guess) and guess.deed == @card.deed and guess.thing == @card.thing
+}
+
+pub fn Reveal.got_remedy(self) -> Bool {
+  @ending is :guessed(guess) and guess.fix == @card.fix and guess.gift == @card.gift
+}
+
+pub fn Reveal.points(self) -> Int {
+  // Only the card itself gets full marks, and there's nothing without a guess.
+  claim (result == 2) == (@ending == :guessed(@card))
+  claim if @ending is not :guessed(_) { result == 0 }
+
+  [@got_offense(), @got_remedy()].count(is_right => is_right)
 }

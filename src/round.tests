@@ -70,3 +70,48 @@ test "the card is shown to the writer, and the lessons to the opponents" {
   // Taking the writer's name doesn't make someone the writer.
   expect round.view(Player { ..ann, id: PlayerId(9) }).card is none
 }
+
+fn sent_round() -> Round {
+  var round = new_round()
+  round.pass(bo)
+  round.write(ann, "sorry kitten")
+  round
+}
+
+test "only the guesser guesses, once there's a message, and from the board" {
+  round = sent_round()
+  expect new_round().guess(cy.id, round.card) fails :not_sent_yet
+  expect round.guess(each(ann.id, bo.id), round.card) fails :not_the_guesser
+  expect round.guess(cy.id, Card { ..round.card, gift: "zzz" }) fails :not_on_the_board
+}
+
+test "the offense and the remedy are a point each, and each needs both of its words" {
+  round = sent_round()
+  card = round.card
+  wrong = Card {
+    deed: round.board.deeds.filter(word => word != card.deed)[0],
+    thing: round.board.things.filter(word => word != card.thing)[0],
+    fix: round.board.fixes.filter(word => word != card.fix)[0],
+    gift: round.board.gifts.filter(word => word != card.gift)[0],
+  }
+
+  expect round.guess(cy.id, card).points() == 2
+  expect round.guess(cy.id, Card { ..card, deed: wrong.deed }).points() == 1
+  expect round.guess(cy.id, Card { ..card, thing: wrong.thing }).points() == 1
+  expect round.guess(cy.id, Card { ..card, fix: wrong.fix }).points() == 1
+  expect round.guess(cy.id, Card { ..card, gift: wrong.gift }).points() == 1
+  expect round.guess(cy.id, Card { ..card, deed: wrong.deed, gift: wrong.gift }).points() == 0
+}
+
+test "slow teaching lets the writer begin, and slow writing or guessing ends the round" {
+  var round = new_round(), sent = sent_round()
+  expect round.time_out() is none
+  expect round.phase == :writing
+  expect round.time_out()?.ending == :out_of_time
+  expect sent.time_out()?.points() == 0
+}
+
+test "a round needs its guesser, and its writer until the message is sent" {
+  expect [ann, bo, cy].map(gone => new_round().lose_player(gone.id) is none) == [false, true, false]
+  expect [ann, bo, cy].map(gone => sent_round().lose_player(gone.id) is none) == [true, true, false]
+}
