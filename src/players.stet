@@ -15,6 +15,10 @@ pub table Team | title: Str {
   blue         | "Blue"
 }
 
+pub fn Team.other(self) -> Team {
+  if self is :red { :blue } else { :red }
+}
+
 pub data Player { id: PlayerId, name: Name, team: Team }
 
 pub type JoinRefusal = name_taken | table_full
@@ -39,6 +43,12 @@ pub fn Roster.join(edit self, name: Name) -> Player {
   @next_id += 1
   @players.push(player)
   player
+}
+
+pub fn Roster.switch_team(edit self, id: PlayerId) {
+  for edit player in @players {
+    if player.id == id { player.team = player.team.other() }
+  }
 }
 
 pub fn Roster.leave(edit self, id: PlayerId) { @players.retain(player => player.id != id) }

@@ -1,0 +1,122 @@
+// A match: whose turn it is, the score, and the memory that carries from one round to the next.
+import random
+import ./deck { Card }
+import ./keyboard { Word }
+import ./memory { Memory }
+import ./players { Name, Player, PlayerId, Roster, Team }
+import ./round { Apology, Reveal, Round, View }
+import ./word_list { WordList }
+
+// How many messages each team sends in a match.
+pub type Turns = Int where 1 <= it <= 100
+
+pub type Refusal = no_round | round_in_progress | too_few_players
+
+pub data Score { red: Int = 0, blue: Int = 0, rounds_played: Int = 0 }
+
+pub type Game {
+  pub readonly turns: Turns,
+  pub readonly roster: Roster = Roster.new(),
+  pub readonly score: Score = Score {},
+
+  // Anyone may read this, so nothing from a round goes in until that round is over.
+  pub readonly memory: Memory = Memory.new(),
+
+  current: Round? = none,
+  rounds_dealt: Size = 0,  // This runs on from match to match, so that everyone gets to write.
+}
+
+pub fn Game.new(turns: Turns) -> Game { Game { turns } }
+
+pub fn Game.is_over(self) -> Bool { @score.rounds_played >= 2 * @turns }
+
+// What this player may know of the current round, if there is one.
+pub fn Game.view(self, id: PlayerId) -> View? { (try @current).view(@roster.at(id)) }
+
+pub fn Game.join(edit self, name: Name) -> Player { @roster.join(name) }
+
+pub fn Game.leave(edit self, id: PlayerId) -> Reveal? {
+  claim if result is not none { @current is none }
+
+  @roster.leave(id)
+  outcome = @current?.lose_player(id)
+  if outcome is some(ended) { @settle(ended) }
+  outcome
+}
+
+pub fn Game.switch_team(edit self, id: PlayerId) {
+  // Nobody can cross over to read the lessons, or to use them up.
+  claim if old @current is not none { fails and identical(self, old self) }
+
+  if @current is not none { fail Refusal.round_in_progress }
+  @roster.switch_team(id)
+}
+
+// Deals the next round, which begins a new match if the last one is over.
+pub fn Game.start(edit self, edit rng: random.Rng) {
+  claim if old @current is not none { fails and identical(self, old self) }
+
+  if @current is not none { fail Refusal.round_in_progress }
+  if Team.all.any(team => @roster.members(team).size < 2) { fail Refusal.too_few_players }
+  if @is_over() { @score = Score {} }
+
+  members = @roster.members(if @rounds_dealt % 2 == 0 { :red } else { :blue })
+  turn = @rounds_dealt / 2
+  @current = Round.deal(edit rng, members[turn % members.size], members[(turn + 1) % members.size])
+  @rounds_dealt += 1
+}
+
+pub fn Game.teach(edit self, list: WordList, id: PlayerId, first: Word, second: Word) {
+  claim @memory == old @memory
+
+  edit current = @current else fail Refusal.no_round
+  current.teach(list, @roster.at(id), first, second)
+}
+
+pub fn Game.pass(edit self, id: PlayerId) {
+  edit current = @current else fail Refusal.no_round
+  current.pass(@roster.at(id))
+}
+
+pub fn Game.send(edit self, edit rng: random.Rng, list: WordList, id: PlayerId, apology: Apology) {
+  claim @memory == old @memory
+
+  edit current = @current else fail Refusal.no_round
+  current.send(edit rng, list, @memory, id, apology)
+}
+
+pub fn Game.guess(edit self, id: PlayerId, guess: Card) -> Reveal {
+  // Once the original is out, there's nothing left to guess at.
+  claim if succeeds { @current is none }
+  claim if fails { identical(self, old self) }
+
+  outcome = (@current else fail Refusal.no_round).guess(id, guess)
+  @settle(outcome)
+  outcome
+}
+
+// Ends the current phase, whose time has run out.
+pub fn Game.time_out(edit self) -> Reveal? {
+  claim if result is not none { @current is none }
+
+  edit current = @current else return none
+  outcome = try current.time_out()
+  @settle(outcome)
+  outcome
+}
+
+fn Game.settle(edit self, outcome: Reveal) {
+  claim @score.red
+    == old @score.red + if outcome.writer.team is :red { outcome.points() } else { 0 }
+  claim @score.blue
+    == old @score.blue + if outcome.writer.team is :blue { outcome.points() } else { 0 }
+
+  @current = none
+  @memory.learn(outcome.lessons)
+  @memory.learn(memory.pairs_in(outcome.message.map(word => word.chosen.word)))
+  @score.rounds_played += 1
+  match outcome.writer.team {
+    :red => @score.red += outcome.points()
+    :blue => @score.blue += outcome.points()
+  }
+}

@@ -1,0 +1,86 @@
+import ./helpers { lesson, sturdy_list, words_of }
+
+const ann = PlayerId(0)
+const bo = PlayerId(1)
+const cy = PlayerId(2)
+const di = PlayerId(3)
+
+// Red is ann and cy, and Blue is bo and di.
+fn game_of_four(turns: Turns = 2) -> Game {
+  var game = Game.new(turns)
+  for name in words_of("ann bo cy di") { _ = game.join(Name.of(name) else panic("a long name")) }
+  game
+}
+
+fn Game.deal(edit self) -> View {
+  var rng = random.new(@rounds_dealt)
+  @start(edit rng)
+  @view(ann) else panic("no round")
+}
+
+fn Game.write(edit self, id: PlayerId, text: Str) {
+  var rng = random.new(1)
+  @send(edit rng, sturdy_list(), id, words_of(text))
+}
+
+fn Game.card_of(self, writer: PlayerId) -> Card { @view(writer)?.card else panic("no card") }
+
+test "a round needs two on each team, and teams are fixed while it's on" {
+  var game = game_of_four()
+  game.switch_team(di)
+  expect game.deal() fails :too_few_players
+  expect game.pass(bo) fails :no_round
+  game.switch_team(di)
+  _ = game.deal()
+  expect game.deal() fails :round_in_progress
+  expect game.switch_team(cy) fails :round_in_progress
+}
+
+test "the teams take turns, partners swap roles, and a new match starts from nothing" {
+  var game = game_of_four(), pairs = List<Text>()
+  for _ in 0..4 {
+    expect not game.is_over()
+    view = game.deal()
+    pairs.push("{view.writer.name} to {view.guesser.name}")
+    expect game.time_out() is none
+    game.write(view.writer.id, "sorry")
+    if view.writer.id == di {
+      _ = game.time_out()
+    } else {
+      _ = game.guess(view.guesser.id, game.card_of(view.writer.id))
+    }
+  }
+
+  expect pairs == ["ann to cy", "bo to di", "cy to ann", "di to bo"]
+  expect game.is_over() and game.score == Score { red: 4, blue: 2, rounds_played: 4 }
+  _ = game.deal()
+  expect game.score == Score {}
+}
+
+test "a late lesson misses its message, and hits the teacher's own in the next round" {
+  var game = game_of_four()
+  _ = game.deal()
+  game.pass(bo)
+  game.write(ann, "sorry kitten")
+  game.teach(sturdy_list(), bo, "sorry", "mitten")
+  expect game.view(cy)?.delivered == words_of("sorry kitten")
+  expect game.memory.pairs.is_empty()
+
+  card = game.card_of(ann)
+  expect game.guess(cy, card).points() == 2
+  expect game.guess(cy, card) fails :no_round
+  expect game.memory.pairs == [lesson("sorry mitten")] + memory.pairs_in(words_of("sorry kitten"))
+
+  _ = game.deal()
+  game.pass(ann)
+  game.write(bo, "sorry kitten")
+  expect game.view(di)?.delivered == words_of("sorry mitten")
+}
+
+test "a guesser who leaves gives up the round, and an opponent who leaves doesn't stop it" {
+  var game = game_of_four()
+  _ = game.deal()
+  expect game.leave(bo) is none
+  expect game.leave(cy)?.ending == :walked_out
+  expect game.view(ann) is none and game.score == Score { rounds_played: 1 }
+}
