@@ -5,6 +5,7 @@ import tasks
 import ./command { Command }
 import ./narration
 import ./players { Name, PlayerId, Roster }
+import ./word_list { WordList }
 
 const max_outbox_size = 64 << 10  // A player who falls further behind than this is disconnected.
 const output_added = tasks.Notify.new()
@@ -57,8 +58,9 @@ pub fn Hall.leave(edit self, edit tx: Tx, id: PlayerId) {
   @tell_everyone(edit tx, "{name} has left.")
 }
 
-pub fn Hall.run(edit self, edit tx: Tx, id: PlayerId, command: Command) {
+pub fn Hall.run(edit self, edit tx: Tx, list: WordList, id: PlayerId, command: Command) {
   match command {
     :who => @tell(edit tx, id, narration.teams(@roster))
+    :lookup(word) => @tell(edit tx, id, narration.lookup(word, list.has(word)))
   }
 }

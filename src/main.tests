@@ -2,8 +2,16 @@
 import tasks
 import server/scenarios { checkpoint, close, send_sigterm, wait, write_bytes }
 
+// These words are long and far apart, so every slip is repaired, and a lesson's effect is certain.
+const host_words = "sorry\nabout\nkitten\nmitten\nflowers\ntomorrow\n"
+
 fn with_server(scenario: fn()) {
-  scenarios.run(main, settings: ["--listen", "127.0.0.1:8090"], scenario)
+  scenarios.run(
+    main,
+    settings: ["--listen", "127.0.0.1:8090", "--words", "words.txt"],
+    files: [("words.txt", host_words)],
+    scenario,
+  )
 }
 
 // Sends text on the named connection, which stays open, and returns what arrives within a second.
@@ -82,5 +90,20 @@ test "a shutdown says goodbye, and doesn't wait for an idle player" with scenari
     expect since.exit_codes() == [0]
     elapsed_ms = checkpoint().at - since.at
     expect elapsed_ms < 1000
+  })
+}
+
+test "the host's list takes the place of the built-in one" with scenarios {
+  with_server(() => {
+    seat(["ann"])
+    expect say("ann", "lookup Kitten") == "The autocorrect knows \"kitten\".\n"
+    expect say("ann", "lookup cat") == "The autocorrect doesn't know \"cat\".\n"
+  })
+}
+
+test "without a list of the host's, the built-in one is used" with scenarios {
+  scenarios.run(main, settings: ["--listen", "127.0.0.1:8090"], () => {
+    seat(["ann"])
+    expect say("ann", "lookup cat") == "The autocorrect knows \"cat\".\n"
   })
 }

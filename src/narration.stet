@@ -1,4 +1,5 @@
 // The words that players read.
+import ./keyboard { Word }
 import ./players { JoinRefusal, Roster, Team, max_name_size }
 
 pub const greeting = "Welcome to What I Meant to Say. What's your name?"
@@ -16,4 +17,8 @@ pub fn teams(roster: Roster) -> Text {
       "{team.title}: {if names.is_empty() { "nobody" } else { names.join(", ") }}"
     })
     .join("\n")
+}
+
+pub fn lookup(word: Word, is_known: Bool) -> Text {
+  "The autocorrect {if is_known { "knows" } else { "doesn't know" }} \"{word}\"."
 }

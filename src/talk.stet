@@ -7,6 +7,7 @@ import ./command
 import ./hall { Shared }
 import ./narration
 import ./players { Name, PlayerId }
+import ./word_list { WordList }
 
 const max_line_size = 512
 
@@ -24,7 +25,7 @@ fn leave(id: PlayerId) {
   shared_state.change(Shared, (state, tx) => state.leave(edit tx, id))
 }
 
-pub fn handle_connection(edit connection: listener.Connection) {
+pub fn handle_connection(edit connection: listener.Connection, list: WordList) {
   seat = take_seat(edit connection) else return
   connection.idle_timeout = forever  // Players mostly listen. TCP keepalive drops a dead one.
   loop {
@@ -40,7 +41,7 @@ pub fn handle_connection(edit connection: listener.Connection) {
       continue
     }
 
-    shared_state.change(Shared, (state, tx) => state.run(edit tx, seat.id, parsed))
+    shared_state.change(Shared, (state, tx) => state.run(edit tx, list, seat.id, parsed))
   }
 }
 
