@@ -67,6 +67,8 @@ pub data Board { deeds: List<Word>, things: List<Word>, fixes: List<Word>, gifts
 // One choice for each blank. It's either the writer's secret, or a guess at it.
 pub data Card { deed: Word, thing: Word, fix: Word, gift: Word }
 
+pub fn Card.sentence(self) -> Text { "I {@deed} your {@thing}. I will {@fix} you a {@gift}." }
+
 pub fn deal_board(edit rng: random.Rng) -> Board {
   Board {
     deeds: deal_choices(edit rng, deeds),

@@ -9,6 +9,16 @@ pub type Source = taught(Name) | overheard
 // Two words in a row.
 pub data Pair { first: Word, second: Word, source: Source }
 
+pub fn Pair.quoted(self) -> Text { "\"{@first} {@second}\"" }
+
+// Says where a pair came from, as in `bo taught "your hat"`.
+pub fn Pair.story(self) -> Text {
+  match @source {
+    :taught(teacher) => "{teacher} taught {@quoted()}"
+    :overheard => "it overheard {@quoted()}"
+  }
+}
+
 // How hard a pair pulls toward its second word. It's in context just after its first word.
 pub table pull(source: Source, is_in_context: Bool) -> Int {
   :taught(_) | true  => 11

@@ -34,6 +34,7 @@ pub type Round {
   pub readonly phase: Phase = :teaching,
   card: Card,
   lessons: List<Pair> = [],
+  lessons_in_time: Size = 0,  // how many of them came before the message
   message: List<Correction> = [],
 }
   claim @lessons.size <= 3
@@ -117,6 +118,7 @@ pub fn Round.send(
 
   var habits = before
   habits.learn(@lessons)
+  @lessons_in_time = @lessons.size
   @message = autocorrect.correct(list, habits, apology, slips.add_slips(edit rng, apology))
   @phase = :guessing
 }
@@ -169,6 +171,7 @@ pub data Reveal {
   guesser: Player,
   card: Card,
   lessons: List<Pair>,
+  lessons_in_time: Size,
   message: List<Correction>,
   ending: Ending,
 }
@@ -204,6 +207,7 @@ fn Round.disclose(self, ending: Ending) -> Reveal {
     guesser: @guesser,
     card: @card,
     lessons: @lessons,
+    lessons_in_time: @lessons_in_time,
     message: @message,
     ending,
   }

@@ -51,6 +51,7 @@ test "a lesson counts if it comes before the message, and not after" {
   for _ in 0..3 { late.teach(sturdy_list(), bo, "sorry", "mitten") }
   expect late.view(cy).delivered == words_of("sorry kitten")
   expect late.phase == :guessing
+  expect early.time_out()?.lessons_in_time == 1 and late.time_out()?.lessons_in_time == 0
 }
 
 test "what was learned in earlier rounds counts too" {
