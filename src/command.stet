@@ -1,7 +1,18 @@
 // What a player can type.
+import ./deck { Card }
 import ./keyboard { Word, is_punctuation, max_word_size }
+import ./round { Apology, max_apology_size }
 
-pub type Command = who | lookup(Word)
+pub type Command =
+  | start
+  | teach(Word, Word)
+  | pass
+  | send(Apology)
+  | guess(Card)
+  | switch
+  | look
+  | who
+  | lookup(Word)
 
 // A line that isn't a command, and what to tell whoever typed it.
 pub data BadCommand { advice: Text }
@@ -10,6 +21,25 @@ pub fn parse(line: Str) -> Command {
   (verb, after_verb) = line.trim().cut(' ')
   rest = after_verb else ""
   match verb.lower_ascii() {
+    "start" => :start
+    "teach" => {
+      [first, second] = parse_words(rest)
+        else fail BadCommand { advice: "Give two words: teach your hat" }
+      :teach(first, second)
+    }
+    "pass" => :pass
+    "send" => :send(Apology.of(parse_words(rest)) else fail BadCommand {
+      advice: "An apology is 1 to {max_apology_size} words: send sorry about the cat",
+    })
+    "guess" => {
+      [deed, thing, fix, gift] = parse_words(rest) else fail BadCommand {
+        advice: "Give one word for each of the four blanks, in order: guess washed cat bake cake",
+      }
+
+      :guess(Card { deed, thing, fix, gift })
+    }
+    "switch" => :switch
+    "look" => :look
     "who" => :who
     "lookup" => {
       [word] = parse_words(rest) else fail BadCommand { advice: "Give one word: lookup kitten" }

@@ -4,7 +4,7 @@ import ./deck { Card }
 import ./keyboard { Word }
 import ./memory { Memory }
 import ./players { Name, Player, PlayerId, Roster, Team }
-import ./round { Apology, Reveal, Round, View }
+import ./round { Apology, Phase, Reveal, Round, View }
 import ./word_list { WordList }
 
 // How many messages each team sends in a match.
@@ -29,6 +29,8 @@ pub type Game {
 pub fn Game.new(turns: Turns) -> Game { Game { turns } }
 
 pub fn Game.is_over(self) -> Bool { @score.rounds_played >= 2 * @turns }
+
+pub fn Game.phase(self) -> Phase? { @current?.phase }
 
 // What this player may know of the current round, if there is one.
 pub fn Game.view(self, id: PlayerId) -> View? { (try @current).view(@roster.at(id)) }

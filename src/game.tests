@@ -62,19 +62,19 @@ test "a late lesson misses its message, and hits the teacher's own in the next r
   _ = game.deal()
   game.pass(bo)
   game.write(ann, "sorry kitten")
-  game.teach(sturdy_list(), bo, "sorry", "mitten")
+  game.teach(sturdy_list(), bo, "sorry", "bitten")
   expect game.view(cy)?.delivered == words_of("sorry kitten")
   expect game.memory.pairs.is_empty()
 
   card = game.card_of(ann)
   expect game.guess(cy, card).points() == 2
   expect game.guess(cy, card) fails :no_round
-  expect game.memory.pairs == [lesson("sorry mitten")] + memory.pairs_in(words_of("sorry kitten"))
+  expect game.memory.pairs == [lesson("sorry bitten")] + memory.pairs_in(words_of("sorry kitten"))
 
   _ = game.deal()
   game.pass(ann)
   game.write(bo, "sorry kitten")
-  expect game.view(di)?.delivered == words_of("sorry mitten")
+  expect game.view(di)?.delivered == words_of("sorry bitten")
 }
 
 test "a guesser who leaves gives up the round, and an opponent who leaves doesn't stop it" {

@@ -1,10 +1,14 @@
-// The state that all connections share: the table, and what each player has yet to be sent.
+// The state that all connections share: the game, and what each player has yet to be sent.
 // A change runs on a draft, so if it fails or panics, the state stays as it was.
+import random
 import shared_state { SharedState, Table, Tx, Visitor }
 import tasks
 import ./command { Command }
+import ./explanation
+import ./game { Game, Turns }
 import ./narration
-import ./players { Name, PlayerId, Roster }
+import ./players { Name, Player, PlayerId }
+import ./round { Reveal }
 import ./word_list { WordList }
 
 const max_outbox_size = 64 << 10  // A player who falls further behind than this is disconnected.
@@ -15,12 +19,12 @@ pub shared port Shared = SharedState<Hall>
 // If `is_last` is set, the connection ends once `text` has been sent.
 pub data Outbox { text: Text = "", is_last: Bool = false }
 
-pub type Hall { roster: Roster, outboxes: Table<PlayerId, Outbox> = Table() }
+pub type Hall { game: Game, rng: random.Rng, outboxes: Table<PlayerId, Outbox> = Table() }
 
 fn Hall.visit_tables(edit self, edit visitor: Visitor) { @outboxes.visit(edit visitor) }
 
-pub fn new() -> SharedState<Hall> {
-  shared_state.new(Hall { roster: Roster.new() }, Hall.visit_tables)
+pub fn new(turns: Turns, seed: i128) -> SharedState<Hall> {
+  shared_state.new(Hall { game: Game.new(turns), rng: random.new(seed) }, Hall.visit_tables)
 }
 
 // Wakes when something is added to this player's outbox.
@@ -41,26 +45,71 @@ fn Hall.tell(edit self, edit tx: Tx, id: PlayerId, text: Str) {
 }
 
 fn Hall.tell_everyone(edit self, edit tx: Tx, text: Str) {
-  for id in @roster.ids() { @tell(edit tx, id, text) }
+  for id in @game.roster.ids() { @tell(edit tx, id, text) }
 }
 
 pub fn Hall.join(edit self, edit tx: Tx, name: Name) -> PlayerId {
-  player = @roster.join(name)
+  player = @game.join(name)
   @outboxes.put(player.id, Outbox {})
   @tell_everyone(edit tx, "{name} joins {player.team.title}.")
+  @tell(edit tx, player.id, narration.situation(@game, player.id))
   player.id
 }
 
 pub fn Hall.leave(edit self, edit tx: Tx, id: PlayerId) {
-  name = @roster.at(id).name
-  @roster.leave(id)
+  name = @game.roster.at(id).name
+  outcome = @game.leave(id)
   @outboxes.remove(id)
   @tell_everyone(edit tx, "{name} has left.")
+  if outcome is some(ended) { @announce_end(edit tx, ended) }
 }
 
+// Carries out a player's command, or tells them why it can't be.
 pub fn Hall.run(edit self, edit tx: Tx, list: WordList, id: PlayerId, command: Command) {
-  match command {
-    :who => @tell(edit tx, id, narration.teams(@roster))
-    :lookup(word) => @tell(edit tx, id, narration.lookup(word, list.has(word)))
+  phase_before = @game.phase()
+  @obey(edit tx, list, @game.roster.at(id), command) catch e {
+    return @tell(edit tx, id, match e {
+      game.Refusal(refusal) => narration.game_refusal(refusal)
+      round.Refusal(refusal) => narration.round_refusal(refusal)
+    })
   }
+
+  if @game.phase() is not none and @game.phase() != phase_before { @begin_phase(edit tx) }
+}
+
+fn Hall.obey(edit self, edit tx: Tx, list: WordList, player: Player, command: Command) {
+  match command {
+    :start => @game.start(edit @rng)
+    :teach(first, second) => {
+      @game.teach(list, player.id, first, second)
+      for id in @game.roster.ids() {
+        @tell(
+          edit tx,
+          id,
+          narration.lesson(player.name, @game.view(id) else panic("a round is on")),
+        )
+      }
+    }
+    :pass => {
+      @game.pass(player.id)
+      @tell_everyone(edit tx, "{player.name} passes.")
+    }
+    :send(apology) => @game.send(edit @rng, list, player.id, apology)
+    :guess(card) => @announce_end(edit tx, @game.guess(player.id, card))
+    :switch => {
+      @game.switch_team(player.id)
+      @tell_everyone(edit tx, "{player.name} moves to {player.team.other().title}.")
+    }
+    :look => @tell(edit tx, player.id, narration.situation(@game, player.id))
+    :who => @tell(edit tx, player.id, narration.teams(@game.roster))
+    :lookup(word) => @tell(edit tx, player.id, narration.lookup(word, list.has(word)))
+  }
+}
+
+fn Hall.begin_phase(edit self, edit tx: Tx) {
+  for id in @game.roster.ids() { @tell(edit tx, id, "\n{narration.situation(@game, id)}") }
+}
+
+fn Hall.announce_end(edit self, edit tx: Tx, outcome: Reveal) {
+  @tell_everyone(edit tx, "\n{explanation.of_round(outcome)}\n{narration.between_rounds(@game)}")
 }

@@ -20,5 +20,5 @@ pub fn memory_of(pairs: [Pair]) -> Memory {
 
 // Long words that are far apart, so that every slip is repaired, and a lesson's effect is certain.
 pub fn sturdy_list() -> WordList {
-  WordList { words: words_of("sorry about yesterday kitten mitten flowers tomorrow") }
+  WordList { words: words_of("sorry about yesterday kitten bitten flowers tomorrow") }
 }

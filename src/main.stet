@@ -7,6 +7,7 @@ import tasks
 import server/config
 import server/listener
 import ./deck
+import ./game { Turns }
 import ./hall { Shared }
 import ./talk
 import ./word_list { WordList }
@@ -17,13 +18,14 @@ const max_list_size = 8 << 20
 data Options is cli.Cli {
   listen: net.Address,  // where players connect
   words: cli.File?,     // the word list, in place of the built-in one
+  turns: Turns = 4,     // how many messages each team sends in a match
 }
 
 // The exit code is 2 for a bad option, and 1 for any other failure.
 fn main() {
-  Options { listen: address, words } = cli.read<Options>("meant")
+  Options { listen: address, words, turns } = cli.read<Options>("meant")
   list = load_words(words)
-  with Shared = hall.new() {
+  with Shared = hall.new(turns, Random.below(Int.max_value())) {
     has_listened = listener.serve(
       address.host,
       address.port,

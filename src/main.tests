@@ -3,12 +3,12 @@ import tasks
 import server/scenarios { checkpoint, close, send_sigterm, wait, write_bytes }
 
 // These words are long and far apart, so every slip is repaired, and a lesson's effect is certain.
-const host_words = "sorry\nabout\nkitten\nmitten\nflowers\ntomorrow\n"
+const host_words = "sorry\nabout\nkitten\nbitten\nflowers\ntomorrow\n"
 
 fn with_server(scenario: fn()) {
   scenarios.run(
     main,
-    settings: ["--listen", "127.0.0.1:8090", "--words", "words.txt"],
+    settings: ["--listen", "127.0.0.1:8090", "--words", "words.txt", "--turns", "1"],
     files: [("words.txt", host_words)],
     scenario,
   )
@@ -105,5 +105,86 @@ test "without a list of the host's, the built-in one is used" with scenarios {
   scenarios.run(main, settings: ["--listen", "127.0.0.1:8090"], () => {
     seat(["ann"])
     expect say("ann", "lookup cat") == "The autocorrect knows \"cat\".\n"
+  })
+}
+
+// Red is ann, who writes first, and cy. Blue is bo and di.
+const four = ["ann", "bo", "cy", "di"]
+
+// Deals a round, and returns the guess that matches the writer's card.
+fn deal(writer: Str) -> Text {
+  secret = say(writer, "start").cut_text("Your secret: ").1 else panic("no card")
+  words = secret.words().list()
+  "guess {words[1]} {words[3]} {words[6]} {words[9]}"
+}
+
+test "a match is played from the deal to the winner" with scenarios {
+  with_server(() => {
+    seat(four)
+    right_guess = deal("ann")
+    expect receive("bo").ends_with("Teach it up to 3 pairs: teach WORD WORD, or pass.\n")
+    expect say("ann", "send sorry") == "Your opponents are still teaching.\n"
+    expect say("bo", "teach about bitten") == "bo teaches \"about bitten\" (2 left).\n"
+    expect say("di", "pass").contains("Your team has taught \"about bitten\".")
+    expect receive("ann").ends_with("Apologize in up to 10 words: send YOUR APOLOGY\n")
+    _ = say("ann", "send Sorry about kitten. Flowers tomorrow!")
+    expect receive("cy").contains("ann says: \"sorry about bitten flowers tomorrow\"\n")
+
+    ending = say("cy", right_guess)
+    expect ending.contains("meant:     sorry about kitten flowers tomorrow\n")
+    expect ending.contains("habit 11 (bo taught \"about bitten\")\n")
+    expect ending.ends_with("2 points for Red.\nRed 2, Blue 0. Type start for round 2 of 2.\n")
+    for name in ["ann", "bo", "di"] { expect receive(name).ends_with(ending) }
+
+    _ = deal("bo")
+    close("di")
+    expect receive("bo").ends_with("Red 2, Blue 0. Red wins! Type start for a new match.\n")
+    expect say("bo", "start").starts_with("Each team needs two players.")
+  })
+}
+
+test "before the guess, nobody else is sent the original or the card" with scenarios {
+  with_server(() => {
+    seat(four)
+    _ = deal("ann")
+    _ = say("bo", "teach about flowers")
+    _ = say("bo", "pass")
+    _ = say("ann", "send sorry kittenish")
+    close("ann")
+    expect not say("impostor", "ann").contains("secret")
+    for name in ["bo", "cy", "di", "impostor"] {
+      seen = send(name, "look\nwho\nswitch\nstart\nsend sorry\nguess a b c d\n")
+      expect seen.contains("ann says: \"sorry kitten\"")
+      expect not seen.contains("kittenish")
+        and not seen.contains("secret")
+        and not seen.contains("card")
+      expect seen.contains("about flowers") == (name == "bo" or name == "di")
+    }
+  })
+}
+
+test "a lesson that races the message counts only if it came first" with scenarios {
+  with_server(() => {
+    seat(four)
+    right_guess = deal("ann")
+    _ = say("bo", "pass")
+    moves = [("ann", "send sorry kitten"), ("bo", "teach sorry bitten")]
+    _ = simulate(only: [], () => tasks.map(moves, ((name, line)) => say(name, line)))
+
+    seen = receive("cy")
+    was_late = seen.contains("too late")
+    expect seen.contains(if was_late { "\"sorry kitten\"" } else { "\"sorry bitten\"" })
+    expect say("cy", right_guess).contains("too late") == was_late
+  })
+}
+
+test "opponents who teach at once share three lessons" with scenarios {
+  with_server(() => {
+    seat(four)
+    _ = deal("ann")
+    lessons = "teach sorry bitten\n".repeat(2)
+    replies = simulate(only: [], () => tasks.map(["bo", "di"], name => send(name, lessons)))
+    expect replies.count(reply => reply.contains("has taught its 3 pairs")) == 1
+    expect receive("cy").count("teaches it something") == 3
   })
 }

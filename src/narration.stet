@@ -1,6 +1,9 @@
-// The words that players read.
+// The words that players read. All that they say of a round comes from that player's View.
+import ./deck { Board }
+import ./game { Game }
 import ./keyboard { Word }
-import ./players { JoinRefusal, Roster, Team, max_name_size }
+import ./players { JoinRefusal, Name, Player, PlayerId, Roster, Team, max_name_size }
+import ./round { View, max_apology_size, max_lessons }
 
 pub const greeting = "Welcome to What I Meant to Say. What's your name?"
 pub const bad_name = "A name is 1 to {max_name_size} letters, from a to z. What's your name?"
@@ -21,4 +24,97 @@ pub fn teams(roster: Roster) -> Text {
 
 pub fn lookup(word: Word, is_known: Bool) -> Text {
   "The autocorrect {if is_known { "knows" } else { "doesn't know" }} \"{word}\"."
+}
+
+pub fn game_refusal(refusal: game.Refusal) -> Text {
+  match refusal {
+    :no_round => "No round is on. Type start to deal one."
+    :round_in_progress => "That has to wait until this round is over."
+    :too_few_players => "Each team needs two players. Type who to see them, or switch to move."
+  }
+}
+
+pub fn round_refusal(refusal: round.Refusal) -> Text {
+  match refusal {
+    :not_an_opponent => "The other team does the teaching this round."
+    :not_the_writer => "You aren't the writer this round."
+    :not_the_guesser => "You aren't the guesser this round."
+    :no_lessons_left => "Your team has taught its {max_lessons} pairs for this round."
+    :unknown_word(word) => lookup(word, false)
+    :still_teaching => "Your opponents are still teaching."
+    :done_teaching => "The writer isn't waiting for you any more."
+    :already_sent => "You've sent it, and there's no taking it back."
+    :not_sent_yet => "The apology hasn't come yet."
+    :not_on_the_board =>
+      "Pick one word from each pair of brackets, in order. Type look to see them."
+  }
+}
+
+// Where the game stands, and what this player should do next.
+pub fn situation(state: Game, id: PlayerId) -> Text {
+  view = state.view(id) else return between_rounds(state)
+  writer = view.writer.name
+  var lines: List<Text> = [
+    match view.phase {
+      :teaching => "Round {state.score.rounds_played + 1} of {2 * state.turns}: {writer} owes {view.guesser.name} an apology."
+      :writing => "{writer} is typing..."
+      :guessing => "{writer} says: \"{view.delivered.map(word => "{word}").join(" ")}\""
+    },
+  ]
+
+  lines.push(choices(view.board))
+  if view.card is some(card) { lines.push("Your secret: {card.sentence()}") }
+  if view.lessons is some(pairs) and not pairs.is_empty() {
+    lines.push("Your team has taught {pairs.map(pair => pair.quoted()).join(", ")}.")
+  }
+
+  lines.push(next_move(view, state.roster.at(id)))
+  lines.join("\n")
+}
+
+fn choices(board: Board) -> Text {
+  "  I {blank(board.deeds)} your {blank(board.things)}.\n"
+    + "  I will {blank(board.fixes)} you a {blank(board.gifts)}."
+}
+
+fn blank(words: [Word]) -> Text { "[{words.map(word => "{word}").join(" ")}]" }
+
+fn next_move(view: View, player: Player) -> Text {
+  match view.phase {
+    :teaching if player.team != view.writer.team =>
+      "Teach it up to {view.lessons_left.with_noun("pair", "pairs")}: teach WORD WORD, or pass."
+    :teaching => "{view.writer.team.other().title} is teaching the autocorrect."
+    :writing if player.id == view.writer.id =>
+      "Apologize in up to {max_apology_size} words: send YOUR APOLOGY"
+    :writing => "Waiting for {view.writer.name}."
+    :guessing if player.id == view.guesser.id => "Fill in the blanks: guess WORD WORD WORD WORD"
+    :guessing => "Waiting for {view.guesser.name} to guess."
+  }
+}
+
+// Tells one player of the lesson that was just taught.
+pub fn lesson(teacher: Name, view: View) -> Text {
+  what = view.lessons?.last()?.quoted() else "it something"
+  timing = if view.phase is :guessing { ", too late for this message" } else { "" }
+  "{teacher} teaches {what}{timing} ({view.lessons_left} left)."
+}
+
+pub fn between_rounds(state: Game) -> Text {
+  score = state.score
+  tally = "Red {score.red}, Blue {score.blue}."
+  if state.is_over() {
+    ending = if score.red == score.blue {
+      "It's a draw."
+    } else if score.red > score.blue {
+      "Red wins!"
+    } else {
+      "Blue wins!"
+    }
+
+    "{tally} {ending} Type start for a new match."
+  } else if score.rounds_played == 0 {
+    "Type start once each team has two players."
+  } else {
+    "{tally} Type start for round {score.rounds_played + 1} of {2 * state.turns}."
+  }
 }

@@ -17,16 +17,16 @@ fn Round.write(edit self, sender: Player, text: Str, before: Memory = Memory.new
 
 test "only opponents teach, only known words, and only three pairs" {
   var round = new_round()
-  expect round.teach(sturdy_list(), cy, "sorry", "mitten") fails :not_an_opponent
-  expect round.teach(sturdy_list(), bo, "oops", "mitten") fails :unknown_word("oops")
+  expect round.teach(sturdy_list(), cy, "sorry", "bitten") fails :not_an_opponent
+  expect round.teach(sturdy_list(), bo, "oops", "bitten") fails :unknown_word("oops")
   expect round.teach(sturdy_list(), bo, "sorry", "oops") fails :unknown_word("oops")
   for _ in 0..3 {
     expect round.write(ann, "sorry") fails :still_teaching
-    round.teach(sturdy_list(), bo, "sorry", "mitten")
+    round.teach(sturdy_list(), bo, "sorry", "bitten")
   }
 
   expect round.phase == :writing
-  expect round.teach(sturdy_list(), bo, "sorry", "mitten") fails :no_lessons_left
+  expect round.teach(sturdy_list(), bo, "sorry", "bitten") fails :no_lessons_left
 }
 
 test "only the writer sends, and only once" {
@@ -42,13 +42,13 @@ test "only the writer sends, and only once" {
 test "a lesson counts if it comes before the message, and not after" {
   var early = new_round(), late = new_round()
   early.pass(bo)
-  early.teach(sturdy_list(), bo, "sorry", "mitten")
+  early.teach(sturdy_list(), bo, "sorry", "bitten")
   early.write(ann, "sorry kitten")
-  expect early.view(cy).delivered == words_of("sorry mitten")
+  expect early.view(cy).delivered == words_of("sorry bitten")
 
   late.pass(bo)
   late.write(ann, "sorry kitten")
-  for _ in 0..3 { late.teach(sturdy_list(), bo, "sorry", "mitten") }
+  for _ in 0..3 { late.teach(sturdy_list(), bo, "sorry", "bitten") }
   expect late.view(cy).delivered == words_of("sorry kitten")
   expect late.phase == :guessing
   expect early.time_out()?.lessons_in_time == 1 and late.time_out()?.lessons_in_time == 0
@@ -57,15 +57,15 @@ test "a lesson counts if it comes before the message, and not after" {
 test "what was learned in earlier rounds counts too" {
   var round = new_round()
   round.pass(bo)
-  round.write(ann, "sorry kitten", memory_of([lesson("sorry mitten")]))
-  expect round.view(cy).delivered == words_of("sorry mitten")
+  round.write(ann, "sorry kitten", memory_of([lesson("sorry bitten")]))
+  expect round.view(cy).delivered == words_of("sorry bitten")
 }
 
 test "the card is shown to the writer, and the lessons to the opponents" {
   var round = new_round()
-  round.teach(sturdy_list(), bo, "sorry", "mitten")
+  round.teach(sturdy_list(), bo, "sorry", "bitten")
   expect [ann, bo, cy].map(viewer => round.view(viewer).card is not none) == [true, false, false]
-  expect round.view(bo).lessons == [lesson("sorry mitten")]
+  expect round.view(bo).lessons == [lesson("sorry bitten")]
   expect round.view(ann).lessons is none and round.view(cy).lessons is none
 
   // Taking the writer's name doesn't make someone the writer.
