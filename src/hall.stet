@@ -13,18 +13,31 @@ import ./word_list { WordList }
 
 const max_outbox_size = 64 << 10  // A player who falls further behind than this is disconnected.
 const output_added = tasks.Notify.new()
+const deadline_moved = tasks.Notify.new()
+
+// How long each phase of a round may take.
+pub type TimeLimit = Duration where 1s <= it <= 24h
 
 pub shared port Shared = SharedState<Hall>
 
 // If `is_last` is set, the connection ends once `text` has been sent.
 pub data Outbox { text: Text = "", is_last: Bool = false }
 
-pub type Hall { game: Game, rng: random.Rng, outboxes: Table<PlayerId, Outbox> = Table() }
+pub type Hall {
+  game: Game,
+  rng: random.Rng,
+  time_limit: TimeLimit,
+  deadline: MonotonicTime? = none,  // when the current phase ends, if a round is on
+  outboxes: Table<PlayerId, Outbox> = Table(),
+}
 
 fn Hall.visit_tables(edit self, edit visitor: Visitor) { @outboxes.visit(edit visitor) }
 
-pub fn new(turns: Turns, seed: i128) -> SharedState<Hall> {
-  shared_state.new(Hall { game: Game.new(turns), rng: random.new(seed) }, Hall.visit_tables)
+pub fn new(turns: Turns, time_limit: TimeLimit, seed: i128) -> SharedState<Hall> {
+  shared_state.new(
+    Hall { game: Game.new(turns), rng: random.new(seed), time_limit },
+    Hall.visit_tables,
+  )
 }
 
 // Wakes when something is added to this player's outbox.
@@ -52,7 +65,7 @@ pub fn Hall.join(edit self, edit tx: Tx, name: Name) -> PlayerId {
   player = @game.join(name)
   @outboxes.put(player.id, Outbox {})
   @tell_everyone(edit tx, "{name} joins {player.team.title}.")
-  @tell(edit tx, player.id, narration.situation(@game, player.id))
+  @tell(edit tx, player.id, @situation(player.id))
   player.id
 }
 
@@ -100,16 +113,46 @@ fn Hall.obey(edit self, edit tx: Tx, list: WordList, player: Player, command: Co
       @game.switch_team(player.id)
       @tell_everyone(edit tx, "{player.name} moves to {player.team.other().title}.")
     }
-    :look => @tell(edit tx, player.id, narration.situation(@game, player.id))
+    :look => @tell(edit tx, player.id, @situation(player.id))
     :who => @tell(edit tx, player.id, narration.teams(@game.roster))
     :lookup(word) => @tell(edit tx, player.id, narration.lookup(word, list.has(word)))
   }
 }
 
+fn Hall.situation(self, id: PlayerId) -> Text {
+  text = narration.situation(@game, id)
+  deadline = @deadline else return text
+  "{text} {narration.time_left(deadline - Clock.monotonic())}"
+}
+
 fn Hall.begin_phase(edit self, edit tx: Tx) {
-  for id in @game.roster.ids() { @tell(edit tx, id, "\n{narration.situation(@game, id)}") }
+  @deadline = Clock.monotonic() + @time_limit
+  tx.wake_all(deadline_moved)
+  for id in @game.roster.ids() { @tell(edit tx, id, "\n{@situation(id)}") }
 }
 
 fn Hall.announce_end(edit self, edit tx: Tx, outcome: Reveal) {
+  @deadline = none
   @tell_everyone(edit tx, "\n{explanation.of_round(outcome)}\n{narration.between_rounds(@game)}")
+}
+
+fn Hall.check_deadline(edit self, edit tx: Tx) {
+  deadline = @deadline else return
+  if Clock.monotonic() < deadline { return }
+  match @game.time_out() {
+    some(outcome) => @announce_end(edit tx, outcome)
+    none => @begin_phase(edit tx)
+  }
+}
+
+// Ends each phase whose time runs out, so that nobody can hold up the table.
+pub fn keep_time() {
+  while not tasks.is_canceled() {
+    deadline = shared_state.read(Shared, state => state.deadline)
+    _ = deadline_moved.wait_until(
+      deadline.map(at => at - Clock.monotonic()) else forever,
+      () => shared_state.read(Shared, state => state.deadline != deadline),
+    )
+    shared_state.change(Shared, (state, tx) => state.check_deadline(edit tx))
+  }
 }

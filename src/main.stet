@@ -8,7 +8,7 @@ import server/config
 import server/listener
 import ./deck
 import ./game { Turns }
-import ./hall { Shared }
+import ./hall { Shared, TimeLimit }
 import ./talk
 import ./word_list { WordList }
 
@@ -16,16 +16,17 @@ const max_list_size = 8 << 20
 
 // Hosts a game of What I Meant to Say.
 data Options is cli.Cli {
-  listen: net.Address,  // where players connect
-  words: cli.File?,     // the word list, in place of the built-in one
-  turns: Turns = 4,     // how many messages each team sends in a match
+  listen: net.Address,     // where players connect
+  words: cli.File?,        // the word list, in place of the built-in one
+  turns: Turns = 4,        // how many messages each team sends in a match
+  clock: TimeLimit = 90s,  // how long teaching, writing and guessing may each take
 }
 
 // The exit code is 2 for a bad option, and 1 for any other failure.
 fn main() {
-  Options { listen: address, words, turns } = cli.read<Options>("meant")
+  Options { listen: address, words, turns, clock } = cli.read<Options>("meant")
   list = load_words(words)
-  with Shared = hall.new(turns, Random.below(Int.max_value())) {
+  with Shared = hall.new(turns, clock, Random.below(Int.max_value())) {
     has_listened = listener.serve(
       address.host,
       address.port,
@@ -33,6 +34,7 @@ fn main() {
       port => Console.line("listening on {address.line_with_port(port)}"),
       connection => talk.handle_connection(edit connection, list),
       talk.send_goodbye,
+      background: hall.keep_time,
     )
     if not has_listened { tasks.quit(1) }
   }

@@ -122,11 +122,11 @@ test "a match is played from the deal to the winner" with scenarios {
   with_server(() => {
     seat(four)
     right_guess = deal("ann")
-    expect receive("bo").ends_with("Teach it up to 3 pairs: teach WORD WORD, or pass.\n")
+    expect receive("bo").ends_with("Teach it up to 3 pairs: teach WORD WORD, or pass. [90s left]\n")
     expect say("ann", "send sorry") == "Your opponents are still teaching.\n"
     expect say("bo", "teach about bitten") == "bo teaches \"about bitten\" (2 left).\n"
     expect say("di", "pass").contains("Your team has taught \"about bitten\".")
-    expect receive("ann").ends_with("Apologize in up to 10 words: send YOUR APOLOGY\n")
+    expect receive("ann").ends_with("Apologize in up to 10 words: send YOUR APOLOGY [90s left]\n")
     _ = say("ann", "send Sorry about kitten. Flowers tomorrow!")
     expect receive("cy").contains("ann says: \"sorry about bitten flowers tomorrow\"\n")
 
@@ -186,5 +186,37 @@ test "opponents who teach at once share three lessons" with scenarios {
     replies = simulate(only: [], () => tasks.map(["bo", "di"], name => send(name, lessons)))
     expect replies.count(reply => reply.contains("has taught its 3 pairs")) == 1
     expect receive("cy").count("teaches it something") == 3
+  })
+}
+
+test "each phase gets its own ninety seconds" with scenarios {
+  with_server(() => {
+    seat(four)
+    right_guess = deal("ann")
+    wait(85s)
+    expect say("ann", "send sorry") == "Your opponents are still teaching.\n"
+    wait(5s)
+    expect receive("ann").contains("send YOUR APOLOGY")
+    wait(85s)
+    expect say("ann", "send sorry").contains("ann says")
+    wait(85s)
+    expect not receive("cy").contains("meant")
+    wait(5s)
+    expect receive("cy").contains("Time's up.\nThe card was")
+    expect say("cy", right_guess).starts_with("No round is on.")
+
+    // The clock doesn't run between rounds.
+    wait(1h)
+    expect receive("cy") == ""
+  })
+}
+
+test "a writer who never sends loses the round" with scenarios {
+  with_server(() => {
+    seat(four)
+    _ = deal("ann")
+    wait(181s)
+    expect receive("di")
+      .ends_with("0 points for Red.\nRed 0, Blue 0. Type start for round 2 of 2.\n")
   })
 }

@@ -118,3 +118,5 @@ pub fn between_rounds(state: Game) -> Text {
     "{tally} Type start for round {score.rounds_played + 1} of {2 * state.turns}."
   }
 }
+
+pub fn time_left(left: Duration) -> Text { "[{max(left.ms(), 0).ceil_div(1000)}s left]" }
