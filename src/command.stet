@@ -13,6 +13,10 @@ pub type Command =
   | look
   | who
   | lookup(Word)
+  | habits
+  | rules
+  | help
+  | quit
 
 // A line that isn't a command, and what to tell whoever typed it.
 pub data BadCommand { advice: Text }
@@ -45,7 +49,11 @@ pub fn parse(line: Str) -> Command {
       [word] = parse_words(rest) else fail BadCommand { advice: "Give one word: lookup kitten" }
       :lookup(word)
     }
-    else => fail BadCommand { advice: "That isn't a command." }
+    "habits" => :habits
+    "rules" => :rules
+    "help" => :help
+    "quit" => :quit
+    else => fail BadCommand { advice: "That isn't a command. Type help to see them." }
   }
 }
 

@@ -6,6 +6,7 @@ import tasks
 import ./command { Command }
 import ./explanation
 import ./game { Game, Turns }
+import ./help
 import ./narration
 import ./players { Name, Player, PlayerId }
 import ./round { Reveal }
@@ -65,7 +66,7 @@ pub fn Hall.join(edit self, edit tx: Tx, name: Name) -> PlayerId {
   player = @game.join(name)
   @outboxes.put(player.id, Outbox {})
   @tell_everyone(edit tx, "{name} joins {player.team.title}.")
-  @tell(edit tx, player.id, @situation(player.id))
+  @tell(edit tx, player.id, "{narration.first_steps}\n{@situation(player.id)}")
   player.id
 }
 
@@ -116,6 +117,13 @@ fn Hall.obey(edit self, edit tx: Tx, list: WordList, player: Player, command: Co
     :look => @tell(edit tx, player.id, @situation(player.id))
     :who => @tell(edit tx, player.id, narration.teams(@game.roster))
     :lookup(word) => @tell(edit tx, player.id, narration.lookup(word, list.has(word)))
+    :habits => @tell(edit tx, player.id, help.habits(@game.memory))
+    :rules => @tell(edit tx, player.id, help.rules())
+    :help => @tell(edit tx, player.id, help.commands())
+    :quit => {
+      @tell(edit tx, player.id, "Goodbye.")
+      @outboxes.at_to_edit(player.id).is_last = true
+    }
   }
 }
 

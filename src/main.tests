@@ -153,7 +153,7 @@ test "before the guess, nobody else is sent the original or the card" with scena
     close("ann")
     expect not say("impostor", "ann").contains("secret")
     for name in ["bo", "cy", "di", "impostor"] {
-      seen = send(name, "look\nwho\nswitch\nstart\nsend sorry\nguess a b c d\n")
+      seen = send(name, "look\nwho\nhabits\nswitch\nstart\nsend sorry\nguess a b c d\n")
       expect seen.contains("ann says: \"sorry kitten\"")
       expect not seen.contains("kittenish")
         and not seen.contains("secret")
@@ -218,5 +218,34 @@ test "a writer who never sends loses the round" with scenarios {
     wait(181s)
     expect receive("di")
       .ends_with("0 points for Red.\nRed 0, Blue 0. Type start for round 2 of 2.\n")
+  })
+}
+
+test "the rules publish the mix, and the habits show what earlier rounds left" with scenarios {
+  with_server(() => {
+    seat(four)
+    rules = say("cy", "rules").words().list().join(" ")
+    expect rules.contains("cost = keys - habit keys: 2 for each")
+      and rules.contains("and 4 for each")
+    expect rules.contains("taught 11 5 overheard 3 1")
+
+    right_guess = deal("ann")
+    _ = send("bo", "teach about flowers\npass\n")
+    _ = say("ann", "send sorry kitten")
+    expect say("cy", "habits").ends_with("The autocorrect has no habits from earlier rounds.\n")
+    _ = say("cy", right_guess)
+    expect say("cy", "habits").lines()[1..3]
+      == ["  bo taught \"about flowers\"", "  it overheard \"sorry kitten\""]
+  })
+}
+
+test "every command in the help exists, and the last one hangs up" with scenarios {
+  with_server(() => {
+    seat(["ann", "bo"])
+    verbs = say("ann", "help").trim().lines().map(line => "{line.cut(' ').0}\n")
+    reply = write_bytes("ann", verbs.join(""), 1s)
+    expect not reply.bytes().contains("isn't a command")
+    expect reply.bytes().ends_with("Goodbye.\n") and reply.is_closed()
+    expect receive("bo").ends_with("ann has left.\n")
   })
 }

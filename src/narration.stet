@@ -6,6 +6,7 @@ import ./players { JoinRefusal, Name, Player, PlayerId, Roster, Team, max_name_s
 import ./round { View, max_apology_size, max_lessons }
 
 pub const greeting = "Welcome to What I Meant to Say. What's your name?"
+pub const first_steps = "Type rules to learn the game, or help for the commands."
 pub const bad_name = "A name is 1 to {max_name_size} letters, from a to z. What's your name?"
 
 pub table join_refusal(refusal: JoinRefusal) -> Str {

@@ -1,0 +1,51 @@
+// The help, and the rules as they're published to players.
+import ./keyboard { far_cost, near_cost }
+import ./memory { Memory, memory_size, pull }
+import ./round { max_apology_size, max_lessons }
+
+pub fn commands() -> Text {
+  """
+    start             deal the next round
+    teach WORD WORD   teach the autocorrect that the second word follows the first
+    pass              let the writer begin, without waiting for more lessons
+    send APOLOGY      send your apology
+    guess A B C D     fill in the four blanks
+    look              see the round again
+    habits            see what the autocorrect remembers from earlier rounds
+    lookup WORD       see whether it knows a word
+    who               see the teams
+    switch            change teams, between rounds
+    rules             see how to play, and how words are corrected
+    quit              leave
+    """
+}
+
+pub fn rules() -> Text {
+  taught: memory.Source = :taught("someone")
+  """
+    The teams take turns. One player is dealt a secret offense and remedy, and has
+    {max_apology_size} words to get them across to a partner. But first, the other team
+    teaches the autocorrect up to {max_lessons} pairs of words, in secret. The partner scores
+    a point for guessing the offense, and a point for the remedy.
+
+    One word in three gets a slip to a neighboring key. Then, from left to right,
+    each word is replaced by the one in the word list that costs the least:
+      cost = keys - habit
+      keys:  {near_cost} for each letter changed to a key that it touches, and {far_cost} for each
+             other letter changed, added or dropped, by the cheapest route
+      habit: the strongest pull of any remembered pair that ends in that word
+                          just after the pair's first word   anywhere else
+               taught     {"{pull(taught, true)}".pad_end(35)}{pull(taught, false)}
+               overheard  {"{pull(:overheard, true)}".pad_end(35)}{pull(:overheard, false)}
+    A tie goes to the earlier word in the list.
+
+    It remembers the last {memory_size} pairs, from both teams' lessons and from the corrected
+    messages that it has overheard. So what you teach will be waiting for you, too.
+    """
+}
+
+pub fn habits(learned: Memory) -> Text {
+  if learned.pairs.is_empty() { return "The autocorrect has no habits from earlier rounds." }
+  stories = learned.pairs.map(pair => "  {pair.story()}")
+  "From earlier rounds, oldest first:\n{stories.join("\n")}"
+}
