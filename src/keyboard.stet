@@ -105,6 +105,16 @@ pub fn key_distance(typed: Word, word: Word) -> Int {
   row[to.size]
 }
 
+// For each letter, a bit for each of its neighbors. Searching `neighbors` in the inner loop would
+// be several times slower.
+const neighbor_bits: List<Int> = List.filled_by(26, letter => {
+  neighbors(u8('a' + letter)).bytes.sum(key => 1 << Int(key - 'a'))
+})
+
 fn change_cost(from: u8, to: u8) -> Int {
-  if from == to { 0 } else if are_neighbors(from, to) { near_cost } else { far_cost }
+  require from is 'a'..='z', to is 'a'..='z'
+  claim result == if from == to { 0 } else if are_neighbors(from, to) { 2 } else { 4 }
+
+  is_near = ((neighbor_bits[from - 'a'] >> Int(to - 'a')) & 1) == 1
+  if from == to { 0 } else if is_near { near_cost } else { far_cost }
 }

@@ -12,7 +12,8 @@ import ./hall { Shared, TimeLimit }
 import ./talk
 import ./word_list { WordList }
 
-const max_list_size = 8 << 20
+// Room for some 400,000 English words. Each typed word is compared with them all.
+const max_list_size = 4 << 20
 
 // Hosts a game of What I Meant to Say.
 data Options is cli.Cli {

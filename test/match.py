@@ -1,0 +1,136 @@
+#!/usr/bin/env python3
+"""Plays the built server over real sockets, and checks each correction that it reveals against a
+plain model of the rules in README.md. Then it times the longest message on the largest list."""
+import contextlib
+import functools
+import os
+import random
+import re
+import socket
+import string
+import subprocess
+import time
+
+PROGRAM, PORT = os.environ["PROGRAM"], int(os.environ["PORT"])
+ROWS = ["qwertyuiop", "asdfghjkl", "zxcvbnm"]
+KEYS = {key: (y, 2 * x + y) for y, row in enumerate(ROWS) for x, key in enumerate(row)}
+rng = random.Random(1)
+
+
+def touches(a, b):
+    return (abs(KEYS[a][0] - KEYS[b][0]), abs(KEYS[a][1] - KEYS[b][1])) in [(0, 2), (1, 1)]
+
+
+@functools.lru_cache(maxsize=None)
+def distance(a, b):
+    if not a or not b:
+        return 4 * len(a + b)
+    change = 0 if a[0] == b[0] else 2 if touches(a[0], b[0]) else 4
+    return min(distance(a[1:], b[1:]) + change, distance(a[1:], b) + 4, distance(a, b[1:]) + 4)
+
+
+def habit(pairs, previous, word):
+    pulls = [
+        (11 if first == previous else 5) if is_taught else (3 if first == previous else 1)
+        for first, second, is_taught in pairs[-40:]
+        if second == word
+    ]
+    return max(pulls, default=0)
+
+
+class Player:
+    def __init__(self, name):
+        self.socket = socket.create_connection(("127.0.0.1", PORT), timeout=60)
+        self.input = self.socket.makefile()
+        self.say(name, "Type start")
+
+    def read_until(self, marker):
+        text = ""
+        while marker not in text:
+            line = self.input.readline()
+            assert line, f"the server hung up after: {text}"
+            text += line
+        return text
+
+    def say(self, line, marker):
+        self.socket.sendall(f"{line}\r\n".encode())
+        return self.read_until(marker)
+
+
+@contextlib.contextmanager
+def table(words):
+    with open("words.txt", "w") as file:
+        file.write("\n".join(words))
+    command = [PROGRAM, "--listen", f"127.0.0.1:{PORT}", "--words", "words.txt", "--turns", "6"]
+    server = subprocess.Popen(command, stdout=subprocess.PIPE)
+    try:
+        assert server.stdout.readline().startswith(b"listening")
+        players = [Player(name) for name in ["ann", "bo", "cy", "di"]]
+        yield players
+        for player in players:
+            player.say("quit", "Goodbye.")
+    finally:
+        server.terminate()
+        assert server.wait(10) == 0
+
+
+def play_round(players, number, early, meant, late):
+    """Returns what the guesser was told before the guess, and what everyone was told after it."""
+    writer, opponent, guesser = (players[(number + seat) % 4] for seat in range(3))
+    dealt = writer.say("start", "is teaching the autocorrect")
+    card = re.search(r"secret: I (\w+) your (\w+)\. I will (\w+) you a (\w+)", dealt).groups()
+    for first, second in early:
+        opponent.say(f"teach {first} {second}", f'teaches "{first} {second}"')
+    opponent.say("pass", "is typing")
+    writer.say("send " + " ".join(meant), " says: ")
+    for first, second in late:
+        opponent.say(f"teach {first} {second}", "too late")
+    before = guesser.say("who", "Blue: ")
+    guesser.say("guess " + " ".join(card), " guesses: ")
+    endings = {player.read_until(" Type start for").split("The card was")[1] for player in players}
+    assert len(endings) == 1, endings
+    return before, endings.pop()
+
+
+def check_a_match():
+    # Short words on a few keys make for many ties and close calls.
+    def make_up():
+        return "".join(rng.choices("asdwex", k=rng.randint(1, 4)))
+
+    words, pairs = list(dict.fromkeys(make_up() for _ in range(60))), []
+    with table(words) as players:
+        for number in range(12):
+            early, late = ([rng.sample(words[:12], 2) for _ in range(n)] for n in (2, 1))
+            meant = [rng.choice([make_up(), rng.choice(words)]) for _ in range(rng.randint(1, 10))]
+            before, ending = play_round(players, number, early, meant, late)
+            shown, typed, sent = (
+                re.search(f"  {label}: (.*)", ending)[1].split()
+                for label in ["meant", "slipped", "corrected"]
+            )
+            assert shown == meant and f'says: "{" ".join(sent)}"' in before
+            assert sum(distance(a, b) for a, b in zip(meant, typed)) == 2 * -(-len(meant) // 3)
+
+            pairs += [(first, second, True) for first, second in early]
+            for own, slipped, chosen, previous in zip(meant, typed, sent, [None] + sent):
+                best = min(words, key=lambda w: distance(slipped, w) - habit(pairs, previous, w))
+                assert chosen == best, (best, ending)
+                keys, pull = distance(slipped, best), habit(pairs, previous, best)
+                if not own == slipped == chosen:
+                    assert f" {best} costs {keys - pull}: keys {keys} - habit {pull}" in ending
+            pairs += [(first, second, True) for first, second in late]
+            pairs += [(first, second, False) for first, second in zip(sent, sent[1:])]
+        assert "Red 12, Blue 12. It's a draw." in ending
+
+
+def time_the_largest_list():
+    def make_up():
+        return "".join(rng.choices(string.ascii_lowercase, k=24))
+
+    with table([make_up() for _ in range((4 << 20) // 25)]) as players:
+        began = time.monotonic()
+        play_round(players, 0, [], [make_up() for _ in range(10)], [])
+        print(f"the slowest kind of message took {time.monotonic() - began:.1f} s")
+
+
+check_a_match()
+time_the_largest_list()
