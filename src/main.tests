@@ -1,6 +1,6 @@
 // These tests run the real main on a simulated network and clock.
 import tasks
-import server/scenarios { checkpoint, close, send_sigterm, wait, write_bytes }
+import server/scenarios { checkpoint, close, send_sigterm, wait, write_bytes, write_bytes_until }
 
 // These words are long and far apart, so every slip is repaired, and a lesson's effect is certain.
 const host_words = "sorry\nabout\nkitten\nbitten\nflowers\ntomorrow\n"
@@ -247,5 +247,33 @@ test "every command in the help exists, and the last one hangs up" with scenario
     expect not reply.bytes().contains("isn't a command")
     expect reply.bytes().ends_with("Goodbye.\n") and reply.is_closed()
     expect receive("bo").ends_with("ann has left.\n")
+  })
+}
+
+test "a flood of commands is slowed down, and none is lost" with scenarios {
+  with_server(() => {
+    seat(["ann", "bo"])
+    began = checkpoint()
+    flood = "switch\n".repeat(200)
+    reply = write_bytes_until(
+      "ann",
+      flood,
+      1m,
+      so_far => so_far.bytes().utf8_lossy().count("moves") == 200,
+    )
+    expect reply.bytes().utf8_lossy().count("moves") == 200
+    expect checkpoint().at - began.at >= 17_000
+    expect receive("bo").count("ann moves") == 200
+  })
+}
+
+test "a player who stops reading loses their seat, and doesn't hold up the rest" with scenarios {
+  with_server(() => {
+    seat(["ann", "bo"])
+    _ = write_bytes("ann", "rules\n".repeat(200), 0s)
+    wait(20s)
+    expect say("bo", "who") == "Red: ann\nBlue: bo\n"
+    wait(3m)
+    expect receive("bo") == "ann has left.\n"
   })
 }

@@ -1,5 +1,6 @@
 // Handles one connection: it seats the player, passes on their commands and sends their output.
 import net
+import rate_limit { Bucket, BucketLimit }
 import shared_state
 import tasks
 import server/listener
@@ -10,6 +11,9 @@ import ./players { Name, PlayerId }
 import ./word_list { WordList }
 
 const max_line_size = 512
+
+// Faster than anyone types. Without it, one client could fill the others' outboxes with notices.
+const pace = BucketLimit { n: 10, per: 1s, burst: 30 }
 
 pub const options: listener.Options = listener.Options {
   shutdown_timeout: 4s,
@@ -28,6 +32,7 @@ fn leave(id: PlayerId) {
 pub fn handle_connection(edit connection: listener.Connection, list: WordList) {
   seat = take_seat(edit connection) else return
   connection.idle_timeout = forever  // Players mostly listen. TCP keepalive drops a dead one.
+  var allowance = Bucket.full(pace, Clock.monotonic())
   loop {
     outbox = shared_state.change(Shared, (state, _) => state.take_outbox(seat.id))
     connection.send(outbox.text)
@@ -35,6 +40,7 @@ pub fn handle_connection(edit connection: listener.Connection, list: WordList) {
 
     connection.mark_idle()
     line = next_line(edit connection, seat.id) else continue
+    keep_pace(edit connection, edit allowance)
     if line.is_blank() { continue }
     parsed = command.parse(line) catch bad {
       connection.send("{bad.advice}\n")
@@ -42,6 +48,13 @@ pub fn handle_connection(edit connection: listener.Connection, list: WordList) {
     }
 
     shared_state.change(Shared, (state, tx) => state.run(edit tx, list, seat.id, parsed))
+  }
+}
+
+fn keep_pace(edit connection: listener.Connection, edit allowance: Bucket) {
+  while allowance.try_take(pace, Clock.monotonic()) is :wait(delay) {
+    connection.flush()
+    if tasks.sleep(delay) is not :woke { fail listener.EndReason.draining }
   }
 }
 
