@@ -43,6 +43,9 @@ pub fn Game.leave(edit self, id: PlayerId) -> Reveal? {
   @roster.leave(id)
   outcome = @current?.lose_player(id)
   if outcome is some(ended) { @settle(ended) }
+
+  // Whoever comes next shouldn't inherit a half-played match.
+  if @roster.ids().is_empty() { self = Game { turns: @turns, roster: @roster } }
   outcome
 }
 

@@ -84,3 +84,14 @@ test "a guesser who leaves gives up the round, and an opponent who leaves doesn'
   expect game.leave(cy)?.ending == :walked_out
   expect game.view(ann) is none and game.score == Score { rounds_played: 1 }
 }
+
+test "an empty table forgets its match and its habits" {
+  var game = game_of_four()
+  _ = game.deal()
+  game.teach(sturdy_list(), bo, "sorry", "bitten")
+  for id in [ann, bo, cy] { _ = game.leave(id) }
+  expect game.score.rounds_played == 1 and game.memory.pairs.size == 1
+  _ = game.leave(di)
+  expect game.score == Score {} and game.memory.pairs.is_empty()
+  expect game.join("eve").id == PlayerId(4)
+}
