@@ -277,3 +277,15 @@ test "a player who stops reading loses their seat, and doesn't hold up the rest"
     expect receive("bo") == "ann has left.\n"
   })
 }
+
+test "the server doesn't start without a usable word list or settings" with scenarios {
+  scenarios.run(main, autostart: false, files: [("numbers.txt", "1 2 3")], () => {
+    listen = "--listen 127.0.0.1:8090"
+    empty = scenarios.run_command("{listen} --words numbers.txt")
+    expect empty.exit_code == 2 and empty.stderr.contains("the word list has no words")
+    missing = scenarios.run_command("{listen} --words missing.txt")
+    expect missing.exit_code == 1 and missing.stderr.contains("missing.txt")
+    expect scenarios.run_command("{listen} --turns 0").exit_code == 2
+    expect scenarios.run_command("{listen} --clock 0s").exit_code == 2
+  })
+}

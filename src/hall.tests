@@ -1,0 +1,75 @@
+import ./deck { Card }
+import ./helpers { sturdy_list, words_of }
+
+type Seat = Int where 0 <= it < 5
+type Move = start | teach | pass | send | guess | switch | look | habits | rejoin | time_out
+
+// A word that's in no list and no prompt, so it can only appear as the original.
+const original = "kittenish"
+
+fn name_at(seat: Seat) -> Name {
+  Name.of("player{Char(u8('a' + seat))}") else panic("not a name")
+}
+
+fn command_for(move: Move, view: round.View?) -> Command? {
+  match move {
+    :start => :start
+    :teach => :teach("sorry", "bitten")
+    :pass => :pass
+    :send => :send(words_of("sorry {original}"))
+    :guess => {
+      board = (try view).board
+      :guess(Card {
+        deed: board.deeds[0],
+        thing: board.things[0],
+        fix: board.fixes[0],
+        gift: board.gifts[0],
+      })
+    }
+    :switch => :switch
+    :look => :look
+    :habits => :habits
+    :rejoin | :time_out => none
+  }
+}
+
+// `opening` moves the first round along, since random moves seldom get as far as a sent message.
+test "whatever players do, a live round keeps its secrets and its message" (
+  opening: Seat,
+  moves: List<(Seat, Move)>,
+) {
+  var tx = Tx.for_test(), hall = Hall { game: Game.new(2), rng: random.new(1), time_limit: 90s }
+  var ids = List<PlayerId>()
+  for seat in 0..5 { ids.push(hall.join(edit tx, name_at(seat))) }
+
+  first_moves: List<(Seat, Move)> = [(0, :start), (1, :teach), (1, :pass), (0, :send)]
+  for (seat, move) in first_moves[..opening] + moves {
+    before = hall.game.view(ids[seat])
+    if command_for(move, before) is some(command) {
+      hall.run(edit tx, sturdy_list(), ids[seat], command)
+    } else if move is :rejoin {
+      hall.leave(edit tx, ids[seat])
+      ids[seat] = hall.join(edit tx, name_at(seat))
+    } else if move is :time_out {
+      _ = tasks.sleep(90s)
+      hall.check_deadline(edit tx)
+    }
+
+    after = hall.game.view(ids[seat])
+    expect (hall.deadline is none) == (after is none)
+    if before is some(was) and was.phase is :guessing and after is some(now) {
+      expect now.phase == :guessing and now.delivered == was.delivered
+    }
+
+    for id in ids {
+      told = hall.take_outbox(id).text
+      if after is some(now) {
+        expect not told.contains(original) and not told.contains("The card was")
+        expect id == now.writer.id or not told.contains("Your secret")
+      } else if before?.phase == :guessing {
+        // Everyone sees the original, apart from someone who has only just arrived.
+        expect told.contains(original) == not (move is :rejoin and id == ids[seat])
+      }
+    }
+  }
+}
