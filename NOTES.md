@@ -17,3 +17,21 @@
 5. Only my opponents can teach against me, and only a few pairs for each message.
 6. After the guess, we all see the true reason for each word that was replaced.
 7. Only my partner can guess, and only once, and we score for just what they got right.
+
+## Other rules
+- A newcomer joins the smaller team, or Red if they're level, and may join during a round.
+- A name is 1 to 16 letters, and no two at the table differ only by case. One must come within 60 s.
+- A player is a connection. Whoever reconnects is a new player, even under the same name.
+- Red writes first. A team's players write in the order that they joined, each to the next.
+- Any player can deal the next round, and any opponent can use the team's lessons or pass for it.
+- Both words of a lesson must be in the word list. The writer's team sees only that one was taught.
+- A lesson counts if it reaches the server before the message does, even after a pass.
+- Both words of the offense must be right for its point, and the same goes for the remedy.
+- A guess that isn't on the board is refused, and doesn't use up the turn.
+- A round ends for no points if its writer runs out of time, or leaves before sending.
+- A match can be a draw. The memory carries into the next match, until the table is empty.
+- Case and punctuation are dropped from words, so "I'll" is "ill". A command that has a digit, an
+  accented letter or a word of over 24 letters is refused. Such entries in a word list are skipped.
+- The host's list is used as it is. The server logs how many of the cards' words are missing from it.
+- A line of over 512 bytes is refused. After a burst of 30, a player's lines are read at 10 a second.
+- A player who stops reading is disconnected, once 64 KB behind or after a write has waited 60 s.

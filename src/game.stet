@@ -50,7 +50,7 @@ pub fn Game.leave(edit self, id: PlayerId) -> Reveal? {
 }
 
 pub fn Game.switch_team(edit self, id: PlayerId) {
-  // Nobody can cross over to read the lessons, or to use them up.
+  // A player can't switch sides mid-round, to read the lessons or to use them up.
   claim if old @current is not none { fails and identical(self, old self) }
 
   if @current is not none { fail Refusal.round_in_progress }

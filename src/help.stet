@@ -26,7 +26,8 @@ pub fn rules() -> Text {
     The teams take turns. One player is dealt a secret offense and remedy, and has
     {max_apology_size} words to get them across to a partner. But first, the other team
     teaches the autocorrect up to {max_lessons} pairs of words, in secret. The partner scores
-    a point for guessing the offense, and a point for the remedy.
+    a point for guessing the offense, and a point for the remedy. Your opponents can
+    see the choices too, so a hint is often safer than the word on your card.
 
     One word in three gets a slip to a neighboring key. Then, from left to right,
     each word is replaced by the one in the word list that costs the least:
