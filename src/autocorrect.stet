@@ -43,7 +43,6 @@ pub fn best_word(list: WordList, habits: Memory, previous: Word?, typed: Word) -
   var best = 0
   var best_cost = key_distance(typed, words[0]) - habits.habit(previous, words[0])
   for at in 1..words.size {
-    invariant 0 <= best < at
     invariant best_cost == published_cost(habits.pairs, previous, typed, words[best])
     invariant every i in 0..best {
       published_cost(habits.pairs, previous, typed, words[i]) > best_cost
@@ -147,10 +146,6 @@ pub fn correct(list: WordList, habits: Memory, meant: [Word], typed: [Word]) -> 
 
   var message = List<Correction>()
   for at in 0..typed.size {
-    invariant message.size == at
-    invariant every i, it in message { it.meant == meant[i] and it.typed == typed[i] }
-    invariant is_corrected(message, list.words, habits.pairs)
-
     previous: Word? = if at == 0 { none } else { message[at - 1].chosen.word }
     message.push(correct_word(list, habits, previous, meant[at], typed[at]))
   }

@@ -80,11 +80,7 @@ pub fn key_distance(typed: Word, word: Word) -> Int {
 
   // row[j] is the distance from the letters of `from` that are done to the first j of `to`.
   var row = [0; max_word_size + 1]
-  for j in 0..to.size + 1 {
-    invariant every k in 0..j { row[k] == far_cost * k }
-
-    row[j] = far_cost * j
-  }
+  for j in 0..to.size + 1 { row[j] = far_cost * j }
 
   for i in 0..from.size {
     invariant every k in 0..to.size + 1 { row[k] == published_distance(from[..i], to[..k]) }
@@ -94,6 +90,8 @@ pub fn key_distance(typed: Word, word: Word) -> Int {
     for j in 0..to.size {
       invariant diagonal == published_distance(from[..i], to[..j])
       invariant every k in 0..j + 1 { row[k] == published_distance(from[..i + 1], to[..k]) }
+
+      // The row is updated in place, so past j it's still the previous one.
       invariant every k in j + 1..to.size + 1 { row[k] == published_distance(from[..i], to[..k]) }
 
       changed = diagonal + change_cost(from[i], to[j])

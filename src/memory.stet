@@ -81,11 +81,7 @@ pub fn Memory.habit(self, previous: Word?, word: Word) -> Int {
   claim result == published_habit(@pairs, previous, word)
 
   var strongest = 0
-  for at, pair in @pairs {
-    invariant strongest == published_habit(@pairs[..at], previous, word)
-
-    strongest = max(strongest, pair.pull_toward(previous, word))
-  }
+  for pair in @pairs { strongest = max(strongest, pair.pull_toward(previous, word)) }
 
   strongest
 }

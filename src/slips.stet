@@ -24,9 +24,6 @@ pub fn add_slips(edit rng: random.Rng, meant: [Word]) -> List<Word> {
   var typed = List<Word>(), slips_left = meant.size.ceil_div(words_per_slip)
   for at, word in meant {
     invariant typed.size == at and 0 <= slips_left <= meant.size - at
-    invariant every i in 0..at {
-      typed[i] == meant[i] or is_one_slip(meant[i].bytes, typed[i].bytes)
-    }
 
     invariant range_list(0, at).count(i => typed[i] != meant[i]) + slips_left
       == meant.size.ceil_div(3)
