@@ -40,6 +40,9 @@ pub type Round {
   claim @lessons.size <= 3
   claim @message.is_empty() == (@phase is not :guessing)
 
+  // The right answer is always one that may be guessed.
+  claim @board.offers(@card)
+
   // Nothing changes a message that's been sent, and nothing changes the card.
   claim every method {
     if old @phase is :guessing { @message == old @message }
@@ -176,11 +179,29 @@ pub data Reveal {
   ending: Ending,
 }
 
+// Whether this tells what really happened in `round`.
+pub spec fn Reveal.is_of(self, round: Round, ending: Ending) -> Bool {
+  @writer == round.writer
+    and @guesser == round.guesser
+    and @card == round.card
+    and @lessons == round.lessons
+    and @lessons_in_time == round.lessons_in_time
+    and @message == round.message
+    and @ending == ending
+}
+
+pub spec fn Round.accepts_guess(self, player: PlayerId, guess: Card) -> Bool {
+  player == @guesser.id
+    and @phase is :guessing
+    and @board.deeds.has(guess.deed)
+    and @board.things.has(guess.thing)
+    and @board.fixes.has(guess.fix)
+    and @board.gifts.has(guess.gift)
+}
+
 pub fn Round.guess(self, player: PlayerId, guess: Card) -> Reveal {
-  claim succeeds == (player == @guesser.id and @phase is :guessing and @board.offers(guess))
-  claim if succeeds {
-    result.ending == :guessed(guess) and result.card == @card and result.message == @message
-  }
+  claim succeeds == @accepts_guess(player, guess)
+  claim if succeeds { result.is_of(self, :guessed(guess)) }
 
   if player != @guesser.id { fail Refusal.not_the_guesser }
   if @phase is not :guessing { fail Refusal.not_sent_yet }
@@ -190,13 +211,30 @@ pub fn Round.guess(self, player: PlayerId, guess: Card) -> Reveal {
 
 // Ends a phase that has run out of time. That ends the round too, unless it was the teaching.
 pub fn Round.time_out(edit self) -> Reveal? {
+  claim (result is none) == (old @phase is :teaching)
+  claim match result {
+    some(outcome) => outcome.is_of(old self, :out_of_time) and self == old self
+    none => self == Round { ..old self, phase: :writing }
+  }
+
   if @phase is not :teaching { return @disclose(:out_of_time) }
   @end_teaching()
   none
 }
 
+// Whether this player still has a move to make that nobody else can.
+pub spec fn Round.needs(self, player: PlayerId) -> Bool {
+  match @phase {
+    :teaching | :writing => player == @writer.id or player == @guesser.id
+    :guessing => player == @guesser.id
+  }
+}
+
 // Ends the round if it can't go on without this player.
 pub fn Round.lose_player(self, player: PlayerId) -> Reveal? {
+  claim (result is not none) == @needs(player)
+  claim if result is some(outcome) { outcome.is_of(self, :walked_out) }
+
   is_needed = player == @guesser.id or (player == @writer.id and @phase is not :guessing)
   if is_needed { @disclose(:walked_out) } else { none }
 }
@@ -222,6 +260,13 @@ pub fn Reveal.got_remedy(self) -> Bool {
 }
 
 pub fn Reveal.points(self) -> Int {
+  // The offense is a point and the remedy is a point, and each needs both of its words.
+  claim if @ending is :guessed(guess) {
+    result
+      == (if (guess.deed, guess.thing) == (@card.deed, @card.thing) { 1 } else { 0 })
+        + (if (guess.fix, guess.gift) == (@card.fix, @card.gift) { 1 } else { 0 })
+  }
+
   // Only the card itself gets full marks, and there's nothing without a guess.
   claim (result == 2) == (@ending == :guessed(@card))
   claim if @ending is not :guessed(_) { result == 0 }
