@@ -25,6 +25,13 @@ pub type Game {
   current: Round? = none,
   rounds_dealt: Size = 0,  // This runs on from match to match, so that everyone gets to write.
 }
+  // For as long as a round lasts, a sent message stays as it is, and so do the memory and the
+  // score.
+  claim every method {
+    if old @current is some(was) and @current is some(now) {
+      now.continues(was) and @memory == old @memory and @score == old @score
+    }
+  }
 
 pub fn Game.new(turns: Turns) -> Game { Game { turns } }
 
@@ -71,20 +78,69 @@ pub fn Game.start(edit self, edit rng: random.Rng) {
   @rounds_dealt += 1
 }
 
+// Whether this is `was` after that player asked to teach a pair, which changes nothing if the round
+// doesn't accept it from them.
+pub spec fn Game.is_after_teach(
+  self,
+  was: Game,
+  list: WordList,
+  teacher: Player,
+  first: Word,
+  second: Word,
+) -> Bool {
+  if was.current is some(before) and before.accepts_lesson(list, teacher, first, second) {
+    @current is some(after)
+      and after.is_after_lesson(before, teacher, first, second)
+      and self == Game { ..was, current: @current }
+  } else {
+    self == was
+  }
+}
+
 pub fn Game.teach(edit self, list: WordList, id: PlayerId, first: Word, second: Word) {
-  claim @memory == old @memory
+  claim every player in old @roster.players {
+    if player.id == id { @is_after_teach(old self, list, player, first, second) }
+  }
+
+  claim fails == (self == old self)
 
   edit current = @current else fail Refusal.no_round
   current.teach(list, @roster.at(id), first, second)
 }
 
 pub fn Game.pass(edit self, id: PlayerId) {
+  claim every player in old @roster.players {
+    if player.id == id {
+      succeeds
+        == (old @current is some(was) and was.phase is :teaching and player.team != was.writer.team)
+    }
+  }
+
   edit current = @current else fail Refusal.no_round
   current.pass(@roster.at(id))
 }
 
+// Whether this is `was` after that player asked to send an apology, which is corrected by the
+// game's own memory. It changes nothing if the round doesn't accept it from them.
+pub spec fn Game.is_after_send(
+  self,
+  was: Game,
+  list: WordList,
+  sender: PlayerId,
+  apology: Apology,
+) -> Bool {
+  if was.current is some(before) and before.accepts_message(sender) {
+    @current is some(after)
+      and after.is_after_sending(before, list, was.memory, apology)
+      and self == Game { ..was, current: @current }
+  } else {
+    self == was
+  }
+}
+
 pub fn Game.send(edit self, edit rng: random.Rng, list: WordList, id: PlayerId, apology: Apology) {
-  claim @memory == old @memory
+  claim @is_after_send(old self, list, id, apology)
+  claim fails == (self == old self)
 
   edit current = @current else fail Refusal.no_round
   current.send(edit rng, list, @memory, id, apology)

@@ -23,7 +23,13 @@ pub data Player { id: PlayerId, name: Name, team: Team }
 
 pub type JoinRefusal = name_taken | table_full
 
-pub type Roster { players: List<Player> = [], next_id: Int = 0 }
+pub type Roster { pub readonly players: List<Player> = [], next_id: Int = 0 }
+  claim every player in @players { Int(player.id) < @next_id }
+
+  // No two players share an id.
+  claim every i in 0..@players.size {
+    every j in 0..i { @players[j].id != @players[i].id }
+  }
 
 pub fn Roster.new() -> Roster { Roster {} }
 
@@ -54,5 +60,7 @@ pub fn Roster.switch_team(edit self, id: PlayerId) {
 pub fn Roster.leave(edit self, id: PlayerId) { @players.retain(player => player.id != id) }
 
 pub fn Roster.at(self, id: PlayerId) -> Player {
+  claim result.id == id and @players.has(result)
+
   @players.first_where(player => player.id == id) else panic("a connected player has a seat")
 }

@@ -38,34 +38,62 @@ pub type Round {
   message: List<Correction> = [],
 }
   claim @lessons.size <= 3
+  claim @lessons_in_time <= @lessons.size
   claim @message.is_empty() == (@phase is not :guessing)
+  claim every method { @continues(old self) }
 
   // The right answer is always one that may be guessed.
   claim @board.offers(@card)
 
-  // Nothing changes a message that's been sent, and nothing changes the card.
-  claim every method {
-    if old @phase is :guessing { @message == old @message }
-  }
-  claim every method { @card == old @card }
+// Whether this is still the round that `was`. Nothing changes its players or its card, or takes
+// back a lesson. Nothing changes a message that's been sent, or which lessons came before it.
+pub spec fn Round.continues(self, was: Round) -> Bool {
+  @writer == was.writer
+    and @guesser == was.guesser
+    and @board == was.board
+    and @card == was.card
+    and was.lessons.is_prefix_of(@lessons)
+    and if was.phase is :guessing {
+      @phase is :guessing and @message == was.message and @lessons_in_time == was.lessons_in_time
+    }
+}
 
 pub fn Round.deal(edit rng: random.Rng, writer: Player, guesser: Player) -> Round {
   board = deck.deal_board(edit rng)
   Round { writer, guesser, board, card: board.deal_card(edit rng) }
 }
 
+pub spec fn Round.accepts_lesson(
+  self,
+  list: WordList,
+  teacher: Player,
+  first: Word,
+  second: Word,
+) -> Bool {
+  teacher.team != @writer.team
+    and @lessons.size < 3
+    and list.words.has(first)
+    and list.words.has(second)
+}
+
+// Whether this is `was` with one more lesson. The third lets the writer begin.
+pub spec fn Round.is_after_lesson(
+  self,
+  was: Round,
+  teacher: Player,
+  first: Word,
+  second: Word,
+) -> Bool {
+  @continues(was)
+    and @lessons == was.lessons + [Pair { first, second, source: :taught(teacher.name) }]
+    and @phase == if was.phase is :teaching and @lessons.size == 3 { :writing } else { was.phase }
+}
+
 // The writer waits until the lessons are used up, or teaching is ended. Any that are left can still
 // be taught later in the round.
 pub fn Round.teach(edit self, list: WordList, teacher: Player, first: Word, second: Word) {
-  claim succeeds
-    == (teacher.team != @writer.team
-      and (old @lessons).size < 3
-      and list.words.has(first)
-      and list.words.has(second))
-  claim if succeeds {
-    @lessons == old @lessons + [Pair { first, second, source: :taught(teacher.name) }]
-  }
-
+  claim succeeds == (old self).accepts_lesson(list, teacher, first, second)
+  claim if succeeds { @is_after_lesson(old self, teacher, first, second) }
   claim if fails { self == old self }
 
   if teacher.team == @writer.team { fail Refusal.not_an_opponent }
@@ -92,6 +120,33 @@ pub fn Round.end_teaching(edit self) {
   if @phase is :teaching { @phase = :writing }
 }
 
+pub spec fn Round.accepts_message(self, sender: PlayerId) -> Bool {
+  sender == @writer.id and @phase is :writing
+}
+
+// Whether this is `was` with the apology sent: slipped, and then corrected by the memory `before`
+// the round and every lesson so far, all of which count as in time.
+pub spec fn Round.is_after_sending(
+  self,
+  was: Round,
+  list: WordList,
+  before: Memory,
+  apology: Apology,
+) -> Bool {
+  @continues(was)
+    and @phase is :guessing
+    and @lessons == was.lessons
+    and @lessons_in_time == was.lessons.size
+    and @message.size == apology.size
+    and (every at, word in @message { word.meant == apology[at] })
+    and (every word in @message {
+      word.typed == word.meant or slips.is_one_slip(word.meant.bytes, word.typed.bytes)
+    })
+    and range_list(0, apology.size).count(at => @message[at].typed != apology[at])
+      == apology.size.ceil_div(3)
+    and is_corrected(@message, list.words, memory.most_recent(before.pairs + was.lessons))
+}
+
 // Corrects the apology once and for all, by the memory `before` the round and the lessons so far.
 pub fn Round.send(
   edit self,
@@ -101,16 +156,9 @@ pub fn Round.send(
   sender: PlayerId,
   apology: Apology,
 ) {
-  claim succeeds == (sender == @writer.id and old @phase is :writing)
+  claim succeeds == (old self).accepts_message(sender)
+  claim if succeeds { @is_after_sending(old self, list, before, apology) }
   claim if fails { self == old self }
-  claim if succeeds {
-    @message.size == apology.size
-      and (every at, word in @message { word.meant == apology[at] })
-      and (every word in @message {
-        word.typed == word.meant or slips.is_one_slip(word.meant.bytes, word.typed.bytes)
-      })
-      and is_corrected(@message, list.words, memory.most_recent(before.pairs + @lessons))
-  }
 
   if sender != @writer.id { fail Refusal.not_the_writer }
   match @phase {
