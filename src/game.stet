@@ -4,7 +4,7 @@ import ./deck { Card }
 import ./keyboard { Word }
 import ./memory { Memory }
 import ./players { Name, Player, PlayerId, Roster, Team }
-import ./round { Apology, Phase, Reveal, Round, View }
+import ./round { Apology, Ending, Phase, Reveal, Round, View }
 import ./word_list { WordList }
 
 // How many messages each team sends in a match.
@@ -33,6 +33,32 @@ pub type Game {
     }
   }
 
+  // The memory changes only when a round ends, by what that round taught, or when everyone has
+  // left.
+  claim every method {
+    if not @roster.players.is_empty() {
+      @memory.pairs
+        == if old @current is some(ended) and @current is none {
+          memory.most_recent(old @memory.pairs + ended.pairs_to_learn())
+        } else {
+          old @memory.pairs
+        }
+    }
+  }
+
+// Whether this is `was` with its round closed for that reason: `outcome` tells the truth about it,
+// and only the writer's team has scored.
+pub spec fn Game.is_after_round(self, was: Game, outcome: Reveal, ending: Ending) -> Bool {
+  was.current is some(ended)
+    and outcome.is_of(ended, ending)
+    and @current is none
+    and @memory.pairs == memory.most_recent(was.memory.pairs + ended.pairs_to_learn())
+    and @score.red == was.score.red + (if ended.writer.team is :red { outcome.points() } else { 0 })
+    and @score.blue
+      == was.score.blue + (if ended.writer.team is :blue { outcome.points() } else { 0 })
+    and @score.rounds_played == was.score.rounds_played + 1
+}
+
 pub fn Game.new(turns: Turns) -> Game { Game { turns } }
 
 pub fn Game.is_over(self) -> Bool { @score.rounds_played >= 2 * @turns }
@@ -44,8 +70,18 @@ pub fn Game.view(self, id: PlayerId) -> View? { (try @current).view(@roster.at(i
 
 pub fn Game.join(edit self, name: Name) -> Player { @roster.join(name) }
 
+// Whether the round can't go on without this player.
+pub spec fn Game.needs(self, id: PlayerId) -> Bool { @current is some(round) and round.needs(id) }
+
 pub fn Game.leave(edit self, id: PlayerId) -> Reveal? {
-  claim if result is not none { @current is none }
+  claim (result is not none) == (old self).needs(id)
+  claim if @roster.players.is_empty() {
+    @current is none and @memory.pairs.is_empty() and @score == Score {}
+  } else if result is some(outcome) {
+    @is_after_round(old self, outcome, :walked_out)
+  } else {
+    self == Game { ..old self, roster: @roster }
+  }
 
   @roster.leave(id)
   outcome = @current?.lose_player(id)
@@ -146,9 +182,15 @@ pub fn Game.send(edit self, edit rng: random.Rng, list: WordList, id: PlayerId, 
   current.send(edit rng, list, @memory, id, apology)
 }
 
+pub spec fn Game.accepts_guess(self, id: PlayerId, guess: Card) -> Bool {
+  @current is some(round) and round.accepts_guess(id, guess)
+}
+
 pub fn Game.guess(edit self, id: PlayerId, guess: Card) -> Reveal {
-  // Once the original is out, there's nothing left to guess at.
-  claim if succeeds { @current is none }
+  claim succeeds == (old self).accepts_guess(id, guess)
+
+  // Once the original is out, the round is closed, so there's no second guess.
+  claim if succeeds { @is_after_round(old self, result, :guessed(guess)) }
   claim if fails { identical(self, old self) }
 
   outcome = (@current else fail Refusal.no_round).guess(id, guess)
@@ -158,7 +200,9 @@ pub fn Game.guess(edit self, id: PlayerId, guess: Card) -> Reveal {
 
 // Ends the current phase, whose time has run out.
 pub fn Game.time_out(edit self) -> Reveal? {
-  claim if result is not none { @current is none }
+  claim (result is not none) == ((old self).phase() is some(:writing | :guessing))
+  claim if result is some(outcome) { @is_after_round(old self, outcome, :out_of_time) }
+  claim if (old self).phase() == :teaching { @phase() == :writing }
 
   edit current = @current else return none
   outcome = try current.time_out()
@@ -167,10 +211,8 @@ pub fn Game.time_out(edit self) -> Reveal? {
 }
 
 fn Game.settle(edit self, outcome: Reveal) {
-  claim @score.red
-    == old @score.red + if outcome.writer.team is :red { outcome.points() } else { 0 }
-  claim @score.blue
-    == old @score.blue + if outcome.writer.team is :blue { outcome.points() } else { 0 }
+  proved require @current is some(ended) and outcome.is_of(ended, outcome.ending)
+  claim @is_after_round(old self, outcome, outcome.ending)
 
   @current = none
   @memory.learn(outcome.lessons)

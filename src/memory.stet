@@ -43,8 +43,16 @@ pub fn Memory.learn(edit self, pairs: [Pair]) {
   @pairs = copy all.last_items(memory_size)
 }
 
+// Each two words in a row, from left to right.
+pub spec fn overheard_in(message: [Word]) -> [Pair] {
+  range_list(1, message.size)
+    .map(at => Pair { first: message[at - 1], second: message[at], source: :overheard })
+}
+
 // The pairs that the autocorrect overhears in a message.
 pub fn pairs_in(message: [Word]) -> List<Pair> {
+  claim result == overheard_in(message)
+
   var pairs = List<Pair>()
   for at in 1..message.size {
     pairs.push(Pair { first: message[at - 1], second: message[at], source: :overheard })

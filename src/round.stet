@@ -227,6 +227,12 @@ pub data Reveal {
   ending: Ending,
 }
 
+// What a round leaves in the memory: all of its lessons, even late ones, and then the message as it
+// was corrected. The original is never learned.
+pub spec fn Round.pairs_to_learn(self) -> [Pair] {
+  @lessons + memory.overheard_in(@message.map(word => word.chosen.word))
+}
+
 // Whether this tells what really happened in `round`.
 pub spec fn Reveal.is_of(self, round: Round, ending: Ending) -> Bool {
   @writer == round.writer
