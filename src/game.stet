@@ -25,6 +25,14 @@ pub type Game {
   current: Round? = none,
   rounds_dealt: Size = 0,  // This runs on from match to match, so that everyone gets to write.
 }
+  // A round's guesser is at the table, and neither they nor its writer has changed sides.
+  claim if @current is some(round) {
+    @roster.players.has(round.guesser) and every player in @roster.players {
+      if player.id == round.writer.id { player == round.writer }
+    }
+  }
+  claim if @current is some(round) { @roster.has_seated(round.writer.id) }
+
   // For as long as a round lasts, a sent message stays as it is, and so do the memory and the
   // score.
   claim every method {
@@ -83,9 +91,9 @@ pub fn Game.leave(edit self, id: PlayerId) -> Reveal? {
     self == Game { ..old self, roster: @roster }
   }
 
-  @roster.leave(id)
   outcome = @current?.lose_player(id)
   if outcome is some(ended) { @settle(ended) }
+  @roster.leave(id)
 
   // Whoever comes next shouldn't inherit a half-played match.
   if @roster.ids().is_empty() { self = Game { turns: @turns, roster: @roster } }
@@ -102,6 +110,11 @@ pub fn Game.switch_team(edit self, id: PlayerId) {
 
 // Deals the next round, which begins a new match if the last one is over.
 pub fn Game.start(edit self, edit rng: random.Rng) {
+  claim succeeds
+    == (old @current is none
+      and @roster.players.count(player => player.team == :red) >= 2
+      and @roster.players.count(player => player.team == :blue) >= 2)
+  claim if succeeds { @phase() == :teaching }
   claim if old @current is not none { fails and identical(self, old self) }
 
   if @current is not none { fail Refusal.round_in_progress }

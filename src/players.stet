@@ -25,17 +25,26 @@ pub type JoinRefusal = name_taken | table_full
 
 pub type Roster { pub readonly players: List<Player> = [], next_id: Int = 0 }
   claim every player in @players { Int(player.id) < @next_id }
+  claim are_distinct(@players)
 
-  // No two players share an id.
-  claim every i in 0..@players.size {
-    every j in 0..i { @players[j].id != @players[i].id }
+// Whether no two of these players share an id.
+pub spec fn are_distinct(players: [Player]) -> Bool {
+  every i in 0..players.size {
+    every j in 0..i { players[j].id != players[i].id }
   }
+}
+
+// Whether this id has been given out, so that no newcomer can get it.
+pub spec fn Roster.has_seated(self, id: PlayerId) -> Bool { Int(id) < @next_id }
 
 pub fn Roster.new() -> Roster { Roster {} }
 
 pub fn Roster.ids(self) -> List<PlayerId> { @players.map(player => player.id) }
 
 pub fn Roster.members(self, team: Team) -> List<Player> {
+  claim every player in result { player.team == team and @players.has(player) }
+  claim are_distinct(result)
+
   @players.filter(player => player.team == team)
 }
 

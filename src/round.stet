@@ -37,6 +37,8 @@ pub type Round {
   lessons_in_time: Size = 0,  // how many of them came before the message
   message: List<Correction> = [],
 }
+  // The guesser is the writer's partner, and never the writer.
+  claim @guesser.team == @writer.team and @guesser.id != @writer.id
   claim @lessons.size <= 3
   claim @lessons_in_time <= @lessons.size
   claim @message.is_empty() == (@phase is not :guessing)
@@ -59,6 +61,8 @@ pub spec fn Round.continues(self, was: Round) -> Bool {
 }
 
 pub fn Round.deal(edit rng: random.Rng, writer: Player, guesser: Player) -> Round {
+  proved require guesser.team == writer.team and guesser.id != writer.id
+
   board = deck.deal_board(edit rng)
   Round { writer, guesser, board, card: board.deal_card(edit rng) }
 }
