@@ -4,7 +4,7 @@ import ./keyboard { Word, far_cost, key_distance, published_distance }
 import ./memory { Memory, Pair, published_habit }
 import ./word_list { WordList }
 
-spec fn published_cost(pairs: [Pair], previous: Word?, typed: Word, word: Word) -> Int {
+pub spec fn published_cost(pairs: [Pair], previous: Word?, typed: Word, word: Word) -> Int {
   published_distance(typed.bytes, word.bytes) - published_habit(pairs, previous, word)
 }
 
@@ -96,7 +96,7 @@ fn weigh(habits: Memory, previous: Word?, typed: Word, word: Word) -> Candidate 
   }
 }
 
-spec fn is_right_word(it: Correction, words: [Word], pairs: [Pair], previous: Word?) -> Bool {
+pub spec fn is_right_word(it: Correction, words: [Word], pairs: [Pair], previous: Word?) -> Bool {
   is_best(words, pairs, previous, it.typed, it.chosen.word)
     and is_true_account(it.chosen, pairs, previous, it.typed)
     and match it.intended {

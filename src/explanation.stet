@@ -1,5 +1,8 @@
 // What everyone reads once a round is over: the original, and why each word was replaced.
-import ./autocorrect { Candidate, Correction }
+import ./autocorrect { Candidate, Correction, is_right_word, published_cost }
+import ./keyboard { Word, published_distance }
+import ./memory { Pair, published_habit }
+import ./slips
 import ./round { Reveal }
 
 pub fn of_round(outcome: Reveal) -> Text {
@@ -64,6 +67,45 @@ fn reason(word: Correction) -> Text {
   if chosen.cost() == intended.cost() { return "a tie, which goes to the earlier word in the list" }
   if chosen.distance < intended.distance { return "the slip made another word" }
   "force of habit"
+}
+
+// What each reason tells a player, in terms of the list, the memory and the published mix.
+spec fn is_true_reason(
+  text: Str,
+  word: Correction,
+  words: [Word],
+  pairs: [Pair],
+  previous: Word?,
+) -> Bool {
+  (meant, typed, sent) = (word.meant, word.typed, word.chosen.word)
+  if not words.has(meant) {
+    text == "it doesn't know \"{meant}\", and this cost the least"
+  } else if text == "the slip was repaired" {
+    typed != meant and sent == meant
+  } else if text == "the slip made another word" {
+    typed != meant and sent == typed
+  } else if text == "a tie, which goes to the earlier word in the list" {
+    published_cost(pairs, previous, typed, sent) == published_cost(pairs, previous, typed, meant)
+      and any at in 0..words.size { words[at] == sent and not words[..at + 1].has(meant) }
+  } else {
+    // The word that won was no closer by keys, and the memory pulled it ahead.
+    text == "force of habit"
+      and published_distance(typed.bytes, sent.bytes)
+        >= published_distance(typed.bytes, meant.bytes)
+      and published_habit(pairs, previous, sent) > published_habit(pairs, previous, meant)
+      and published_cost(pairs, previous, typed, sent)
+        < published_cost(pairs, previous, typed, meant)
+  }
+}
+
+// The first two conditions are what Round.send claims of each word.
+pub proof fn each_reason_is_true(word: Correction, words: [Word], pairs: [Pair], previous: Word?) {
+  require is_right_word(word, words, pairs, previous)
+  require word.typed == word.meant or slips.is_one_slip(word.meant.bytes, word.typed.bytes)
+  require word.typed != word.meant or word.chosen.word != word.meant
+  claim is_true_reason(reason(word), word, words, pairs, previous)
+
+  if word.typed != word.meant { slips.one_slip_costs_two(word.meant.bytes, word.typed.bytes) }
 }
 
 fn working(candidate: Candidate) -> Text {

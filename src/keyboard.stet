@@ -55,10 +55,13 @@ pub table neighbors(key: u8) -> Str {
 
 pub fn are_neighbors(a: u8, b: u8) -> Bool { neighbors(a).bytes.has(b) }
 
+pub proof fn touching_is_mutual(a: u8, b: u8) { claim are_neighbors(a, b) == are_neighbors(b, a) }
+
 // The published key distance: the cheapest way to turn one run of letters into the other.
 pub spec fn published_distance(from: [u8], to: [u8]) -> Int {
   claim 0 <= result <= 4 * (from.size + to.size)
   claim (result == 0) == (from == to)
+  claim result % 2 == 0
   claim result >= 4 * (from.size - to.size) and result >= 4 * (to.size - from.size)
 
   last_from = from.last() else return 4 * to.size

@@ -1,6 +1,6 @@
 // The slips that the server adds to a message before it's corrected.
 import random
-import ./keyboard { Word, are_neighbors, neighbors }
+import ./keyboard { Word, are_neighbors, neighbors, published_distance }
 
 const words_per_slip = 3
 
@@ -9,6 +9,18 @@ pub spec fn is_one_slip(meant: [u8], typed: [u8]) -> Bool {
   typed.size == meant.size and any at in 0..meant.size {
     are_neighbors(meant[at], typed[at])
       and every i in 0..meant.size { i == at or typed[i] == meant[i] }
+  }
+}
+
+pub proof fn one_slip_costs_two(meant: [u8], typed: [u8]) {
+  require is_one_slip(meant, typed)
+  claim published_distance(typed, meant) <= 2
+
+  last = meant.size - 1
+  if meant[..last] == typed[..last] {
+    keyboard.touching_is_mutual(meant[last], typed[last])
+  } else {
+    one_slip_costs_two(meant[..last], typed[..last])
   }
 }
 
