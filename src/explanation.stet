@@ -5,7 +5,25 @@ import ./memory { Pair, published_habit }
 import ./slips
 import ./round { Reveal }
 
-pub fn of_round(outcome: Reveal) -> Text {
+pub fn of_round(outcome: Reveal) -> Text { lines_of(outcome).join("\n") }
+
+fn lines_of(outcome: Reveal) -> List<Text> {
+  // After two lines comes each lesson, which is marked if it came after the message, and only then.
+  claim result.size > 2 + outcome.lessons.size
+  claim every at, lesson in outcome.lessons {
+    result[2 + at]
+      == if outcome.message.is_empty() or at < outcome.lessons_in_time {
+        "{lesson.story()}."
+      } else {
+        "{lesson.story()}, too late for this message."
+      }
+  }
+
+  // No word is replaced without its reason being given.
+  claim every word in outcome.message {
+    if word.chosen.word != word.meant { result.has(headline(word)) }
+  }
+
   var lines: List<Text> = [
     match outcome.ending {
       :guessed(guess) => "{outcome.guesser.name} guesses: {guess.sentence()}"
@@ -22,7 +40,7 @@ pub fn of_round(outcome: Reveal) -> Text {
 
   if not outcome.message.is_empty() { lines.append(of_message(outcome.message)) }
   lines.push(verdict(outcome))
-  lines.join("\n")
+  lines
 }
 
 fn verdict(outcome: Reveal) -> Text {
@@ -37,9 +55,17 @@ fn mark(is_right: Bool) -> Str {
 
 // Lines up the three versions of the message, and then goes through the words that changed.
 fn of_message(message: [Correction]) -> List<Text> {
+  claim every word in message {
+    if word.chosen.word != word.meant { result.has(headline(word)) }
+  }
+
   var meant = "  meant:    ", typed = "  slipped:  ", sent = "  corrected:"
   var reasons = List<Text>()
-  for word in message {
+  for at, word in message {
+    invariant every done in message[..at] {
+      if done.chosen.word != done.meant { reasons.has(headline(done)) }
+    }
+
     width = max(word.meant.size, word.chosen.word.size)
     meant.add(" {word.meant.pad_end(width)}")
     typed.add(" {word.typed.pad_end(width)}")
@@ -52,11 +78,22 @@ fn of_message(message: [Correction]) -> List<Text> {
 }
 
 fn of_word(word: Correction) -> List<Text> {
-  slip = if word.typed == word.meant { "" } else { " -> {word.typed}" }
-  change = if word.chosen.word == word.typed { "" } else { " -> {word.chosen.word}" }
-  var lines: List<Text> = ["  {word.meant}{slip}{change}: {reason(word)}.", working(word.chosen)]
+  // A word that was left alone has no reason that would be true of it.
+  proved require word.typed != word.meant or word.chosen.word != word.meant
+  claim result.size >= 2 and result[0] == headline(word) and result[1] == working(word.chosen)
+
+  var lines: List<Text> = [headline(word), working(word.chosen)]
   if word.intended is some(loser) and loser.word != word.chosen.word { lines.push(working(loser)) }
   lines
+}
+
+fn headline(word: Correction) -> Text {
+  claim result.starts_with("  {word.meant}")
+  claim result.ends_with(" {word.chosen.word}: {reason(word)}.")
+
+  slip = if word.typed == word.meant { "" } else { " -> {word.typed}" }
+  change = if word.chosen.word == word.typed { "" } else { " -> {word.chosen.word}" }
+  "  {word.meant}{slip}{change}: {reason(word)}."
 }
 
 // Why the chosen word came out in place of the one that was meant.

@@ -95,6 +95,9 @@ fn next_move(view: View, player: Player) -> Text {
 
 // Tells one player of the lesson that was just taught.
 pub fn lesson(teacher: Name, view: View) -> Text {
+  claim result.ends_with(", too late for this message ({view.lessons_left} left).")
+    == (view.phase is :guessing)
+
   what = view.lessons?.last()?.quoted() else "it something"
   timing = if view.phase is :guessing { ", too late for this message" } else { "" }
   "{teacher} teaches {what}{timing} ({view.lessons_left} left)."

@@ -191,6 +191,7 @@ pub data View {
 }
 
 pub fn Round.view(self, viewer: Player) -> View {
+  claim result.phase == @phase
   claim result.delivered == @message.map(word => word.chosen.word)
   claim result.card == if viewer.id == @writer.id { @card } else { none }
   claim (result.lessons is none) == (viewer.team == @writer.team)
