@@ -24,6 +24,19 @@ pub shared port Shared = SharedState<Hall>
 // If `is_last` is set, the connection ends once `text` has been sent.
 pub data Outbox { text: Text = "", is_last: Bool = false }
 
+fn Outbox.add(edit self, text: Str) {
+  if @is_last { return }
+  @is_last = @text.size + text.size > max_outbox_size
+  @text.add(if @is_last { "You fell too far behind. Goodbye.\n" } else { "{text}\n" })
+}
+
+// What `add` makes of an outbox, in a form that a claim can call.
+fn Outbox.plus(self, text: Str) -> Outbox {
+  var after = self
+  after.add(text)
+  after
+}
+
 pub type Hall {
   game: Game,
   rng: random.Rng,
@@ -51,16 +64,45 @@ pub fn Hall.take_outbox(edit self, id: PlayerId) -> Outbox {
 }
 
 fn Hall.tell(edit self, edit tx: Tx, id: PlayerId, text: Str) {
-  edit outbox = @outboxes.at_to_edit(id)
-  if outbox.is_last { return }
-  outbox.is_last = outbox.text.size + text.size > max_outbox_size
-  outbox.text.add(if outbox.is_last { "You fell too far behind. Goodbye.\n" } else { "{text}\n" })
+  claim identical(self, Hall { ..old self, outboxes: @outboxes })
+  claim @outboxes.get(id) == (old @outboxes).at(id).plus(text)
+  claim every other: PlayerId {
+    other == id or @outboxes.get(other) == (old @outboxes).get(other)
+  }
+
+  @outboxes.at_to_edit(id).add(text)
   tx.wake_all(output_for(id))
 }
 
-fn Hall.tell_everyone(edit self, edit tx: Tx, text: Str) {
-  for id in @game.roster.ids() { @tell(edit tx, id, text) }
+// Tells each player the text that's worded for them, and nobody else's.
+fn Hall.tell_each(edit self, edit tx: Tx, text_for: fn(Game, PlayerId) -> Text) {
+  claim identical(self, Hall { ..old self, outboxes: @outboxes })
+  claim every id: PlayerId {
+    if @game.roster.ids().has(id) {
+      (old @outboxes).get(id) is some(before)
+        and @outboxes.get(id) == before.plus(text_for(@game, id))
+    } else {
+      @outboxes.get(id) == (old @outboxes).get(id)
+    }
+  }
+
+  ids = @game.roster.ids()
+  for at, id in ids {
+    invariant identical(self, Hall { ..old self, outboxes: @outboxes })
+    invariant every other: PlayerId {
+      if ids[..at].has(other) {
+        (old @outboxes).get(other) is some(before)
+          and @outboxes.get(other) == before.plus(text_for(@game, other))
+      } else {
+        @outboxes.get(other) == (old @outboxes).get(other)
+      }
+    }
+
+    @tell(edit tx, id, text_for(@game, id))
+  }
 }
+
+fn Hall.tell_everyone(edit self, edit tx: Tx, text: Str) { @tell_each(edit tx, (_, _) => text) }
 
 pub fn Hall.join(edit self, edit tx: Tx, name: Name) -> PlayerId {
   player = @game.join(name)
@@ -96,13 +138,9 @@ fn Hall.obey(edit self, edit tx: Tx, list: WordList, player: Player, command: Co
     :start => @game.start(edit @rng)
     :teach(first, second) => {
       @game.teach(list, player.id, first, second)
-      for id in @game.roster.ids() {
-        @tell(
-          edit tx,
-          id,
-          narration.lesson(player.name, @game.view(id) else panic("a round is on")),
-        )
-      }
+      @tell_each(edit tx, (state, id) => {
+        narration.lesson(player.name, state.view(id) else panic("a round is on"))
+      })
     }
     :pass => {
       @game.pass(player.id)
@@ -136,7 +174,8 @@ fn Hall.situation(self, id: PlayerId) -> Text {
 fn Hall.begin_phase(edit self, edit tx: Tx) {
   @deadline = Clock.monotonic() + @time_limit
   tx.wake_all(deadline_moved)
-  for id in @game.roster.ids() { @tell(edit tx, id, "\n{@situation(id)}") }
+  time_left = narration.time_left(@time_limit)
+  @tell_each(edit tx, (state, id) => "\n{narration.situation(state, id)} {time_left}")
 }
 
 fn Hall.announce_end(edit self, edit tx: Tx, outcome: Reveal) {
