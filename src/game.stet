@@ -76,6 +76,21 @@ pub fn Game.phase(self) -> Phase? { @current?.phase }
 // What this player may know of the current round, if there is one.
 pub fn Game.view(self, id: PlayerId) -> View? { (try @current).view(@roster.at(id)) }
 
+pub spec fn Game.round(self) -> Round? { @current }
+
+// Whether two games differ in nothing but the secrets of the current round.
+pub spec fn Game.looks_like(self, other: Game) -> Bool {
+  @turns == other.turns
+    and @roster == other.roster
+    and @score == other.score
+    and @memory == other.memory
+    and @rounds_dealt == other.rounds_dealt
+    and match @current {
+      some(round) => other.current is some(twin) and round.looks_like(twin)
+      none => other.current is none
+    }
+}
+
 pub fn Game.join(edit self, name: Name) -> Player { @roster.join(name) }
 
 // Whether the round can't go on without this player.

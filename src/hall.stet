@@ -1,5 +1,7 @@
 // The state that all connections share: the game, and what each player has yet to be sent.
 // A change runs on a draft, so if it fails or panics, the state stays as it was.
+part secrecy
+
 import random
 import shared_state { SharedState, Table, Tx, Visitor }
 import tasks
@@ -24,17 +26,25 @@ pub shared port Shared = SharedState<Hall>
 // If `is_last` is set, the connection ends once `text` has been sent.
 pub data Outbox { text: Text = "", is_last: Bool = false }
 
-fn Outbox.add(edit self, text: Str) {
-  if @is_last { return }
-  @is_last = @text.size + text.size > max_outbox_size
-  @text.add(if @is_last { "You fell too far behind. Goodbye.\n" } else { "{text}\n" })
+const fell_behind = "You fell too far behind. Goodbye.\n"
+
+// Whether this is `was` with one more text, or with the news that there's no room for it.
+spec fn Outbox.is_after(self, was: Outbox, text: Str) -> Bool {
+  if was.is_last {
+    self == was
+  } else if was.text.size + text.size > max_outbox_size {
+    @is_last and @text.bytes == was.text.bytes + fell_behind.bytes
+  } else {
+    not @is_last and @text.bytes == was.text.bytes + text.bytes + ['\n']
+  }
 }
 
-// What `add` makes of an outbox, in a form that a claim can call.
-fn Outbox.plus(self, text: Str) -> Outbox {
-  var after = self
-  after.add(text)
-  after
+fn Outbox.add(edit self, text: Str) {
+  claim @is_after(old self, text)
+
+  if @is_last { return }
+  @is_last = @text.size + text.size > max_outbox_size
+  @text.add(if @is_last { fell_behind } else { "{text}\n" })
 }
 
 pub type Hall {
@@ -63,27 +73,47 @@ pub fn Hall.take_outbox(edit self, id: PlayerId) -> Outbox {
   replace(edit @outboxes.at_to_edit(id), Outbox {})
 }
 
-fn Hall.tell(edit self, edit tx: Tx, id: PlayerId, text: Str) {
-  claim identical(self, Hall { ..old self, outboxes: @outboxes })
-  claim @outboxes.get(id) == (old @outboxes).at(id).plus(text)
-  claim every other: PlayerId {
-    other == id or @outboxes.get(other) == (old @outboxes).get(other)
-  }
+// Something to be said. Each player gets their own wording of it, or none. All that goes into an
+// outbox starts as News, which is what lets secrecy.stet cover it.
+type News =
+  | nothing
+  | public(Text)
+  | private(PlayerId, Text)
+  | situation(PlayerId, Duration?)
+  | lesson(Name)
+  | new_phase(Duration)
 
-  @outboxes.at_to_edit(id).add(text)
-  tx.wake_all(output_for(id))
+fn News.wording(self, state: Game, reader: PlayerId) -> Text? {
+  match self {
+    :nothing => none
+    :public(text) => text
+    :private(id, text) => if id == reader { text } else { none }
+    :situation(id, left) => if id == reader {
+      narration.situation(state, reader, left)
+    } else {
+      none
+    }
+    :lesson(teacher) => narration.lesson(teacher, state.view(reader) else panic("a round is on"))
+    :new_phase(left) => "\n{narration.situation(state, reader, left)}"
+  }
+}
+
+// Whether a player's outbox went from `before` to `after` by getting their own wording of the news.
+spec fn is_told(before: Outbox?, after: Outbox?, news: News, state: Game, id: PlayerId) -> Bool {
+  opaque
+
+  if not state.roster.ids().has(id) { return after == before }
+  news.wording(state, id) returns _ and match news.wording(state, id) {
+    some(text) => before is some(was) and after is some(now) and now.is_after(was, text)
+    none => after == before
+  }
 }
 
 // Tells each player the text that's worded for them, and nobody else's.
-fn Hall.tell_each(edit self, edit tx: Tx, text_for: fn(Game, PlayerId) -> Text) {
+fn Hall.announce(edit self, edit tx: Tx, news: News) {
   claim identical(self, Hall { ..old self, outboxes: @outboxes })
   claim every id: PlayerId {
-    if @game.roster.ids().has(id) {
-      (old @outboxes).get(id) is some(before)
-        and @outboxes.get(id) == before.plus(text_for(@game, id))
-    } else {
-      @outboxes.get(id) == (old @outboxes).get(id)
-    }
+    is_told((old @outboxes).get(id), @outboxes.get(id), news, @game, id)
   }
 
   ids = @game.roster.ids()
@@ -91,24 +121,24 @@ fn Hall.tell_each(edit self, edit tx: Tx, text_for: fn(Game, PlayerId) -> Text) 
     invariant identical(self, Hall { ..old self, outboxes: @outboxes })
     invariant every other: PlayerId {
       if ids[..at].has(other) {
-        (old @outboxes).get(other) is some(before)
-          and @outboxes.get(other) == before.plus(text_for(@game, other))
+        is_told((old @outboxes).get(other), @outboxes.get(other), news, @game, other)
       } else {
         @outboxes.get(other) == (old @outboxes).get(other)
       }
     }
 
-    @tell(edit tx, id, text_for(@game, id))
+    text = news.wording(@game, id) else continue
+    @outboxes.at_to_edit(id).add(text)
+    tx.wake_all(output_for(id))
   }
 }
-
-fn Hall.tell_everyone(edit self, edit tx: Tx, text: Str) { @tell_each(edit tx, (_, _) => text) }
 
 pub fn Hall.join(edit self, edit tx: Tx, name: Name) -> PlayerId {
   player = @game.join(name)
   @outboxes.put(player.id, Outbox {})
-  @tell_everyone(edit tx, "{name} joins {player.team.title}.")
-  @tell(edit tx, player.id, "{narration.first_steps}\n{@situation(player.id)}")
+  @announce(edit tx, :public("{name} joins {player.team.title}."))
+  @announce(edit tx, :private(player.id, narration.first_steps))
+  @announce(edit tx, :situation(player.id, @time_left()))
   player.id
 }
 
@@ -116,80 +146,106 @@ pub fn Hall.leave(edit self, edit tx: Tx, id: PlayerId) {
   name = @game.roster.at(id).name
   outcome = @game.leave(id)
   @outboxes.remove(id)
-  @tell_everyone(edit tx, "{name} has left.")
-  if outcome is some(ended) { @announce_end(edit tx, ended) }
+  @announce(edit tx, :public("{name} has left."))
+  if outcome is some(ended) {
+    @announce(edit tx, ending(@game, ended))
+    @begin_phase(edit tx)
+  }
 }
 
 // Carries out a player's command, or tells them why it can't be.
 pub fn Hall.run(edit self, edit tx: Tx, list: WordList, id: PlayerId, command: Command) {
   phase_before = @game.phase()
-  @obey(edit tx, list, @game.roster.at(id), command) catch e {
-    return @tell(edit tx, id, match e {
+  left = @time_left()
+  news = answer(edit @game, edit @rng, list, id, command, left)
+  @announce(edit tx, news)
+  if command is :quit { @outboxes.at_to_edit(id).is_last = true }
+  if @game.phase() != phase_before { @begin_phase(edit tx) }
+}
+
+// Changes the game as a command asks, and returns what's to be said of that or of its refusal.
+fn answer(
+  edit state: Game,
+  edit rng: random.Rng,
+  list: WordList,
+  id: PlayerId,
+  command: Command,
+  left: Duration?,
+) -> News {
+  obey(edit state, edit rng, list, state.roster.at(id), command, left) catch e {
+    :private(id, match e {
       game.Refusal(refusal) => narration.game_refusal(refusal)
       round.Refusal(refusal) => narration.round_refusal(refusal)
     })
   }
-
-  if @game.phase() is not none and @game.phase() != phase_before { @begin_phase(edit tx) }
 }
 
-fn Hall.obey(edit self, edit tx: Tx, list: WordList, player: Player, command: Command) {
+fn obey(
+  edit state: Game,
+  edit rng: random.Rng,
+  list: WordList,
+  player: Player,
+  command: Command,
+  left: Duration?,
+) -> News {
   match command {
-    :start => @game.start(edit @rng)
+    :start => {
+      state.start(edit rng)
+      :nothing
+    }
     :teach(first, second) => {
-      @game.teach(list, player.id, first, second)
-      @tell_each(edit tx, (state, id) => {
-        narration.lesson(player.name, state.view(id) else panic("a round is on"))
-      })
+      state.teach(list, player.id, first, second)
+      :lesson(player.name)
     }
     :pass => {
-      @game.pass(player.id)
-      @tell_everyone(edit tx, "{player.name} passes.")
+      state.pass(player.id)
+      :public("{player.name} passes.")
     }
-    :send(apology) => @game.send(edit @rng, list, player.id, apology)
-    :guess(card) => @announce_end(edit tx, @game.guess(player.id, card))
+    :send(apology) => {
+      state.send(edit rng, list, player.id, apology)
+      :nothing
+    }
+    :guess(card) => {
+      outcome = state.guess(player.id, card)
+      ending(state, outcome)
+    }
     :switch => {
-      @game.switch_team(player.id)
-      @tell_everyone(edit tx, "{player.name} moves to {player.team.other().title}.")
+      state.switch_team(player.id)
+      :public("{player.name} moves to {player.team.other().title}.")
     }
-    :look => @tell(edit tx, player.id, @situation(player.id))
-    :who => @tell(edit tx, player.id, narration.teams(@game.roster))
-    :lookup(word) => @tell(edit tx, player.id, narration.lookup(word, list.has(word)))
-    :habits => @tell(edit tx, player.id, help.habits(@game.memory))
-    :rules => @tell(edit tx, player.id, help.rules())
-    :help => @tell(edit tx, player.id, help.commands())
-    :quit => {
-      @tell(edit tx, player.id, "Goodbye.")
-      @outboxes.at_to_edit(player.id).is_last = true
-    }
+    :look => :situation(player.id, left)
+    :who => :private(player.id, narration.teams(state.roster))
+    :lookup(word) => :private(player.id, narration.lookup(word, list.has(word)))
+    :habits => :private(player.id, help.habits(state.memory))
+    :rules => :private(player.id, help.rules())
+    :help => :private(player.id, help.commands())
+    :quit => :private(player.id, "Goodbye.")
   }
 }
 
-fn Hall.situation(self, id: PlayerId) -> Text {
-  text = narration.situation(@game, id)
-  deadline = @deadline else return text
-  "{text} {narration.time_left(deadline - Clock.monotonic())}"
+fn ending(state: Game, outcome: Reveal) -> News {
+  :public("\n{explanation.of_round(outcome)}\n{narration.between_rounds(state)}")
 }
 
+fn Hall.time_left(self) -> Duration? { (try @deadline) - Clock.monotonic() }
+
+// Starts the clock for a phase that has just begun, or stops it if the round has ended.
 fn Hall.begin_phase(edit self, edit tx: Tx) {
+  if @game.phase() is none {
+    @deadline = none
+    return
+  }
+
   @deadline = Clock.monotonic() + @time_limit
   tx.wake_all(deadline_moved)
-  time_left = narration.time_left(@time_limit)
-  @tell_each(edit tx, (state, id) => "\n{narration.situation(state, id)} {time_left}")
-}
-
-fn Hall.announce_end(edit self, edit tx: Tx, outcome: Reveal) {
-  @deadline = none
-  @tell_everyone(edit tx, "\n{explanation.of_round(outcome)}\n{narration.between_rounds(@game)}")
+  @announce(edit tx, :new_phase(@time_limit))
 }
 
 fn Hall.check_deadline(edit self, edit tx: Tx) {
   deadline = @deadline else return
   if Clock.monotonic() < deadline { return }
-  match @game.time_out() {
-    some(outcome) => @announce_end(edit tx, outcome)
-    none => @begin_phase(edit tx)
-  }
+  if @game.time_out() is some(outcome) { @announce(edit tx, ending(@game, outcome)) }
+  @begin_phase(edit tx)
 }
 
 // Ends each phase whose time runs out, so that nobody can hold up the table.

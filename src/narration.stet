@@ -51,8 +51,8 @@ pub fn round_refusal(refusal: round.Refusal) -> Text {
   }
 }
 
-// Where the game stands, and what this player should do next.
-pub fn situation(state: Game, id: PlayerId) -> Text {
+// Where the game stands, what this player should do next, and how long is `left` for it.
+pub fn situation(state: Game, id: PlayerId, left: Duration?) -> Text {
   view = state.view(id) else return between_rounds(state)
   writer = view.writer.name
   var lines: List<Text> = [
@@ -69,7 +69,8 @@ pub fn situation(state: Game, id: PlayerId) -> Text {
     lines.push("Your team has taught {pairs.map(pair => pair.quoted()).join(", ")}.")
   }
 
-  lines.push(next_move(view, state.roster.at(id)))
+  clock = if left is some(time) { " {time_left(time)}" } else { "" }
+  lines.push("{next_move(view, state.roster.at(id))}{clock}")
   lines.join("\n")
 }
 
@@ -123,4 +124,4 @@ pub fn between_rounds(state: Game) -> Text {
   }
 }
 
-pub fn time_left(left: Duration) -> Text { "[{max(left.ms(), 0).ceil_div(1000)}s left]" }
+fn time_left(left: Duration) -> Text { "[{max(left.ms(), 0).ceil_div(1000)}s left]" }

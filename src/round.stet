@@ -208,13 +208,22 @@ pub fn Round.view(self, viewer: Player) -> View {
   }
 }
 
+// Whether two rounds differ in nothing but the card, and what was typed to get the same corrected
+// words. A field that isn't listed here counts as a secret.
+pub spec fn Round.looks_like(self, other: Round) -> Bool {
+  @writer == other.writer
+    and @guesser == other.guesser
+    and @board == other.board
+    and @phase == other.phase
+    and @lessons == other.lessons
+    and @message.map(word => word.chosen.word) == other.message.map(word => word.chosen.word)
+}
+
 // Whatever the card is, and whatever was typed to get the same result, it looks the same to
 // everyone but the writer.
 pub proof fn only_the_writer_sees_the_secret(a: Round, b: Round, viewer: Player) {
   require viewer.id != a.writer.id
-  require a.writer == b.writer, a.guesser == b.guesser, a.board == b.board, a.phase == b.phase
-  require a.lessons == b.lessons
-  require a.message.map(word => word.chosen.word) == b.message.map(word => word.chosen.word)
+  require a.looks_like(b)
 
   claim a.view(viewer) == b.view(viewer)
 }
