@@ -208,6 +208,8 @@ pub fn Round.view(self, viewer: Player) -> View {
   }
 }
 
+pub spec fn Round.delivered(self) -> [Word] { @message.map(word => word.chosen.word) }
+
 // Whether two rounds differ in nothing but the card, and what was typed to get the same corrected
 // words. A field that isn't listed here counts as a secret.
 pub spec fn Round.looks_like(self, other: Round) -> Bool {
@@ -216,7 +218,7 @@ pub spec fn Round.looks_like(self, other: Round) -> Bool {
     and @board == other.board
     and @phase == other.phase
     and @lessons == other.lessons
-    and @message.map(word => word.chosen.word) == other.message.map(word => word.chosen.word)
+    and @delivered() == other.delivered()
 }
 
 // Whatever the card is, and whatever was typed to get the same result, it looks the same to
@@ -243,9 +245,7 @@ pub data Reveal {
 
 // What a round leaves in the memory: all of its lessons, even late ones, and then the message as it
 // was corrected. The original is never learned.
-pub spec fn Round.pairs_to_learn(self) -> [Pair] {
-  @lessons + memory.overheard_in(@message.map(word => word.chosen.word))
-}
+pub spec fn Round.pairs_to_learn(self) -> [Pair] { @lessons + memory.overheard_in(@delivered()) }
 
 // Whether this tells what really happened in `round`.
 pub spec fn Reveal.is_of(self, round: Round, ending: Ending) -> Bool {

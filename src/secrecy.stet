@@ -23,8 +23,19 @@ StoppedClock is Clock {
   fn now(self) -> Moment { Moment.epoch() }
 }
 
-// Covers each command and each refusal, apart from a deal, an apology and the guess that ends the
-// round.
+// Whether both halls dealt a round and got different boards, or both corrected a message and got
+// different words. Everyone is meant to see those.
+spec fn differ_in_public(command: Command, a: Game, b: Game) -> Bool {
+  a.round() is some(one) and b.round() is some(other) and match command {
+    :start => one.board != other.board
+    :send(_) =>
+      one.phase is :guessing and other.phase is :guessing and one.delivered() != other.delivered()
+    else => false
+  }
+}
+
+// Covers each command and each refusal, apart from the guess that ends the round. The two halls may
+// deal different cards, and be sent different apologies.
 pub fn a_command_keeps_the_secret(
   edit a: Hall,
   edit b: Hall,
@@ -33,31 +44,126 @@ pub fn a_command_keeps_the_secret(
   viewer: PlayerId,
   id: PlayerId,
   command: Command,
+  twin: Command,
   time: MonotonicTime,
 ) -> ProofOnly<Bool> fails nothing {
-  proved require look_alike(a, b, viewer) and not is_writer(a.game, viewer)
+  proved require look_alike(a, b, viewer)
+  proved require twin == command or (command is :send(_) and twin is :send(_))
   proved require not (command is :guess(card) and a.game.accepts_guess(id, card))
-  proved require command is not :start | :send(_)
   claim result
 
   with Clock = StoppedClock { time } {
     left = a.time_left()
     (game_a, news) = answered(a, list, id, command, left)
-    (game_b, news_b) = answered(b, list, id, command, left)
-    proof same_answer(a, b, list, id, command, left)
+    (game_b, news_b) = answered(b, list, id, twin, left)
+    proof same_answer(a, b, list, id, command, twin, left)
     prove news == news_b
 
     a.run(edit tx, list, id, command)
-    b.run(edit tx, list, id, command)
+    b.run(edit tx, list, id, twin)
     prove a.game == game_a and b.game == game_b
-    prove a.game.looks_like(b.game)
-    prove a.deadline == b.deadline
-    proof same_telling(news, a.game, b.game, viewer)
-    proof same_telling(:new_phase(a.time_limit), a.game, b.game, viewer)
-    prove a.outboxes.get(viewer) == b.outboxes.get(viewer)
+    prove if not (is_writer(a.game, viewer) or differ_in_public(command, a.game, b.game)) {
+      look_alike(a, b, viewer)
+    } by {
+      prove a.game.looks_like(b.game)
+      prove a.deadline == b.deadline
+      same_tellings(a.game, b.game, viewer)
+      prove a.outboxes.get(viewer) == b.outboxes.get(viewer)
+    }
   }
 
+  proof_only(
+    look_alike(a, b, viewer)
+      or is_writer(a.game, viewer)
+      or differ_in_public(command, a.game, b.game)
+  )
+}
+
+// Covers what a newcomer is sent, and their refusal, as well as what the others are.
+pub fn a_join_keeps_the_secret(
+  edit a: Hall,
+  edit b: Hall,
+  edit tx: Tx,
+  viewer: PlayerId,
+  name: Name,
+  time: MonotonicTime,
+) -> ProofOnly<Bool> fails nothing {
+  proved require look_alike(a, b, viewer) and not is_writer(a.game, viewer)
+  claim result
+
+  with Clock = StoppedClock { time } {
+    reply_a = a.try_join(edit tx, name)
+    reply_b = b.try_join(edit tx, name)
+    prove reply_a == reply_b
+    prove a.game.looks_like(b.game)
+    proof same_tellings(a.game, b.game, viewer)
+    proof_only(reply_a == reply_b and look_alike(a, b, viewer))
+  }
+}
+
+type JoinReply = seated(PlayerId) | refused(players.JoinRefusal)
+
+fn Hall.try_join(edit self, edit tx: Tx, name: Name) -> JoinReply {
+  :seated(@join(edit tx, name) catch refusal { return :refused(refusal) })
+}
+
+// Covers anyone's leaving, unless the round can't go on without them.
+pub fn a_departure_keeps_the_secret(
+  edit a: Hall,
+  edit b: Hall,
+  edit tx: Tx,
+  viewer: PlayerId,
+  id: PlayerId,
+) -> ProofOnly<Bool> fails nothing {
+  proved require look_alike(a, b, viewer) and not is_writer(a.game, viewer)
+  proved require not a.game.needs(id)
+  claim result
+
+  a.leave(edit tx, id)
+  b.leave(edit tx, id)
+  prove a.game.looks_like(b.game)
+  proof same_tellings(a.game, b.game, viewer)
   proof_only(look_alike(a, b, viewer))
+}
+
+// Covers the clock, until the writer's or the guesser's time is really up.
+pub fn the_clock_keeps_the_secret(
+  edit a: Hall,
+  edit b: Hall,
+  edit tx: Tx,
+  viewer: PlayerId,
+  time: MonotonicTime,
+) -> ProofOnly<Bool> fails nothing {
+  proved require look_alike(a, b, viewer) and not is_writer(a.game, viewer)
+  proved require if a.game.phase() is some(:writing | :guessing) and a.deadline is some(deadline) {
+    time < deadline
+  }
+
+  claim result
+
+  with Clock = StoppedClock { time } {
+    a.check_deadline(edit tx)
+    b.check_deadline(edit tx)
+  }
+
+  prove a.game.looks_like(b.game)
+  proof same_tellings(a.game, b.game, viewer)
+  proof_only(look_alike(a, b, viewer))
+}
+
+// Covers taking anyone's output to send it, which is all that leaves a hall.
+pub fn sending_keeps_the_secret(
+  edit a: Hall,
+  edit b: Hall,
+  viewer: PlayerId,
+  id: PlayerId,
+) -> ProofOnly<Bool> fails nothing {
+  proved require look_alike(a, b, viewer)
+  claim result
+
+  sent_a = a.take_outbox(id)
+  sent_b = b.take_outbox(id)
+  proof_only(look_alike(a, b, viewer) and if id == viewer { sent_a == sent_b })
 }
 
 // The game and the news that `Hall.run` would work out, so that a proof can name them.
@@ -79,28 +185,32 @@ proof fn same_answer(
   list: WordList,
   id: PlayerId,
   command: Command,
+  twin: Command,
   left: Duration?,
 ) {
   require a.game.looks_like(b.game)
-  require command is not :start | :send(_)
+  require twin == command or (command is :send(_) and twin is :send(_))
   require not (command is :guess(card) and a.game.accepts_guess(id, card))
   claim if answered(a, list, id, command, left) returns x
-      and answered(b, list, id, command, left) returns y {
-    x.0.looks_like(y.0) and x.1 == y.1
+      and answered(b, list, id, twin, left) returns y {
+    x.1 == y.1 and (x.0.looks_like(y.0) or differ_in_public(command, x.0, y.0))
   }
 }
 
-proof fn same_telling(news: News, a: Game, b: Game, viewer: PlayerId) {
-  require a.looks_like(b) and not is_writer(a, viewer)
-  claim every before: Outbox? {
+// Whether this news leaves the viewer with the same outbox in both games.
+spec fn tells_alike(news: News, a: Game, b: Game, viewer: PlayerId) -> Bool {
+  every before: Outbox? {
     every x: Outbox? {
       every y: Outbox? {
         if is_told(before, x, news, a, viewer) and is_told(before, y, news, b, viewer) { x == y }
       }
     }
   }
+}
 
-  same_wording(news, a, b, viewer)
+proof fn same_tellings(a: Game, b: Game, viewer: PlayerId) {
+  require a.looks_like(b) and not is_writer(a, viewer)
+  claim every news: News { tells_alike(news, a, b, viewer) } by { same_wording(news, a, b, viewer) }
 }
 
 proof fn same_wording(news: News, a: Game, b: Game, viewer: PlayerId) {
