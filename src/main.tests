@@ -1,6 +1,8 @@
 // These tests run the real main on a simulated network and clock.
+import random
 import tasks
 import server/scenarios { checkpoint, close, send_sigterm, wait, write_bytes, write_bytes_until }
+import ./deck { Board, Card }
 
 // These words are long and far apart, so every slip is repaired, and a lesson's effect is certain.
 const host_words = "sorry\nabout\nkitten\nbitten\nflowers\ntomorrow\n"
@@ -161,6 +163,108 @@ test "before the guess, nobody else is sent the original or the card" with scena
       expect seen.contains("about flowers") == (name == "bo" or name == "di")
     }
   })
+}
+
+// Two seeds for the server that deal the same board first, and cards with no word in common.
+fn twin_deals() -> [(Int, Card); 2] {
+  var earlier = List<(Int, Board, Card)>()
+  for seed in 0..10_000 {
+    var rng = random.new(seed)
+    board = deck.deal_board(edit rng)
+    card = board.deal_card(edit rng)
+    for (twin_seed, twin_board, twin) in earlier {
+      if twin_board == board
+          and (twin.deed != card.deed and twin.thing != card.thing)
+          and (twin.fix != card.fix and twin.gift != card.gift) {
+        return [(seed, card), (twin_seed, twin)]
+      }
+    }
+
+    earlier.push((seed, board, card))
+  }
+
+  panic("no two seeds match")
+}
+
+const twins = twin_deals()
+
+// What may differ between two runs of a round.
+data Secrets { seed: Int, card: Card, original: Text, lesson: Text }
+
+// Plays a round in which everyone tries everything in each phase. Returns all that each of the four
+// and a newcomer were sent before the guess. The probes are the same whatever the secrets are.
+fn transcripts(secrets: Secrets) -> Map<Text, Text> {
+  var seen = Map<Text, Text>()
+  card = twins[0].1
+  a_guess = "guess {card.deed} {card.thing} {card.fix} {card.gift}"
+  probes = "look\nwho\nhabits\nlookup kittenish\nswitch\nstart\nguess a b c d\nteach zz zz\nhelp\n"
+  moves: List<(Text, Text)> = [
+    ("ann", "start"),
+    ("bo", "teach {secrets.lesson}"),
+    ("cy", a_guess),
+    ("di", "pass"),
+    ("ann", "sned {secrets.original}\nsend {secrets.original} 2\n{secrets.original.repeat(99)}"),
+    ("ann", "send {secrets.original}"),
+    ("ann", "send {secrets.original}\n{a_guess}\nteach sorry sorry"),
+    ("bo", "teach {secrets.lesson}\n{a_guess}\nsend sorry kittenish\npass"),
+    ("ann", "quit"),
+    ("newcomer", "ann"),
+  ]
+
+  Random.below.answer_next(secrets.seed)
+  with_server(() => {
+    seat(four)
+    var present: List<Text> = ["ann", "bo", "cy", "di"]
+    for (mover, lines) in moves {
+      seen.get_or_insert(mover, "").add(say(mover, lines))
+      if lines == "quit" {
+        present.retain(name => name != mover)
+      } else {
+        present.push_unique(mover)
+      }
+
+      for name in present { seen.get_or_insert(name, "").add(send(name, probes)) }
+      wait(2s)  // so that nobody is slowed down for flooding
+    }
+
+    ending = say("cy", a_guess)
+    expect ending.contains("The card was: {secrets.card.sentence()}\n")
+    expect ending.words().list().join(" ").contains("meant: {secrets.original} slipped:")
+  })
+
+  seen
+}
+
+test "before the guess, nobody else is sent a byte that depends on the card or the original"
+    with scenarios {
+  first = Secrets {
+    seed: twins[0].0,
+    card: twins[0].1,
+    original: "sorry kitten",
+    lesson: "about flowers",
+  }
+
+  second = Secrets { ..first, seed: twins[1].0, card: twins[1].1, original: "sorrowy kittenish" }
+  (one, other) = (transcripts(first), transcripts(second))
+  expect one["ann"] != other["ann"]
+  for name in ["bo", "cy", "di", "newcomer"] {
+    expect one[name].contains("ann says: \"sorry kitten\"")
+    expect one[name] == other[name]
+  }
+}
+
+test "before the guess, the writer's team isn't sent a byte that depends on the lessons"
+    with scenarios {
+  first = Secrets {
+    seed: twins[0].0,
+    card: twins[0].1,
+    original: "sorry kitten",
+    lesson: "about flowers",
+  }
+
+  (one, other) = (transcripts(first), transcripts(Secrets { ..first, lesson: "flowers tomorrow" }))
+  for name in ["ann", "cy", "newcomer"] { expect one[name] == other[name] }
+  for name in ["bo", "di"] { expect one[name] != other[name] }
 }
 
 test "a lesson that races the message counts only if it came first" with scenarios {
