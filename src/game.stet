@@ -74,7 +74,12 @@ pub fn Game.is_over(self) -> Bool { @score.rounds_played >= 2 * @turns }
 pub fn Game.phase(self) -> Phase? { @current?.phase }
 
 // What this player may know of the current round, if there is one.
-pub fn Game.view(self, id: PlayerId) -> View? { (try @current).view(@roster.at(id)) }
+pub fn Game.view(self, id: PlayerId) -> View? {
+  claim result?.phase == @current?.phase
+  claim if result is some(seen) and @current is some(round) { seen.delivered == round.delivered() }
+
+  (try @current).view(@roster.at(id))
+}
 
 pub spec fn Game.round(self) -> Round? { @current }
 

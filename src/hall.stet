@@ -143,6 +143,9 @@ pub fn Hall.join(edit self, edit tx: Tx, name: Name) -> PlayerId {
 }
 
 pub fn Hall.leave(edit self, edit tx: Tx, id: PlayerId) {
+  claim not @game.roster.ids().has(id)
+  claim @game.round() == if (old @game).needs(id) { none } else { (old @game).round() }
+
   name = @game.roster.at(id).name
   outcome = @game.leave(id)
   @outboxes.remove(id)
@@ -155,6 +158,30 @@ pub fn Hall.leave(edit self, edit tx: Tx, id: PlayerId) {
 
 // Carries out a player's command, or tells them why it can't be.
 pub fn Hall.run(edit self, edit tx: Tx, list: WordList, id: PlayerId, command: Command) {
+  // A move is made as the player who asked for it, with their words and the host's list.
+  claim if command is :teach(first, second) {
+    @game.is_after_teach(old @game, list, (old @game).roster.at(id), first, second)
+  }
+
+  claim if command is :send(apology) { @game.is_after_send(old @game, list, id, apology) }
+
+  // A guess that's accepted ends the round, and everyone is told the truth about it.
+  claim if command is :guess(card) and (old @game).accepts_guess(id, card) {
+    any outcome: Reveal {
+      @game.is_after_round(old @game, outcome, :guessed(card)) and every reader: PlayerId {
+        is_told(
+          (old @outboxes).get(reader),
+          @outboxes.get(reader),
+          ending(@game, outcome),
+          @game,
+          reader,
+        )
+      }
+    }
+  } else if (old @game).round() is some(was) {
+    @game.round() is some(now) and now.continues(was)
+  }
+
   phase_before = @game.phase()
   left = @time_left()
   news = answer(edit @game, edit @rng, list, id, command, left)
