@@ -44,10 +44,13 @@ pub fn best_word(list: WordList, habits: Memory, previous: Word?, typed: Word) -
   var best_cost = key_distance(typed, words[0]) - habits.habit(previous, words[0])
   for at in 1..words.size {
     invariant best_cost == published_cost(habits.pairs, previous, typed, words[best])
+
+    // Each earlier word costs more, so a tie has gone to the first.
     invariant every i in 0..best {
       published_cost(habits.pairs, previous, typed, words[i]) > best_cost
     }
 
+    // No later word so far costs less.
     invariant every i in best..at {
       published_cost(habits.pairs, previous, typed, words[i]) >= best_cost
     }
