@@ -55,23 +55,48 @@ A lesson that's taught after the message was sent only affects later rounds.
 
 ## What's proved
 
-These are proved of the game's rules, for every call that returns:
+These are proved for every call that returns. The proofs begin once a command has been parsed, and
+stop short of the sockets.
 
-- Each word of a sent message is the best in the list by the mix above, given the memory from before
-  the round and the lessons so far. The costs and the pair that are recorded as its reason are true.
-- Slipping changes exactly a third of the words, rounded up, each by one letter to a neighboring key.
-- Nothing that's done in a round, including teaching, changes its message once it has been sent.
-- For everyone but the writer, the view of a round depends on neither the card nor the original,
-  apart from the corrected words. Each move that hands out the original also closes the round.
-- A round takes lessons only from opponents, and at most three. It takes a message only from its
-  writer, and a guess only from its guesser. Only the exact card scores both points.
+- **Corrections.** Each word of a sent message is the best in the host's list by the mix above, given
+  the memory from before the round and the lessons so far. Before that, exactly a third of the words,
+  rounded up, slip by one letter to a neighboring key.
+- **A sent message is final.** While its round lasts, nothing changes it, or which lessons count as
+  having come before it.
+- **Secrecy.** Take two tables that differ only in the card, and in what the writer typed to get the
+  same corrected words. Everyone but the writer is sent the same bytes at both, whatever anyone does:
+  replies, refusals, notices, `look` and `habits` alike. src/secrecy.stet proves that for one step of
+  each kind, and that the tables still differ only in that way afterward.
+- **When the secret comes out.** That holds until the guesser makes a guess from the board, the
+  guesser leaves, the writer leaves before sending, or the time for writing or guessing is up. The
+  game never hands out the original without closing the round.
+- **Who may do what.** A round takes lessons only from opponents, and at most three. It takes one
+  message, from its writer, and one guess, from the writer's teammate. Neither of them can change
+  sides during it. A lesson, message or guess that the rules allow is always accepted.
+- **Scoring.** The offense and the remedy are a point each, for the writer's team alone, and each
+  needs both of its words. There are no points without a guess.
+- **The memory** changes only when a round ends, or when the table empties. A round adds its lessons,
+  even late ones, and then each two words in a row of the corrected message. The last 40 pairs stay.
+- **The explanation** has a line for each replaced word, and the reason that it gives in words is
+  true. So are the costs and the pair that are recorded for it. "Too late for this message" marks
+  exactly the lessons that came after the message, both in a lesson's notice and in the explanation.
+
+The secrecy proof says nothing about how long a reply takes, about panics, or about predicting the
+server's random numbers, whose generator isn't a cryptographic one. It stops at each player's queue.
 
 These are only tested:
 
-- The table of which keys touch, and what goes into the memory between rounds.
-- That the text sent to each player comes from their own view, and the wording of the explanations.
-- Reading commands and word lists, taking turns, one-point scores, the clock, and players who race,
-  flood or leave.
+- That each connection acts as its own player, and is sent its own queue. One test plays a round over
+  the simulated network twice, with different cards and originals, and compares each byte that the
+  other players get.
+- That the writer's team can't tell which pairs were taught, which is tested in the same way.
+- The table of which keys touch, and the dealing of boards and cards.
+- Joining the explanation's lines, and announcing a lesson or a round that ends without a guess.
+- The rest of the wording, including how the corrected words, the costs and the score are printed.
+- Reading commands and word lists, taking turns, setting each phase's deadline, and players who race,
+  flood or stop reading.
+
+The limits on a word, a name, an apology and the options are checked at run time, as they're read.
 
 test/match.py also plays the built server, and checks its corrections against a separate model. On
 the largest and slowest kind of word list, a message takes about 1.5 s, and the table waits for it.
