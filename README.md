@@ -99,4 +99,4 @@ These are only tested:
 The limits on a word, a name, an apology and the options are checked at run time, as they're read.
 
 test/match.py also plays the built server, and checks its corrections against a separate model. On
-the largest and slowest kind of word list, a message takes about 1.5 s, and the table waits for it.
+the largest and slowest kind of word list, a message takes about 2 s, and the table waits for it.
