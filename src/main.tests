@@ -282,6 +282,19 @@ test "a lesson that races the message counts only if it came first" with scenari
   })
 }
 
+test "a lesson can't overtake a message that follows a burst of lookups" with scenarios {
+  with_server(() => {
+    seat(four)
+    _ = deal("ann")
+    _ = say("bo", "pass")
+    _ = write_bytes("ann", "{"lookup kitten\n".repeat(50)}send sorry kitten\n", 0s)
+    wait(1s)
+    _ = say("bo", "teach sorry bitten")
+    wait(5s)
+    expect receive("cy").contains("ann says: \"sorry kitten\"")
+  })
+}
+
 test "opponents who teach at once share three lessons" with scenarios {
   with_server(() => {
     seat(four)
