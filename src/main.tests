@@ -295,6 +295,46 @@ test "a lesson can't overtake a message that follows a burst of lookups" with sc
   })
 }
 
+// Lines that change nothing during a round, whoever sends them.
+table Filler | line: Text {
+  blank      | ""
+  nonsense   | "dance"
+  too_long   | "x".repeat(600)
+  lookup     | "lookup kitten"
+  look       | "look"
+  switch     | "switch"
+  start      | "start"
+  bad_move   | "guess a b c d"
+}
+
+type Burst = Int where 0 <= it <= 200
+
+test "each move counts from when it arrives, whatever its player sent just before" (
+  filler: Filler,
+  count: Burst,
+) with scenarios {
+  burst = "{filler.line}\n".repeat(count)
+  with_server(() => {
+    seat(four)
+    right_guess = deal("ann")
+    _ = say("di", "pass")
+
+    // Each move arrives a little ahead of what would spoil it: the message, a lesson, the clock.
+    _ = say("bo", "{burst}teach sorry bitten")
+    _ = say("ann", "{burst}send sorry kitten about bitten")
+    _ = say("di", "teach about kitten")
+    expect receive("cy").contains("ann says: \"sorry bitten about bitten\"")
+    wait(87s)
+    _ = say("cy", "{burst}{right_guess}")
+    wait(1m)
+
+    ending = receive("di")
+    expect ending.contains("bo taught \"sorry bitten\".\n")
+    expect ending.contains("di taught \"about kitten\", too late for this message.\n")
+    expect ending.contains("2 points for Red.")
+  })
+}
+
 test "opponents who teach at once share three lessons" with scenarios {
   with_server(() => {
     seat(four)
