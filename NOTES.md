@@ -25,7 +25,7 @@
 - Red writes first. A team's players write in the order that they joined, each to the next.
 - Any player can deal the next round, and any opponent can use the team's lessons or pass for it.
 - Both words of a lesson must be in the word list. The writer's team sees only that one was taught.
-- A lesson counts if it reaches the server before the message does, even after a pass.
+- A lesson counts if the server reads it before the message, even after a pass.
 - Both words of the offense must be right for its point, and the same goes for the remedy.
 - A guess that isn't on the board is refused, and doesn't use up the turn.
 - A round ends for no points if its writer runs out of time, or leaves before sending.
@@ -33,5 +33,7 @@
 - Case and punctuation are dropped from words, so "I'll" is "ill". A command that has a digit, an
   accented letter or a word of over 24 letters is refused. Such entries in a word list are skipped.
 - The host's list is used as it is. The server logs how many of the cards' words are missing from it.
-- A line of over 512 bytes is refused. After a burst of 30, a player's lines are read at 10 a second.
+- A line of over 512 bytes is refused.
+- Between rounds, a player's commands are run at 10 a second, after a burst of 30. During a round,
+  nobody's are held back.
 - A player who stops reading is disconnected, once 64 KB behind or after a write has waited 60 s.

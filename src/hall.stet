@@ -67,6 +67,8 @@ pub fn new(turns: Turns, time_limit: TimeLimit, seed: i128) -> SharedState<Hall>
 // Wakes when something is added to this player's outbox.
 pub fn output_for(id: PlayerId) -> tasks.Notify { output_added.derive(Int(id)) }
 
+pub fn Hall.is_in_round(self) -> Bool { @game.phase() is not none }
+
 pub fn Hall.has_output(self, id: PlayerId) -> Bool { @outboxes.at(id).text != "" }
 
 pub fn Hall.take_outbox(edit self, id: PlayerId) -> Outbox {

@@ -224,7 +224,6 @@ fn transcripts(secrets: Secrets) -> Map<Text, Text> {
       }
 
       for name in present { seen.get_or_insert(name, "").add(send(name, probes)) }
-      wait(2s)  // so that nobody is slowed down for flooding
     }
 
     ending = say("cy", a_guess)
@@ -421,6 +420,20 @@ test "a flood of commands is slowed down, and none is lost" with scenarios {
     expect reply.bytes().utf8_lossy().count("moves") == 200
     expect checkpoint().at - began.at >= 17_000
     expect receive("bo").count("ann moves") == 200
+  })
+}
+
+test "during a round, the others hear nothing of a flood" with scenarios {
+  with_server(() => {
+    seat(four)
+    _ = deal("ann")
+    _ = send("bo", "teach sorry sorry\n".repeat(3))
+    _ = say("ann", "send sorry")
+    _ = receive("cy")
+    verbs = say("di", "help").trim().lines().map(line => "{line.cut(' ').0} sorry sorry\n")
+    flood = verbs.filter(line => not line.starts_with("quit")).join("").repeat(20)
+    for name in ["ann", "bo", "di"] { _ = send(name, flood) }
+    expect receive("cy") == ""
   })
 }
 

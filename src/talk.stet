@@ -51,8 +51,11 @@ pub fn handle_connection(edit connection: listener.Connection, list: WordList) {
   }
 }
 
+// Nobody is held back during a round, since a move that came later could then overtake theirs. Nor
+// is there any need, since a round allows only a few moves that the others are told of.
 fn keep_pace(edit connection: listener.Connection, edit allowance: Bucket) {
-  while allowance.try_take(pace, Clock.monotonic()) is :wait(delay) {
+  while not shared_state.read(Shared, state => state.is_in_round())
+      and allowance.try_take(pace, Clock.monotonic()) is :wait(delay) {
     connection.flush()
     if tasks.sleep(delay) is not :woke { fail listener.EndReason.draining }
   }
