@@ -64,6 +64,18 @@ test "a slip, a tie and an unknown word each get their own reason" {
     .starts_with("  cats -> cat: it doesn't know \"cats\", and this cost")
 }
 
+test "a lesson that did the damage isn't passed off as a slip or a tie" {
+  // Without the lesson, each of these would have come through as "cat".
+  overheard = memory.pairs_in(words_of("your cat"))
+  slipped = corrections("your cat", "your car", overheard + [lesson("your car")])[1]
+  expect corrections("your cat", "your car", overheard)[1].chosen.word == "cat"
+  expect headline(slipped) == "  cat -> car: the slip made another word, and habit favored it."
+
+  tied = corrections("hat", "hat", memory.pairs_in(words_of("your hat")) + [lesson("your cat")])[0]
+  expect headline(tied)
+    == "  hat -> cat: habit made it a tie, which goes to the earlier word in the list."
+}
+
 test "what was only overheard can settle a close call" {
   expect explained("cat", "caf", memory.pairs_in(words_of("your car"))).lines() == [
     "  cat -> caf -> car: force of habit.",
