@@ -142,6 +142,13 @@ pub proof fn each_reason_is_true(word: Correction, words: [Word], pairs: [Pair],
   require word.typed != word.meant or word.chosen.word != word.meant
   claim is_true_reason(reason(word), word, words, pairs, previous)
 
+  // Habit never escapes the blame for a known word that it helped to replace, or takes it unfairly.
+  claim if words.has(word.meant) {
+    reason(word).contains("habit")
+      == (published_habit(pairs, previous, word.chosen.word)
+        > published_habit(pairs, previous, word.meant))
+  }
+
   if word.typed != word.meant { slips.one_slip_costs_two(word.meant.bytes, word.typed.bytes) }
 }
 
