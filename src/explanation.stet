@@ -101,8 +101,21 @@ fn reason(word: Correction) -> Text {
   chosen = word.chosen
   intended = word.intended else return "it doesn't know \"{word.meant}\", and this cost the least"
   if chosen.word == intended.word { return "the slip was repaired" }
-  if chosen.cost() == intended.cost() { return "a tie, which goes to the earlier word in the list" }
-  if chosen.distance < intended.distance { return "the slip made another word" }
+
+  is_tie = chosen.cost() == intended.cost()
+  if chosen.habit <= intended.habit {
+    if is_tie { return "a tie, which goes to the earlier word in the list" }
+    return "the slip made another word"
+  }
+
+  if is_tie {
+    return "habit made it a tie, which goes to the earlier word in the list"
+  }
+
+  if chosen.distance < intended.distance {
+    return "the slip made another word, and habit favored it"
+  }
+
   "force of habit"
 }
 
@@ -119,9 +132,11 @@ spec fn is_true_reason(
     text == "it doesn't know \"{meant}\", and this cost the least"
   } else if text == "the slip was repaired" {
     typed != meant and sent == meant
-  } else if text == "the slip made another word" {
+  } else if text == "the slip made another word"
+      or text == "the slip made another word, and habit favored it" {
     typed != meant and sent == typed
-  } else if text == "a tie, which goes to the earlier word in the list" {
+  } else if text == "a tie, which goes to the earlier word in the list"
+      or text == "habit made it a tie, which goes to the earlier word in the list" {
     published_cost(pairs, previous, typed, sent) == published_cost(pairs, previous, typed, meant)
       and any at in 0..words.size { words[at] == sent and not words[..at + 1].has(meant) }
   } else {
@@ -135,6 +150,12 @@ spec fn is_true_reason(
   }
 }
 
+spec fn names_habit(text: Str) -> Bool {
+  text == "force of habit"
+    or text == "the slip made another word, and habit favored it"
+    or text == "habit made it a tie, which goes to the earlier word in the list"
+}
+
 // The first two conditions are what Round.send claims of each word.
 pub proof fn each_reason_is_true(word: Correction, words: [Word], pairs: [Pair], previous: Word?) {
   require is_right_word(word, words, pairs, previous)
@@ -144,7 +165,7 @@ pub proof fn each_reason_is_true(word: Correction, words: [Word], pairs: [Pair],
 
   // Habit never escapes the blame for a known word that it helped to replace, or takes it unfairly.
   claim if words.has(word.meant) {
-    reason(word).contains("habit")
+    names_habit(reason(word))
       == (published_habit(pairs, previous, word.chosen.word)
         > published_habit(pairs, previous, word.meant))
   }
