@@ -188,6 +188,27 @@ fn twin_deals() -> [(Int, Card); 2] {
 
 const twins = twin_deals()
 
+// The cards of the rounds after the first, on a server whose first random number is known.
+fn later_cards(first_number: Int) -> List<Text> {
+  var cards = List<Text>()
+  Random.below.answer_next(first_number)
+  with_server(() => {
+    seat(four)
+    for writer in four {
+      _ = receive(writer)
+      cards.push(deal(writer))
+      wait(181s)
+    }
+  })
+
+  cards.split_off(1)
+}
+
+test "someone who works out one deal's random number can't tell the later cards" with scenarios {
+  (one, other) = (later_cards(7), later_cards(7))
+  expect one != other
+}
+
 // What may differ between two runs of a round.
 data Secrets { seed: Int, card: Card, original: Text, lesson: Text }
 
