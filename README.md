@@ -82,7 +82,7 @@ stop short of the sockets.
   exactly the lessons that came after the message, both in a lesson's notice and in the explanation.
 
 The secrecy proof says nothing about how long a reply takes, about panics, or about predicting the
-server's random numbers, whose generator isn't a cryptographic one. It stops at each player's queue.
+deal. It stops at each player's queue.
 
 These are only tested:
 
@@ -90,7 +90,7 @@ These are only tested:
   the simulated network twice, with different cards and originals, and compares each byte that the
   other players get.
 - That the writer's team can't tell which pairs were taught, which is tested in the same way.
-- The table of which keys touch, and the dealing of boards and cards.
+- The table of which keys touch, and the dealing of boards and cards, each time from a fresh seed.
 - Joining the explanation's lines, and announcing a lesson or a round that ends without a guess.
 - The rest of the wording, including how the corrected words, the costs and the score are printed.
 - Reading commands and word lists, taking turns, setting each phase's deadline, and players who race,

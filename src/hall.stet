@@ -49,7 +49,6 @@ fn Outbox.add(edit self, text: Str) {
 
 pub type Hall {
   game: Game,
-  rng: random.Rng,
   time_limit: TimeLimit,
   deadline: MonotonicTime? = none,  // when the current phase ends, if a round is on
   outboxes: Table<PlayerId, Outbox> = Table(),
@@ -57,11 +56,8 @@ pub type Hall {
 
 fn Hall.visit_tables(edit self, edit visitor: Visitor) { @outboxes.visit(edit visitor) }
 
-pub fn new(turns: Turns, time_limit: TimeLimit, seed: i128) -> SharedState<Hall> {
-  shared_state.new(
-    Hall { game: Game.new(turns), rng: random.new(seed), time_limit },
-    Hall.visit_tables,
-  )
+pub fn new(turns: Turns, time_limit: TimeLimit) -> SharedState<Hall> {
+  shared_state.new(Hall { game: Game.new(turns), time_limit }, Hall.visit_tables)
 }
 
 // Wakes when something is added to this player's outbox.
@@ -158,8 +154,9 @@ pub fn Hall.leave(edit self, edit tx: Tx, id: PlayerId) {
   }
 }
 
-// Carries out a player's command, or tells them why it can't be.
-pub fn Hall.run(edit self, edit tx: Tx, list: WordList, id: PlayerId, command: Command) {
+// Carries out a player's command, or tells them why it can't be. Each command needs a fresh `seed`
+// from the system, or the boards and slips that players have seen would predict later cards.
+pub fn Hall.run(edit self, edit tx: Tx, list: WordList, id: PlayerId, command: Command, seed: Int) {
   // A move is made as the player who asked for it, with their words and the host's list.
   claim if command is :teach(first, second) {
     @game.is_after_teach(old @game, list, (old @game).roster.at(id), first, second)
@@ -186,7 +183,7 @@ pub fn Hall.run(edit self, edit tx: Tx, list: WordList, id: PlayerId, command: C
 
   phase_before = @game.phase()
   left = @time_left()
-  news = answer(edit @game, edit @rng, list, id, command, left)
+  news = answer(edit @game, seed, list, id, command, left)
   @announce(edit tx, news)
   if command is :quit { @outboxes.at_to_edit(id).is_last = true }
   if @game.phase() != phase_before { @begin_phase(edit tx) }
@@ -195,12 +192,13 @@ pub fn Hall.run(edit self, edit tx: Tx, list: WordList, id: PlayerId, command: C
 // Changes the game as a command asks, and returns what's to be said of that or of its refusal.
 fn answer(
   edit state: Game,
-  edit rng: random.Rng,
+  seed: Int,
   list: WordList,
   id: PlayerId,
   command: Command,
   left: Duration?,
 ) -> News {
+  var rng = random.new(seed)
   obey(edit state, edit rng, list, state.roster.at(id), command, left) catch e {
     :private(id, match e {
       game.Refusal(refusal) => narration.game_refusal(refusal)

@@ -36,9 +36,10 @@ fn command_for(move: Move, view: round.View?) -> Command? {
 // `opening` moves the first round along, since random moves seldom get as far as a sent message.
 test "whatever players do, a live round keeps its secrets and its message" (
   opening: Seat,
+  seed: Int,
   moves: List<(Seat, Move)>,
 ) {
-  var tx = Tx.for_test(), hall = Hall { game: Game.new(2), rng: random.new(1), time_limit: 90s }
+  var tx = Tx.for_test(), hall = Hall { game: Game.new(2), time_limit: 90s }
   var ids = List<PlayerId>()
   for seat in 0..5 { ids.push(hall.join(edit tx, name_at(seat))) }
 
@@ -46,7 +47,7 @@ test "whatever players do, a live round keeps its secrets and its message" (
   for (seat, move) in first_moves[..opening] + moves {
     before = hall.game.view(ids[seat])
     if command_for(move, before) is some(command) {
-      hall.run(edit tx, sturdy_list(), ids[seat], command)
+      hall.run(edit tx, sturdy_list(), ids[seat], command, seed)
     } else if move is :rejoin {
       hall.leave(edit tx, ids[seat])
       ids[seat] = hall.join(edit tx, name_at(seat))

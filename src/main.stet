@@ -27,7 +27,7 @@ data Options is cli.Cli {
 fn main() {
   Options { listen: address, words, turns, clock } = cli.read<Options>("meant")
   list = load_words(words)
-  with Shared = hall.new(turns, clock, Random.below(Int.max_value())) {
+  with Shared = hall.new(turns, clock) {
     has_listened = listener.serve(
       address.host,
       address.port,

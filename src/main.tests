@@ -165,7 +165,7 @@ test "before the guess, nobody else is sent the original or the card" with scena
   })
 }
 
-// Two seeds for the server that deal the same board first, and cards with no word in common.
+// Two seeds that deal the same board, and cards with no word in common.
 fn twin_deals() -> [(Int, Card); 2] {
   var earlier = List<(Int, Board, Card)>()
   for seed in 0..10_000 {
@@ -232,9 +232,9 @@ fn transcripts(secrets: Secrets) -> Map<Text, Text> {
     ("newcomer", "ann"),
   ]
 
-  Random.below.answer_next(secrets.seed)
   with_server(() => {
     seat(four)
+    Random.below.answer_next(secrets.seed)
     var present: List<Text> = ["ann", "bo", "cy", "di"]
     for (mover, lines) in moves {
       seen.get_or_insert(mover, "").add(say(mover, lines))

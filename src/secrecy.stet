@@ -3,8 +3,8 @@
 // still look alike afterward. So they do after any number of steps. Nothing calls this code.
 part of hall
 
-// Whether two halls differ only in the round's secrets, their random numbers, and what players
-// other than `viewer` are sent.
+// Whether two halls differ only in the round's secrets, and what players other than `viewer` are
+// sent.
 spec fn look_alike(a: Hall, b: Hall, viewer: PlayerId) -> Bool {
   a.game.looks_like(b.game)
     and a.time_limit == b.time_limit
@@ -45,6 +45,8 @@ pub fn a_command_keeps_the_secret(
   id: PlayerId,
   command: Command,
   twin: Command,
+  seed: Int,
+  twin_seed: Int,
   time: MonotonicTime,
 ) -> ProofOnly<Bool> fails nothing {
   proved require look_alike(a, b, viewer)
@@ -54,13 +56,13 @@ pub fn a_command_keeps_the_secret(
 
   with Clock = StoppedClock { time } {
     left = a.time_left()
-    (game_a, news) = answered(a, list, id, command, left)
-    (game_b, news_b) = answered(b, list, id, twin, left)
-    proof same_answer(a, b, list, id, command, twin, left)
+    (game_a, news) = answered(a, list, id, command, seed, left)
+    (game_b, news_b) = answered(b, list, id, twin, twin_seed, left)
+    proof same_answer(a, b, list, id, command, twin, seed, twin_seed, left)
     prove news == news_b
 
-    a.run(edit tx, list, id, command)
-    b.run(edit tx, list, id, twin)
+    a.run(edit tx, list, id, command, seed)
+    b.run(edit tx, list, id, twin, twin_seed)
     prove a.game == game_a and b.game == game_b
     prove if not (is_writer(a.game, viewer) or differ_in_public(command, a.game, b.game)) {
       look_alike(a, b, viewer)
@@ -172,10 +174,11 @@ fn answered(
   list: WordList,
   id: PlayerId,
   command: Command,
+  seed: Int,
   left: Duration?,
 ) -> (Game, News) {
-  var state = copy hall.game, rng = copy hall.rng
-  news = answer(edit state, edit rng, list, id, command, left)
+  var state = copy hall.game
+  news = answer(edit state, seed, list, id, command, left)
   (state, news)
 }
 
@@ -186,13 +189,15 @@ proof fn same_answer(
   id: PlayerId,
   command: Command,
   twin: Command,
+  seed: Int,
+  twin_seed: Int,
   left: Duration?,
 ) {
   require a.game.looks_like(b.game)
   require twin == command or (command is :send(_) and twin is :send(_))
   require not (command is :guess(card) and a.game.accepts_guess(id, card))
-  claim if answered(a, list, id, command, left) returns x
-      and answered(b, list, id, twin, left) returns y {
+  claim if answered(a, list, id, command, seed, left) returns x
+      and answered(b, list, id, twin, twin_seed, left) returns y {
     x.1 == y.1 and (x.0.looks_like(y.0) or differ_in_public(command, x.0, y.0))
   }
 }

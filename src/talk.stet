@@ -47,7 +47,8 @@ pub fn handle_connection(edit connection: listener.Connection, list: WordList) {
       continue
     }
 
-    shared_state.change(Shared, (state, tx) => state.run(edit tx, list, seat.id, parsed))
+    seed = Random.below(Int.max_value())
+    shared_state.change(Shared, (state, tx) => state.run(edit tx, list, seat.id, parsed, seed))
   }
 }
 
