@@ -444,6 +444,18 @@ test "a flood of commands is slowed down, and none is lost" with scenarios {
   })
 }
 
+test "reconnecting over and over doesn't flood the table" with scenarios {
+  with_server(() => {
+    seat(["ann"])
+    for at in 0..100 {
+      _ = write_bytes("visit-{at}", "mal\nquit\n", 0s)
+      wait(10ms)
+    }
+
+    expect receive("ann").count("mal joins") <= 30
+  })
+}
+
 test "during a round, the others hear nothing of a flood" with scenarios {
   with_server(() => {
     seat(four)
