@@ -456,6 +456,27 @@ test "reconnecting over and over doesn't flood the table" with scenarios {
   })
 }
 
+type Switches = Int where 0 <= it <= 40
+
+test "a player hears only a little from a stream of visitors, whatever they do" (
+  switches: Switches,
+  do_quit: Bool,
+) with scenarios {
+  with_server(() => {
+    seat(["ann"])
+    for at in 0..100 {
+      name = "mal{Char(u8('a' + at % 26))}"
+      visit = "{name}\n{"switch\n".repeat(switches)}{if do_quit { "quit\n" } else { "" }}"
+      _ = write_bytes("visit-{at}", visit, 0s)
+      wait(10ms)
+      if not do_quit { close("visit-{at}") }
+    }
+
+    // In these 3 s at most, 30 may come and go, and 11 seats may each be heard 10 times a second.
+    expect receive("ann").lines().size <= 2 * 30 + 11 * 10 * 3
+  })
+}
+
 test "during a round, the others hear nothing of a flood" with scenarios {
   with_server(() => {
     seat(four)
