@@ -34,6 +34,7 @@
   accented letter or a word of over 24 letters is refused. Such entries in a word list are skipped.
 - The host's list is used as it is. The server logs how many of the cards' words are missing from it.
 - A line of over 512 bytes is refused.
-- Between rounds, a player's commands are run at 10 a second, after a burst of 30. During a round,
-  nobody's are held back.
+- Between rounds, a player's commands are run at 10 a second, and up to 30 can be saved for a burst.
+  During a round, nobody's are held back.
+- The table takes 30 requests to join in any 10 s, and the rest wait their turn.
 - A player who stops reading is disconnected, once 64 KB behind or after a write has waited 60 s.

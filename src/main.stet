@@ -3,13 +3,14 @@
 import cli
 import io
 import net
+import rate_limit { Limiter }
 import tasks
 import server/config
 import server/listener
 import ./deck
 import ./game { Turns }
 import ./hall { Shared, TimeLimit }
-import ./talk
+import ./talk { JoinQueue }
 import ./word_list { WordList }
 
 // Room for some 400,000 English words. Each typed word is compared with them all.
@@ -27,7 +28,7 @@ data Options is cli.Cli {
 fn main() {
   Options { listen: address, words, turns, clock } = cli.read<Options>("meant")
   list = load_words(words)
-  with Shared = hall.new(turns, clock) {
+  with Shared = hall.new(turns, clock), JoinQueue = Limiter.new(talk.join_pace) {
     has_listened = listener.serve(
       address.host,
       address.port,

@@ -456,6 +456,36 @@ test "reconnecting over and over doesn't flood the table" with scenarios {
   })
 }
 
+test "a full table can join twice over at once, and later joins wait their turn" with scenarios {
+  with_server(() => {
+    names = "a b c d e f g h i j k l".words().list()
+    for _ in 0..2 {
+      replies = tasks.map(names, name => say(name, name))
+      for at, name in names { expect replies[at].contains("{name} joins") }
+      for name in names { close(name) }
+      wait(100ms)
+    }
+
+    for name in names[..6] { expect say(name, name).contains("{name} joins") }
+    expect not say("late", "late").contains("late joins")
+    wait(10s)
+    expect receive("late").starts_with("late joins")
+  })
+}
+
+test "a shutdown says goodbye to someone who is waiting to join" with scenarios {
+  with_server(() => {
+    seat(["ann"])
+    _ = send("other", "ann\n".repeat(40))
+    close("ann")
+    since = checkpoint()
+    send_sigterm()
+    expect receive("other").ends_with("The server is shutting down. Goodbye.\n")
+    close("other")
+    expect since.exit_codes() == [0]
+  })
+}
+
 type Switches = Int where 0 <= it <= 40
 
 test "a player hears only a little from a stream of visitors, whatever they do" (

@@ -1,6 +1,6 @@
 // Handles one connection: it seats the player, passes on their commands and sends their output.
 import net
-import rate_limit { Bucket, BucketLimit }
+import rate_limit { Bucket, BucketLimit, Limiter, WindowLimit }
 import shared_state
 import tasks
 import server/listener
@@ -14,6 +14,11 @@ const max_line_size = 512
 
 // Faster than anyone types. Without it, one client could fill the others' outboxes with notices.
 const pace = BucketLimit { n: 10, per: 1s, burst: 30 }
+
+// The same goes for joining and leaving. A full table can join twice over without waiting.
+pub const join_pace = WindowLimit { n: 30, per: 10s }
+
+pub locked port JoinQueue = Limiter
 
 pub const options: listener.Options = listener.Options {
   shutdown_timeout: 4s,
@@ -32,7 +37,7 @@ fn leave(id: PlayerId) {
 pub fn handle_connection(edit connection: listener.Connection, list: WordList) {
   seat = take_seat(edit connection) else return
   connection.idle_timeout = forever  // Players mostly listen. TCP keepalive drops a dead one.
-  var allowance = Bucket.full(pace, Clock.monotonic())
+  var allowance = empty_allowance()
   loop {
     outbox = shared_state.change(Shared, (state, _) => state.take_outbox(seat.id))
     connection.send(outbox.text)
@@ -50,6 +55,14 @@ pub fn handle_connection(edit connection: listener.Connection, list: WordList) {
     seed = Random.below(Int.max_value())
     shared_state.change(Shared, (state, tx) => state.run(edit tx, list, seat.id, parsed, seed))
   }
+}
+
+// A newcomer has no burst saved up, or reconnecting would be a way to get another.
+fn empty_allowance() -> Bucket {
+  now = Clock.monotonic()
+  var allowance = Bucket.full(pace, now)
+  for _ in 0..pace.burst { _ = allowance.try_take(pace, now) }
+  allowance
 }
 
 // Nobody is held back during a round, since a move that came later could then overtake theirs. Nor
@@ -72,6 +85,9 @@ fn take_seat(edit connection: listener.Connection) -> Seat? {
       continue
     }
 
+    connection.flush()
+    connection.mark_idle()
+    rate_limit.wait_for_turn(JoinQueue) catch _ { fail listener.EndReason.draining }
     id = shared_state.change(Shared, (state, tx) => state.join(edit tx, name)) catch refusal {
       connection.send("{narration.join_refusal(refusal)}\n")
       if refusal is :table_full { return none }
