@@ -54,6 +54,17 @@ test "a name is only letters" with scenarios {
   })
 }
 
+test "bad names don't put off the minute that there is to give one" with scenarios {
+  with_server(() => {
+    for _ in 0..3 {
+      expect say("a", "1").ends_with("What's your name?\n")
+      wait(25s)
+    }
+
+    expect receive("a") == "No name came. Goodbye.\n"
+  })
+}
+
 test "the thirteenth player is turned away" with scenarios {
   with_server(() => {
     seat("a b c d e f g h i j k l".words().list())
