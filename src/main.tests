@@ -65,6 +65,36 @@ test "bad names don't put off the minute that there is to give one" with scenari
   })
 }
 
+table Stall | text: Text {
+  silence   | ""
+  blank     | "\n"
+  part_line | "1"
+  bad_name  | "1\n"
+  taken     | "ann\n"
+}
+
+test "whatever comes in place of a name, there's just a minute to give one" (
+  stalls: [Stall; 5],
+  is_in_time: Bool,
+) with scenarios {
+  with_server(() => {
+    seat(["ann"])
+    for stall in stalls {
+      _ = write_bytes("a", stall.text, 0s)
+      wait(11s)
+    }
+
+    if is_in_time {
+      expect send("a", "1\nbo\n").contains("bo joins")
+      wait(1h)
+      expect say("a", "who") == "Red: ann\nBlue: bo\n"
+    } else {
+      wait(6s)
+      expect receive("a").ends_with("No name came. Goodbye.\n")
+    }
+  })
+}
+
 test "the thirteenth player is turned away" with scenarios {
   with_server(() => {
     seat("a b c d e f g h i j k l".words().list())
