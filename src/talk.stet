@@ -11,6 +11,7 @@ import ./players { Name, PlayerId }
 import ./word_list { WordList }
 
 const max_line_size = 512
+const time_for_name = 60s
 
 // Faster than anyone types. Without it, one client could fill the others' outboxes with notices.
 const pace = BucketLimit { n: 10, per: 1s, burst: 30 }
@@ -78,9 +79,10 @@ fn keep_pace(edit connection: listener.Connection, edit allowance: Bucket) {
 // Asks for a name until one will do. Returns none if the table is full.
 fn take_seat(edit connection: listener.Connection) -> Seat? {
   connection.send("{narration.greeting}\n")
+  deadline = Clock.monotonic() + time_for_name
   loop {
     connection.mark_idle()
-    name = Name.of(connection.read_line(max_line_size).utf8_lossy().trim()) else {
+    name = Name.of(line_by(edit connection, deadline).trim()) else {
       connection.send("{narration.bad_name}\n")
       continue
     }
@@ -96,6 +98,17 @@ fn take_seat(edit connection: listener.Connection) -> Seat? {
 
     return Seat { id }
   }
+}
+
+// Unlike the listener's idle timeout, the deadline isn't put off by input.
+fn line_by(edit connection: listener.Connection, deadline: MonotonicTime) -> Text {
+  left = deadline - Clock.monotonic()
+  if left <= 0s { fail listener.EndReason.idle }
+  line = tasks.limit_waits(left, () => connection.read_line(max_line_size)) catch reason {
+    fail if Clock.monotonic() >= deadline { listener.EndReason.idle } else { reason }
+  }
+
+  line.utf8_lossy()
 }
 
 // Returns none if there's output to send first, or if the line was too long.
