@@ -123,6 +123,15 @@ test "a player keeps their seat through bad lines and a long silence" with scena
   })
 }
 
+test "a player hears the table while the rest of a long line is still to come" with scenarios {
+  with_server(() => {
+    seat(["ann"])
+    expect send("ann", "x".repeat(600)) == "That line is too long.\n"
+    seat(["bo"])
+    expect receive("ann") == "bo joins Blue.\n"
+  })
+}
+
 test "a shutdown says goodbye, and doesn't wait for an idle player" with scenarios {
   with_server(() => {
     seat(["ann"])
