@@ -132,6 +132,28 @@ test "a player hears the table while the rest of a long line is still to come" w
   })
 }
 
+type PieceSize = Int where 0 <= it <= 1100
+
+test "however a line is split, its player hears the table, and it's run or refused once" (
+  sizes: [PieceSize; 3],
+  has_crlf: Bool,
+) with scenarios {
+  with_server(() => {
+    seat(["ann", "bo"])
+    var heard = ""
+    for size in sizes {
+      heard.add(send("ann", " ".repeat(size)))
+      _ = say("bo", "switch")
+      expect receive("ann").starts_with("bo moves")
+    }
+
+    heard.add(send("ann", if has_crlf { "who\r\n" } else { "who\n" }))
+    fits = sizes[0] + sizes[1] + sizes[2] + 3 <= 512
+    expect heard == if fits { "Red: ann, bo\nBlue: nobody\n" } else { "That line is too long.\n" }
+    expect say("ann", "who") == "Red: ann, bo\nBlue: nobody\n"
+  })
+}
+
 test "a shutdown says goodbye, and doesn't wait for an idle player" with scenarios {
   with_server(() => {
     seat(["ann"])
