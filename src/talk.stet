@@ -38,14 +38,14 @@ fn leave(id: PlayerId) {
 pub fn handle_connection(edit connection: listener.Connection, list: WordList) {
   seat = take_seat(edit connection) else return
   connection.idle_timeout = forever  // Players mostly listen. TCP keepalive drops a dead one.
-  var allowance = empty_allowance()
+  var allowance = empty_allowance(), is_dropping = false
   loop {
     outbox = shared_state.change(Shared, (state, _) => state.take_outbox(seat.id))
     connection.send(outbox.text)
     if outbox.is_last { return }
 
     connection.mark_idle()
-    line = next_line(edit connection, seat.id) else continue
+    line = next_line(edit connection, seat.id, edit is_dropping) else continue
     keep_pace(edit connection, edit allowance)
     if line.is_blank() { continue }
     parsed = command.parse(line) catch bad {
@@ -111,19 +111,22 @@ fn line_by(edit connection: listener.Connection, deadline: MonotonicTime) -> Tex
   line.utf8_lossy()
 }
 
-// Returns none if there's output to send first, or if the line was too long.
-fn next_line(edit connection: listener.Connection, id: PlayerId) -> Text? {
+// Returns none if there's output to send first, or if the line was too long. Such a line is dropped
+// a piece at a time, since `skip_line` would hold up the player's output until its end came.
+fn next_line(edit connection: listener.Connection, id: PlayerId, edit is_dropping: Bool) -> Text? {
   line = connection.read_line_or(
     max_line_size,
     hall.output_for(id),
     () => shared_state.read(Shared, state => state.has_output(id)),
   ) catch :too_long {
-    connection.send("That line is too long.\n")
-    connection.skip_line()
+    if not is_dropping { connection.send("That line is too long.\n") }
+    is_dropping = true
+    connection.skip(max_line_size)
     return none
   }
 
-  (try line).utf8_lossy()
+  text = (try line).utf8_lossy()
+  if replace(edit is_dropping, false) { none } else { text }
 }
 
 // The listener calls this whenever a connection ends, unless handle_connection returned normally.
