@@ -57,6 +57,22 @@ test "the teams take turns, partners swap roles, and a new match starts from not
   expect game.score == Score {}
 }
 
+// Deals a round and lets it run out. Returns its writer.
+fn Game.idle_round(edit self) -> Player {
+  var rng = random.new(1)
+  @start(edit rng)
+  _ = @time_out()
+  @time_out()?.writer else panic("the round goes on")
+}
+
+test "a newcomer doesn't cost a teammate their turn to write" {
+  var game = game_of_four(turns: 4)
+  for _ in 0..5 { _ = game.idle_round() }
+  expect game.join("eve").team == :red
+  _ = game.idle_round()
+  expect game.idle_round().name == "cy"
+}
+
 test "a late lesson misses its message, and hits the teacher's own in the next round" {
   var game = game_of_four()
   _ = game.deal()
