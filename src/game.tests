@@ -73,6 +73,42 @@ test "a newcomer doesn't cost a teammate their turn to write" {
   expect game.idle_round().name == "cy"
 }
 
+type Seat = Int where 0 <= it < 12
+type Change = nothing | join | leave(Seat) | switch(Seat)
+
+test "whoever comes and goes, nobody writes again while a teammate is still waiting to" (
+  changes: List<Change>,
+) {
+  var game = game_of_four(), next_team = Team.red
+
+  // For each player who has written for their team, the teammates who haven't since.
+  var waiting = Map<PlayerId, List<PlayerId>>()
+  for at, change in changes {
+    ids = game.roster.ids()
+    match change {
+      :join if ids.size < 12 => {
+        name = "x{Char(u8('a' + at % 26))}{Char(u8('a' + at / 26 % 26))}"
+        _ = game.join(Name.of(name) else panic("not a name"))
+      }
+      :leave(seat) | :switch(seat) if ids.size > 1 => {
+        id = ids[seat % ids.size]
+        if change is :leave(_) { _ = game.leave(id) } else { game.switch_team(id) }
+        waiting[id] = []
+        for _, edit others in waiting { others.retain(other => other != id) }
+      }
+      else => {}
+    }
+
+    if Team.all.any(team => game.roster.members(team).size < 2) { continue }
+    writer = game.idle_round()
+    expect writer.team == next_team
+    expect (waiting.get(writer.id) else []).is_empty()
+    next_team = next_team.other()
+    waiting[writer.id] = game.roster.members(writer.team).map(player => player.id)
+    for _, edit others in waiting { others.retain(other => other != writer.id) }
+  }
+}
+
 test "a late lesson misses its message, and hits the teacher's own in the next round" {
   var game = game_of_four()
   _ = game.deal()
