@@ -23,7 +23,9 @@ pub type Game {
   pub readonly memory: Memory = Memory.new(),
 
   current: Round? = none,
-  rounds_dealt: Size = 0,  // This runs on from match to match, so that everyone gets to write.
+
+  // Each team's latest writer. This runs on from match to match, so that everyone gets to write.
+  last_writers: [PlayerId?; 2] = [none, none],
 }
   // A round's guesser is at the table, and neither they nor its writer has changed sides.
   claim if @current is some(round) {
@@ -89,7 +91,7 @@ pub spec fn Game.looks_like(self, other: Game) -> Bool {
     and @roster == other.roster
     and @score == other.score
     and @memory == other.memory
-    and @rounds_dealt == other.rounds_dealt
+    and @last_writers == other.last_writers
     and match @current {
       some(round) => other.current is some(twin) and round.looks_like(twin)
       none => other.current is none
@@ -141,10 +143,17 @@ pub fn Game.start(edit self, edit rng: random.Rng) {
   if Team.all.any(team => @roster.members(team).size < 2) { fail Refusal.too_few_players }
   if @is_over() { @score = Score {} }
 
-  members = @roster.members(if @rounds_dealt % 2 == 0 { :red } else { :blue })
-  turn = @rounds_dealt / 2
-  @current = Round.deal(edit rng, members[turn % members.size], members[(turn + 1) % members.size])
-  @rounds_dealt += 1
+  team: Team = if @score.rounds_played % 2 == 0 { :red } else { :blue }
+  members = @roster.members(team)
+  turn = next_turn(members, @last_writers[Int(team)])
+  @current = Round.deal(edit rng, members[turn], members[(turn + 1) % members.size])
+  @last_writers[Int(team)] = members[turn].id
+}
+
+// The position of whoever joined next after the `last` writer, who may since have left.
+fn next_turn(members: [Player], last: PlayerId?) -> Size {
+  id = last else return 0
+  members.find_where(player => Int(player.id) > Int(id)) else 0
 }
 
 // Whether this is `was` after that player asked to teach a pair, which changes nothing if the round

@@ -13,7 +13,7 @@ fn game_of_four(turns: Turns = 2) -> Game {
 }
 
 fn Game.deal(edit self) -> View {
-  var rng = random.new(@rounds_dealt)
+  var rng = random.new(@score.rounds_played)
   @start(edit rng)
   @view(ann) else panic("no round")
 }
