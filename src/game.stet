@@ -43,6 +43,13 @@ pub type Game {
     }
   }
 
+  // Between rounds, nobody gains or loses a point until the match is over or everyone has left.
+  claim every method {
+    if old @current is none and @score != old @score {
+      @score == Score {} and (old @score.rounds_played >= 2 * @turns or @roster.players.is_empty())
+    }
+  }
+
   // The memory changes only when a round ends, by what that round taught, or when everyone has
   // left.
   claim every method {
