@@ -61,8 +61,8 @@ stop short of the sockets.
 - **Corrections.** Each word of a sent message is the best in the host's list by the mix above, given
   the memory from before the round and the lessons so far. Before that, exactly a third of the words,
   rounded up, slip by one letter to a neighboring key.
-- **A sent message is final.** While its round lasts, nothing changes it, or which lessons count as
-  having come before it.
+- **A sent message is final.** Once the game has taken it, and while its round lasts, nothing changes
+  it, or which lessons count as having come before it.
 - **Secrecy.** Take two tables that differ only in the card, and in what the writer typed to get the
   same corrected words. Everyone but the writer is sent the same bytes at both, whatever anyone does:
   replies, refusals, notices, `look` and `habits` alike. src/secrecy.stet proves that for one step of
@@ -74,12 +74,15 @@ stop short of the sockets.
   message, from its writer, and one guess, from the writer's teammate. Neither of them can change
   sides during it. A lesson, message or guess that the rules allow is always accepted.
 - **Scoring.** The offense and the remedy are a point each, for the writer's team alone, and each
-  needs both of its words. There are no points without a guess.
+  needs both of its words. There are no points without a guess, and the score stands until a new
+  match begins or the table empties.
 - **The memory** changes only when a round ends, or when the table empties. A round adds its lessons,
   even late ones, and then each two words in a row of the corrected message. The last 40 pairs stay.
 - **The explanation** has a line for each replaced word, and the reason that it gives in words is
-  true. So are the costs and the pair that are recorded for it. "Too late for this message" marks
-  exactly the lessons that came after the message, both in a lesson's notice and in the explanation.
+  true. So are the costs and the pair that are recorded for it. For a word that's in the list, the
+  reason names habit exactly when habit favored the word that replaced it. "Too late for this
+  message" marks exactly the lessons that came after the message, both in a lesson's notice and in
+  the explanation.
 
 The secrecy proof says nothing about how long a reply takes, about panics, or about predicting the
 deal. It stops at each player's queue.
@@ -89,6 +92,7 @@ These are only tested:
 - That each connection acts as its own player, and is sent its own queue. One test plays a round over
   the simulated network twice, with different cards and originals, and compares each byte that the
   other players get.
+- That a lesson, a message or a guess isn't kept waiting while a later move overtakes it.
 - That the writer's team can't tell which pairs were taught, which is tested in the same way.
 - The table of which keys touch, and the dealing of boards and cards, each time from a fresh seed.
 - Joining the explanation's lines, and announcing a lesson or a round that ends without a guess.
@@ -99,4 +103,4 @@ These are only tested:
 The limits on a word, a name, an apology and the options are checked at run time, as they're read.
 
 test/match.py also plays the built server, and checks its corrections against a separate model. On
-the largest and slowest kind of word list, a message takes about 2 s, and the table waits for it.
+the largest and slowest kinds of word list, a message takes 2 to 3 s, and the table waits for it.
