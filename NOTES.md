@@ -1,19 +1,6 @@
 # Notes
 
 ## Open questions about the spec
-- **What if the guess never comes?** When the guesser leaves or runs out of time, that counts as a
-  blank guess: the round closes for no points, and only then is the original shown.
-- **Is a word that autocorrect left alone part of "the original"?** The guesser sees it, as part of
-  the mangled result, but isn't told which words those are.
-- **What is a "word pair"?** Two words in a row, as in "your hat", since the memory is one of
-  phrases. It isn't an order to swap one word for another.
-- **Should the time that a correction takes be hidden?** It isn't. The table waits for it, and it's
-  longer for words that are far from the list, so a guesser with a script could learn a little about
-  the original. The difference is a few ms with the built-in list, and about 0.2 s with 400,000
-  words. Hiding it would mean making every message as slow as the slowest.
-- **Must the server stop a player who cheats with a second connection?** It doesn't, as there's no
-  sign-in. Anyone can join the other team during a round, and read or use up its lessons, or pass a
-  hint in a name. Seating newcomers only between rounds would stop part of that.
 - **Should an idle player lose their seat?** They keep it, and their rounds run out of time. Twelve
   idle connections fill the table until the host restarts the server.
 - **Should punctuation separate words?** Only spaces do, so "cat...will" is sent as one word,
@@ -30,15 +17,22 @@
 7. Only my partner can guess, and only once, and we score for just what they got right.
 
 ## Other rules
-- A newcomer joins the smaller team, or Red if they're level, and may join during a round.
+- This is a game for friends, so it doesn't police second connections or names.
+- A newcomer joins the smaller team, or Red if they're level. They may join during a round, and can
+  teach at once.
 - A name is 1 to 16 letters, and no two at the table differ only by case. One must come within 60 s.
 - A player is a connection. Whoever reconnects is a new player, even under the same name.
 - Red writes first. A team's players write in the order that they joined, each to the next.
 - Any player can deal the next round, and any opponent can use the team's lessons or pass for it.
+- A pair is two words in a row, as in "your hat". It isn't an order to swap one word for another.
 - Both words of a lesson must be in the word list. The writer's team sees only that one was taught.
 - A lesson counts if the server reads it before the message, even after a pass.
+- Words that the autocorrect left alone reach the guesser unmarked.
+- The time that a correction takes isn't hidden, though it's longer for words far from the list.
 - Both words of the offense must be right for its point, and the same goes for the remedy.
 - A guess that isn't on the board is refused, and doesn't use up the turn.
+- A guess that never comes, because the guesser leaves or runs out of time, is a blank guess. The
+  round closes for no points, and only then is the original shown.
 - A round ends for no points if its writer runs out of time, or leaves before sending.
 - A match can be a draw. The memory carries into the next match, until the table is empty.
 - Case, quotes and the marks . , ! ? ; : - ( ) are dropped from words, so "I'll" is "ill". A command
