@@ -7,11 +7,11 @@ import ./deck { Board, Card }
 // These words are long and far apart, so every slip is repaired, and a lesson's effect is certain.
 const host_words = "sorry\nabout\nkitten\nbitten\nflowers\ntomorrow\n"
 
-fn with_server(scenario: fn()) {
+fn with_server(scenario: fn(), words: Str = host_words, turns: Str = "1") {
   scenarios.run(
     main,
-    settings: ["--listen", "127.0.0.1:8090", "--words", "words.txt", "--turns", "1"],
-    files: [("words.txt", host_words)],
+    settings: ["--listen", "127.0.0.1:8090", "--words", "words.txt", "--turns", turns],
+    files: [("words.txt", words)],
     scenario,
   )
 }
@@ -214,6 +214,48 @@ test "a match is played from the deal to the winner" with scenarios {
     close("di")
     expect receive("bo").ends_with("Red 2, Blue 0. Red wins! Type start for a new match.\n")
     expect say("bo", "start").starts_with("Each team needs two players.")
+  })
+}
+
+// The words on an explanation's line for what the writer meant.
+fn meant_in(ending: Str) -> Text {
+  line = ending.lines().first_where(line => line.starts_with("  meant:")) else panic("no original")
+  line.words().list()[1..].join(" ")
+}
+
+test "punctuation separates the words of an apology, and a refused one can be sent again"
+    with scenarios {
+  (typed, meant) = each(
+    (
+      "Sorry,I washed your cat...will bake you a cake",
+      "sorry i washed your cat will bake you a cake",
+    ),
+    ("I’m so-so…sorry—my \"bad\"(really)", "im soso sorry my bad really"),
+    ("sorry—my fault", "sorry my fault"),
+  )
+
+  with_server(() => {
+    seat(four)
+    right_guess = deal("ann")
+    _ = say("bo", "pass")
+    _ = receive("ann")
+    expect say("ann", "send a,b,c,d,e,f,g,h,i,j,k").starts_with("An apology is 1 to 10 words")
+    expect say("ann", "send and/or").ends_with("with no digits or symbols.\n")
+    _ = say("ann", "send {typed}")
+    expect meant_in(say("cy", right_guess)) == meant
+  })
+}
+
+test "commas separate the words of a lesson and a guess, but dots don't split a list's entry"
+    with scenarios {
+  with_server(words: "your\nhat\na.m.\n", scenario: () => {
+    seat(four)
+    expect say("di", "lookup am") == "The autocorrect knows \"am\".\n"
+    blanks = deal("ann").words().list()[1..].map(word => word.trim_suffix(".")).join(",")
+    expect say("bo", "teach your,hat").ends_with("bo teaches \"your hat\" (2 left).\n")
+    _ = say("bo", "pass")
+    _ = say("ann", "send hat")
+    expect say("cy", "guess {blanks}").contains("2 points for Red.")
   })
 }
 
