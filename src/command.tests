@@ -23,3 +23,55 @@ test "a move with the wrong number of words is refused" {
 test "no line makes the parser panic" (verb: Bool, rest: Text) {
   _ = parse(if verb { "send {rest}" } else { rest }) catch _ { return }
 }
+
+const gaps = " .,!?;:()\"“”…—–".char_list()
+const joiners = "'‘’-".char_list()
+
+// What comes between two letters: marks that end a word, or that are dropped from it, or nothing.
+type Mark = gap(u8) | joiner(u8)
+
+fn outcome_of(line: Str) -> (Command?, Text) {
+  (parse(line) catch bad { return (none, bad.advice) }, "")
+}
+
+test "in every command, a mark either separates words as a space does, or is dropped" (
+  pieces: List<List<Mark>>,
+) {
+  var marked = "", plain = ""
+  for marks in pieces {
+    for mark in marks {
+      match mark {
+        :gap(at) => {
+          marked.push_char(gaps[Int(at) % gaps.size])
+          plain.add(" ")
+        }
+        :joiner(at) => marked.push_char(joiners[Int(at) % joiners.size])
+      }
+    }
+
+    marked.add("Abcdefgh")
+    plain.add("abcdefgh")
+  }
+
+  for verb in ["send", "teach", "guess", "lookup"] {
+    expect outcome_of("{verb} {marked}") == outcome_of("{verb} {plain}")
+  }
+}
+
+test "each mark separates words, and the limits apply to what's left" {
+  gap = gaps[each(0..gaps.size)]
+  longest = "x".repeat(24)
+  expect parse("teach {gap}{longest}{gap}it's{gap}") is :teach(first, second)
+    and first == longest
+    and second == "its"
+  expect parse("send {"a{gap}".repeat(10)}") is :send(words) and words.size == 10
+  expect parse("send {"a{gap}".repeat(11)}") fails BadCommand { .. }
+  expect parse("send a{gap}x{longest}") fails BadCommand { .. }
+}
+
+test "any other symbol is refused" {
+  for symbol in "#$%&*+/<=>@[\\]^_`\{|}~«»„•−".chars {
+    expect parse("send a{symbol}b") fails BadCommand { .. }
+    expect parse("send a {symbol} b") fails BadCommand { .. }
+  }
+}

@@ -7,6 +7,11 @@ test "a list keeps its order, and skips what can't be typed" {
   expect parsed.skipped == 2
 }
 
+test "punctuation doesn't split an entry" {
+  parsed = parse("a.m. so-so,ok a…b a—b a–b") else panic("no list")
+  expect parsed.list.words == words_of("am sosook") and parsed.skipped == 3
+}
+
 expect parse("") is none
 expect parse("123\n\n") is none
 
