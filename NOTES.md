@@ -3,8 +3,6 @@
 ## Open questions about the spec
 - **Should an idle player lose their seat?** They keep it, and their rounds run out of time. Twelve
   idle connections fill the table until the host restarts the server.
-- **Should punctuation separate words?** Only spaces do, so "cat...will" is sent as one word,
-  "catwill". The alternative is to split there, at any mark but an apostrophe or a hyphen.
 
 ## Rules that must always hold
 1. Each word that my partner gets is the best one in the host's list, by the published mix of key
@@ -35,9 +33,14 @@
   round closes for no points, and only then is the original shown.
 - A round ends for no points if its writer runs out of time, or leaves before sending.
 - A match can be a draw. The memory carries into the next match, until the table is empty.
-- Case, quotes and the marks . , ! ? ; : - ( ) are dropped from words, so "I'll" is "ill". A command
-  is refused if a word has over 24 letters, or anything else that isn't a to z, such as "é" or "…".
-  Such entries in a word list are skipped.
+- A command's name ends at the first space, so `send,sorry` isn't a command. In what follows, the
+  marks . , ! ? ; : ( ) " “ ” … — – separate words as a space does. Case, apostrophes and hyphens
+  are dropped, so "I'll" is "ill". The limits on words and letters apply after that.
+- A command is refused if a word has over 24 letters, or anything else that isn't a to z, such as
+  "é" or "/".
+- In a word list, only spaces and lines separate entries. Case, quotes, apostrophes and the marks
+  . , ! ? ; : - ( ) are dropped, so "a.m." is "am". An entry is skipped unless that leaves 1 to 24
+  letters from a to z.
 - The host's list is used as it is. The server logs how many of the cards' words are missing from it.
 - A line of over 512 bytes is refused.
 - Between rounds, a player's commands are run at 10 a second, and up to 30 can be saved for a burst.

@@ -59,7 +59,8 @@ pub fn parse(line: Str) -> Command {
 
 fn parse_words(text: Str) -> List<Word> {
   var words = List<Word>()
-  for part in text.words() {
+  spaced = marks_to_spaces(text)
+  for part in spaced.words() {
     if part.char_list().all(is_punctuation) { continue }
     words.push(keyboard.parse_word(part) else fail BadCommand {
       advice: "A word is up to {max_word_size} letters from a to z, with no digits or symbols.",
@@ -67,4 +68,16 @@ fn parse_words(text: Str) -> List<Word> {
   }
 
   words
+}
+
+// These marks separate words. Apostrophes and hyphens don't, and `parse_word` drops them.
+const separators = ".,!?;:()\"“”…—–".char_list()
+
+fn marks_to_spaces(text: Str) -> Text {
+  var spaced = ""
+  for char in text.chars {
+    spaced.push_char(if separators.has(char) { ' ' } else { char })
+  }
+
+  spaced
 }
