@@ -429,6 +429,27 @@ test "a lesson can't overtake a message that follows a burst of lookups" with sc
   })
 }
 
+// With these, "cat" always gets through, unless "your hat" has been taught.
+const hat_words = "cat\nhat\nyour\n"
+
+test "a lesson can't overtake the message of a writer who has stopped reading" with scenarios {
+  is_behind = each(false, true)
+  with_server(words: hat_words, scenario: () => {
+    seat(four)
+    _ = deal("ann")
+    _ = say("bo", "pass")
+    _ = write_bytes("ann", "{"rules\n".repeat(if is_behind { 3000 } else { 0 })}send cat\n", 0s)
+    wait(2s)
+    lesson = say("bo", "teach your hat")
+    _ = receive("ann")
+    seen = receive("cy")
+    expect not seen.contains("ann says: \"hat\"")
+    if not is_behind {
+      expect seen.contains("ann says: \"cat\"") and lesson.contains("too late for this message")
+    }
+  })
+}
+
 // Lines that change nothing during a round, whoever sends them.
 table Filler | line: Text {
   blank      | ""
