@@ -457,6 +457,7 @@ table Filler | line: Text {
   too_long   | "x".repeat(600)
   lookup     | "lookup kitten"
   look       | "look"
+  rules      | "rules"
   switch     | "switch"
   start      | "start"
   bad_move   | "guess a b c d"
@@ -487,6 +488,36 @@ test "each move counts from when it arrives, whatever its player sent just befor
     expect ending.contains("bo taught \"sorry bitten\".\n")
     expect ending.contains("di taught \"about kitten\", too late for this message.\n")
     expect ending.contains("2 points for Red.")
+  })
+}
+
+type Stage = before_the_deal | teaching | writing
+type Backlog = Int where 0 <= it <= 100
+type Lag = Duration where 100ms <= it <= 5s
+
+// The writer stays behind until the lesson, but may read some of the replies first.
+test "however long an apology waits to be read, a later lesson never changes it" (
+  filler: Filler,
+  backlog: Backlog,
+  stage: Stage,
+  lag: Lag,
+  reads_a_little: Bool,
+) with scenarios {
+  lines = "{"{filler.line}\n".repeat(backlog)}{"rules\n".repeat(backlog)}send cat\n"
+  with_server(words: hat_words, scenario: () => {
+    seat(four)
+    if stage is not :before_the_deal { _ = deal("ann") }
+    if stage is :writing { _ = say("bo", "pass") }
+    _ = write_bytes("ann", lines, 0s)
+    wait(lag)
+    if reads_a_little { _ = write_bytes("ann", "", 0s) }
+
+    // Whatever has to come before the lesson comes at once, so that the writer can't catch up.
+    _ = say("bo", "start\npass\nteach your hat")
+    _ = receive("ann")
+    seen = receive("cy")
+    expect seen.contains("bo teaches it something") or seen.contains("ann moves to Blue")
+    expect seen.count("ann says") == seen.count("ann says: \"cat\"")
   })
 }
 
