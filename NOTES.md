@@ -7,7 +7,8 @@
 ## Rules that must always hold
 1. Each word that my partner gets is the best one in the host's list, by the published mix of key
    distance and habit. The mix is the same for every word and every player.
-2. Once I've sent my apology, nothing that anyone teaches can change it.
+2. A lesson taught after my apology reached the server never changes what my partner reads, however
+   far behind I am in reading.
 3. Until the guess is in, nobody but me sees my card or what I really typed.
 4. The server only slips a few of my letters, and each one to a key that touches it.
 5. Only my opponents can teach against me, and only a few pairs for each message.
@@ -24,7 +25,7 @@
 - Any player can deal the next round, and any opponent can use the team's lessons or pass for it.
 - A pair is two words in a row, as in "your hat". It isn't an order to swap one word for another.
 - Both words of a lesson must be in the word list. The writer's team sees only that one was taught.
-- A lesson counts if the server reads it before the message, even after a pass.
+- A lesson that comes before the message counts, even after a pass.
 - Words that the autocorrect left alone reach the guesser unmarked.
 - The time that a correction takes isn't hidden, though it's longer for words far from the list.
 - Both words of the offense must be right for its point, and the same goes for the remedy.

@@ -53,6 +53,11 @@ tie goes to the earlier word in the list.
 Both teams share the memory, which holds the last 40 pairs, so your lessons lie in wait for you too.
 A lesson that's taught after the message was sent only affects later rounds.
 
+**If a lesson is taught while the server is behind in reading the writer's lines, an apology among
+those lines is refused,** and the writer can send it again. That happens to someone who sends a flood
+of commands, or stops reading the replies. A wait of up to 50 ms is a near tie, which goes to
+whichever line is read first.
+
 ## What's proved
 
 These are proved for every call that returns. The proofs begin once a command has been parsed, and

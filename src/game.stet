@@ -82,6 +82,16 @@ pub fn Game.is_over(self) -> Bool { @score.rounds_played >= 2 * @turns }
 
 pub fn Game.phase(self) -> Phase? { @current?.phase }
 
+// The writer or the guesser, if the round is waiting for just that player.
+pub fn Game.player_to_move(self) -> PlayerId? {
+  current = try @current
+  match current.phase {
+    :teaching => none
+    :writing => current.writer.id
+    :guessing => current.guesser.id
+  }
+}
+
 // What this player may know of the current round, if there is one.
 pub fn Game.view(self, id: PlayerId) -> View? {
   claim result?.phase == @current?.phase

@@ -51,6 +51,7 @@ pub type Hall {
   game: Game,
   time_limit: TimeLimit,
   deadline: MonotonicTime? = none,  // when the current phase ends, if a round is on
+  last_lesson_at: MonotonicTime? = none,
   outboxes: Table<PlayerId, Outbox> = Table(),
 }
 
@@ -155,14 +156,30 @@ pub fn Hall.leave(edit self, edit tx: Tx, id: PlayerId) {
 }
 
 // Carries out a player's command, or tells them why it can't be. Each command needs a fresh `seed`
-// from the system, or the boards and slips that players have seen would predict later cards.
-pub fn Hall.run(edit self, edit tx: Tx, list: WordList, id: PlayerId, command: Command, seed: Int) {
+// from the system, or the boards and slips that players have seen would predict later cards. If
+// the command was kept waiting, `held_since` is the earliest that it can have arrived.
+pub fn Hall.run(
+  edit self,
+  edit tx: Tx,
+  list: WordList,
+  id: PlayerId,
+  command: Command,
+  seed: Int,
+  held_since: MonotonicTime? = none,
+) {
   // A move is made as the player who asked for it, with their words and the host's list.
   claim if command is :teach(first, second) {
     @game.is_after_teach(old @game, list, (old @game).roster.at(id), first, second)
   }
 
-  claim if command is :send(apology) { @game.is_after_send(old @game, list, id, apology) }
+  // But an apology is never taken if a lesson may have been taught since it arrived.
+  claim if command is :send(apology) {
+    if held_since is some(arrival) and old @last_lesson_at is some(taught) and taught > arrival {
+      @game == old @game
+    } else {
+      @game.is_after_send(old @game, list, id, apology)
+    }
+  }
 
   // A guess that's accepted ends the round, and everyone is told the truth about it.
   claim if command is :guess(card) and (old @game).accepts_guess(id, card) {
@@ -183,10 +200,16 @@ pub fn Hall.run(edit self, edit tx: Tx, list: WordList, id: PlayerId, command: C
 
   phase_before = @game.phase()
   left = @time_left()
-  news = answer(edit @game, seed, list, id, command, left)
+  is_overtaken = @has_lesson_since(held_since)
+  news = answer(edit @game, seed, list, id, command, left, is_overtaken)
+  if news is :lesson(_) { @last_lesson_at = Clock.monotonic() }
   @announce(edit tx, news)
   if command is :quit { @outboxes.at_to_edit(id).is_last = true }
   if @game.phase() != phase_before { @begin_phase(edit tx) }
+}
+
+fn Hall.has_lesson_since(self, time: MonotonicTime?) -> Bool {
+  time is some(since) and @last_lesson_at is some(taught) and taught > since
 }
 
 // Changes the game as a command asks, and returns what's to be said of that or of its refusal.
@@ -197,7 +220,15 @@ fn answer(
   id: PlayerId,
   command: Command,
   left: Duration?,
+  is_overtaken: Bool,
 ) -> News {
+  if is_overtaken
+      and command is :send(_)
+      and state.phase() == :writing
+      and state.player_to_move() == id {
+    return :private(id, narration.overtaken)
+  }
+
   var rng = random.new(seed)
   obey(edit state, edit rng, list, state.roster.at(id), command, left) catch e {
     :private(id, match e {

@@ -441,12 +441,40 @@ test "a lesson can't overtake the message of a writer who has stopped reading" w
     _ = write_bytes("ann", "{"rules\n".repeat(if is_behind { 3000 } else { 0 })}send cat\n", 0s)
     wait(2s)
     lesson = say("bo", "teach your hat")
-    _ = receive("ann")
+    replies = receive("ann")
     seen = receive("cy")
     expect not seen.contains("ann says: \"hat\"")
-    if not is_behind {
+    if is_behind {
+      expect replies.count("The teams take turns.") == 3000 and not seen.contains("ann says")
+      expect replies.ends_with("was waiting to be read. Send it again.\n")
+      expect say("ann", "send your").contains("ann says")
+    } else {
       expect seen.contains("ann says: \"cat\"") and lesson.contains("too late for this message")
     }
+  })
+}
+
+test "a writer who falls behind is only refused for a lesson that came meanwhile" with scenarios {
+  with_server(() => {
+    seat(four)
+    _ = deal("ann")
+    _ = say("bo", "teach sorry bitten\npass")
+    _ = write_bytes("ann", "{"rules\n".repeat(200)}send sorry kitten\n", 0s)
+    wait(2s)
+    expect not receive("cy").contains("ann says")
+    _ = receive("ann")
+    expect receive("cy").contains("ann says: \"sorry bitten\"")
+  })
+}
+
+test "a lesson counts against a writer who pauses partway through a line" with scenarios {
+  with_server(() => {
+    seat(four)
+    _ = deal("ann")
+    _ = say("bo", "pass")
+    _ = send("ann", "look\nsend sorry")
+    _ = say("bo", "teach sorry bitten")
+    expect say("ann", " kitten").contains("ann says: \"sorry bitten\"")
   })
 }
 

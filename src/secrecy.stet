@@ -9,6 +9,7 @@ spec fn look_alike(a: Hall, b: Hall, viewer: PlayerId) -> Bool {
   a.game.looks_like(b.game)
     and a.time_limit == b.time_limit
     and a.deadline == b.deadline
+    and a.last_lesson_at == b.last_lesson_at
     and a.outboxes.get(viewer) == b.outboxes.get(viewer)
 }
 
@@ -47,6 +48,7 @@ pub fn a_command_keeps_the_secret(
   twin: Command,
   seed: Int,
   twin_seed: Int,
+  held_since: MonotonicTime?,
   time: MonotonicTime,
 ) -> ProofOnly<Bool> fails nothing {
   proved require look_alike(a, b, viewer)
@@ -56,13 +58,14 @@ pub fn a_command_keeps_the_secret(
 
   with Clock = StoppedClock { time } {
     left = a.time_left()
-    (game_a, news) = answered(a, list, id, command, seed, left)
-    (game_b, news_b) = answered(b, list, id, twin, twin_seed, left)
-    proof same_answer(a, b, list, id, command, twin, seed, twin_seed, left)
+    is_overtaken = a.has_lesson_since(held_since)
+    (game_a, news) = answered(a, list, id, command, seed, left, is_overtaken)
+    (game_b, news_b) = answered(b, list, id, twin, twin_seed, left, is_overtaken)
+    proof same_answer(a, b, list, id, command, twin, seed, twin_seed, left, is_overtaken)
     prove news == news_b
 
-    a.run(edit tx, list, id, command, seed)
-    b.run(edit tx, list, id, twin, twin_seed)
+    a.run(edit tx, list, id, command, seed, held_since)
+    b.run(edit tx, list, id, twin, twin_seed, held_since)
     prove a.game == game_a and b.game == game_b
     prove if not (is_writer(a.game, viewer) or differ_in_public(command, a.game, b.game)) {
       look_alike(a, b, viewer)
@@ -176,9 +179,10 @@ fn answered(
   command: Command,
   seed: Int,
   left: Duration?,
+  is_overtaken: Bool,
 ) -> (Game, News) {
   var state = copy hall.game
-  news = answer(edit state, seed, list, id, command, left)
+  news = answer(edit state, seed, list, id, command, left, is_overtaken)
   (state, news)
 }
 
@@ -192,12 +196,13 @@ proof fn same_answer(
   seed: Int,
   twin_seed: Int,
   left: Duration?,
+  is_overtaken: Bool,
 ) {
   require a.game.looks_like(b.game)
   require twin == command or (command is :send(_) and twin is :send(_))
   require not (command is :guess(card) and a.game.accepts_guess(id, card))
-  claim if answered(a, list, id, command, seed, left) returns x
-      and answered(b, list, id, twin, twin_seed, left) returns y {
+  claim if answered(a, list, id, command, seed, left, is_overtaken) returns x
+      and answered(b, list, id, twin, twin_seed, left, is_overtaken) returns y {
     x.1 == y.1 and (x.0.looks_like(y.0) or differ_in_public(command, x.0, y.0))
   }
 }

@@ -13,6 +13,9 @@ import ./word_list { WordList }
 const max_line_size = 512
 const time_for_name = 60s
 
+// A line that has waited no longer than this to be read counts from when it's read.
+const near_tie = 50ms
+
 // Faster than anyone types. Without it, one client could fill the others' outboxes with notices.
 const pace = BucketLimit { n: 10, per: 1s, burst: 30 }
 
@@ -35,17 +38,26 @@ fn leave(id: PlayerId) {
   shared_state.change(Shared, (state, tx) => state.leave(edit tx, id))
 }
 
+// How far a player's lines have been read. They pile up while a write to that player is waiting,
+// and while the player is being slowed down.
+type Input {
+  caught_up_at: MonotonicTime,  // no line that's still to be run arrived before this
+  is_dropping: Bool = false,    // whether the rest of a line that's too long is still to come
+}
+
 pub fn handle_connection(edit connection: listener.Connection, list: WordList) {
+  var input = Input { caught_up_at: Clock.monotonic() }
   seat = take_seat(edit connection) else return
   connection.idle_timeout = forever  // Players mostly listen. TCP keepalive drops a dead one.
-  var allowance = empty_allowance(), is_dropping = false
+  var allowance = empty_allowance()
   loop {
+    if is_caught_up(connection) { input.caught_up_at = Clock.monotonic() }
     outbox = shared_state.change(Shared, (state, _) => state.take_outbox(seat.id))
     connection.send(outbox.text)
     if outbox.is_last { return }
 
     connection.mark_idle()
-    line = next_line(edit connection, seat.id, edit is_dropping) else continue
+    line = next_line(edit connection, seat.id, edit input) else continue
     keep_pace(edit connection, edit allowance)
     if line.is_blank() { continue }
     parsed = command.parse(line) catch bad {
@@ -54,8 +66,18 @@ pub fn handle_connection(edit connection: listener.Connection, list: WordList) {
     }
 
     seed = Random.below(Int.max_value())
-    shared_state.change(Shared, (state, tx) => state.run(edit tx, list, seat.id, parsed, seed))
+    is_prompt = Clock.monotonic() - input.caught_up_at <= near_tie
+    held_since = if is_prompt { none } else { input.caught_up_at }
+    shared_state.change(
+      Shared,
+      (state, tx) => state.run(edit tx, list, seat.id, parsed, seed, held_since),
+    )
   }
+}
+
+// Whether every line that has arrived has been read.
+fn is_caught_up(connection: listener.Connection) -> Bool {
+  not connection.buffered().has('\n') and Net.peek(connection.socket) is :quiet
 }
 
 // A newcomer has no burst saved up, or reconnecting would be a way to get another.
@@ -113,20 +135,25 @@ fn line_by(edit connection: listener.Connection, deadline: MonotonicTime) -> Tex
 
 // Returns none if there's output to send first, or if the line was too long. Such a line is dropped
 // a piece at a time, since `skip_line` would hold up the player's output until its end came.
-fn next_line(edit connection: listener.Connection, id: PlayerId, edit is_dropping: Bool) -> Text? {
+fn next_line(edit connection: listener.Connection, id: PlayerId, edit input: Input) -> Text? {
+  // If the read has to wait, then what it gets has only just arrived. That holds only if it has no
+  // output to flush first.
+  if is_caught_up(connection) { connection.flush() }
+  is_listening = is_caught_up(connection)
   line = connection.read_line_or(
     max_line_size,
     hall.output_for(id),
     () => shared_state.read(Shared, state => state.has_output(id)),
   ) catch :too_long {
-    if not is_dropping { connection.send("That line is too long.\n") }
-    is_dropping = true
+    if not input.is_dropping { connection.send("That line is too long.\n") }
+    input.is_dropping = true
     connection.skip(max_line_size)
     return none
   }
 
+  if is_listening { input.caught_up_at = Clock.monotonic() }
   text = (try line).utf8_lossy()
-  if replace(edit is_dropping, false) { none } else { text }
+  if replace(edit input.is_dropping, false) { none } else { text }
 }
 
 // The listener calls this whenever a connection ends, unless handle_connection returned normally.

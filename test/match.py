@@ -1,6 +1,7 @@
 #!/usr/bin/env python3
 """Plays the built server over real sockets, and checks each correction that it reveals against a
-plain model of the rules in README.md. Then it times the longest message on the largest list."""
+plain model of the rules in README.md. Then it fills a writer's socket, and times the longest message
+on the largest list."""
 import contextlib
 import functools
 import os
@@ -45,12 +46,11 @@ class Player:
         self.say(name, "Type start")
 
     def read_until(self, marker):
-        text = ""
-        while marker not in text:
-            line = self.input.readline()
-            assert line, f"the server hung up after: {text}"
-            text += line
-        return text
+        lines = []
+        while not lines or marker not in lines[-1]:
+            lines.append(self.input.readline())
+            assert lines[-1], f"the server hung up after: {''.join(lines)}"
+        return "".join(lines)
 
     def say(self, line, marker):
         self.socket.sendall(f"{line}\r\n".encode())
@@ -122,6 +122,18 @@ def check_a_match():
         assert "Red 12, Blue 12. It's a draw." in ending
 
 
+def check_a_writer_who_falls_behind():
+    with table(["cat", "hat", "your"]) as (ann, bo, cy, _):
+        ann.say("start", "is teaching the autocorrect")
+        bo.say("pass", "is typing")
+        ann.socket.sendall(b"rules\n" * 10_000 + b"send cat\n")
+        time.sleep(2)
+        bo.say("teach your hat", '"your hat" (2 left)')
+        assert ann.read_until("Send it again.").count("The teams take turns.") == 10_000
+        assert "ann says" not in cy.say("who", "Blue: ")
+        ann.say("send hat", 'ann says: "hat"')
+
+
 def time_the_largest_list():
     def make_up():
         return "".join(rng.choices(string.ascii_lowercase, k=24))
@@ -133,4 +145,5 @@ def time_the_largest_list():
 
 
 check_a_match()
+check_a_writer_who_falls_behind()
 time_the_largest_list()
