@@ -592,6 +592,57 @@ test "a writer who never sends loses the round" with scenarios {
   })
 }
 
+const away_goodbye = "You've been away too long. Goodbye.\n"
+
+// Deals a round, and plays it up to the guess. Returns the right guess.
+fn deal_and_send(writer: Str, opponent: Str) -> Text {
+  _ = receive(writer)
+  right_guess = deal(writer)
+  _ = say(opponent, "pass")
+  _ = say(writer, "send sorry")
+  right_guess
+}
+
+fn play_round(writer: Str, opponent: Str, guesser: Str) {
+  expect say(guesser, deal_and_send(writer, opponent)).contains("2 points for")
+}
+
+test "a player who misses twice loses their seat, unless they typed something in between"
+    with scenarios {
+  between = each("", "\n", "dance\n")
+  with_server(turns: "4", scenario: () => {
+    seat(["ann", "bo", "cy", "di", "eve"])
+    play_round("ann", "bo", "cy")
+    play_round("bo", "ann", "di")
+    _ = deal_and_send("cy", "bo")
+    wait(90s)
+    expect say("ann", "who").ends_with("Red: ann, cy, eve\nBlue: bo, di\n")
+
+    right_guess = deal_and_send("di", "ann")
+    expect send("eve", between).contains("isn't a command") == (between == "dance\n")
+    _ = say("bo", right_guess)
+
+    expect say("ann", "start").contains("Round 5 of 8: eve owes ann an apology.")
+    _ = say("bo", "pass")
+    wait(90s)
+    ending = "0 points for Red.\nRed 2, Blue 4. Type start for round 6 of 8.\n"
+    last = write_bytes("eve", "", 1s)
+    expect last.bytes().contains("Time's up.\nThe card was: ")
+    if between == "dance\n" {
+      expect last.bytes().ends_with(ending) and not last.is_closed()
+      expect say("ann", "who").ends_with("{ending}Red: ann, cy, eve\nBlue: bo, di\n")
+      return
+    }
+
+    expect last.bytes().ends_with("{ending}{away_goodbye}") and last.is_closed()
+    for name in four { expect receive(name).ends_with("{ending}eve has left.\n") }
+    expect say("ann", "who") == "Red: ann, cy\nBlue: bo, di\n"
+    play_round("bo", "ann", "di")
+    expect say("ann", "start").contains("Round 7 of 8: ann owes cy an apology.")
+    expect say("again", "eve").contains("eve joins Red.")
+  })
+}
+
 test "the rules publish the mix, and the habits show what earlier rounds left" with scenarios {
   with_server(() => {
     seat(four)
