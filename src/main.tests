@@ -643,6 +643,99 @@ test "a player who misses twice loses their seat, unless they typed something in
   })
 }
 
+// Lines that make no move. Only those that aren't blank show that their player is there.
+table Chatter | line: Text            | is_blank: Bool {
+  empty       | ""                    | true
+  spaces      | " \t\r"               | true
+  long_blank  | " ".repeat(1200)      | true
+  marks       | "..."                 | false
+  nonsense    | "dance"               | false
+  bad_words   | "send r2d2"           | false
+  refused     | "guess a b c d"       | false
+  allowed     | "who"                 | false
+  long_head   | "x{" ".repeat(1200)}" | false
+  long_tail   | "{" ".repeat(1200)}x" | false
+}
+
+type Chair = Int where 0 <= it < 4
+type Outcome = never_sent | never_guessed | guessed
+
+// What players do in one round. The teaching always runs out of time.
+data Plan { dealer: Chair, chatterer: Chair, chatter: Chatter, outcome: Outcome }
+
+// Each match is two rounds, so misses have to carry over to count at all.
+test "a seat is lost exactly when its player's time has run out twice with nothing typed between" (
+  plans: [Plan; 10],
+) with scenarios {
+  with_server(() => {
+    seat(four)
+    var has_missed = Set<Text>()
+    for plan in plans {
+      heading = say(four[plan.dealer], "start").words().list()
+      has_missed.swap_remove(four[plan.dealer])
+      (writer, guesser) = (heading[4], heading[6])
+      _ = say(four[plan.chatterer], plan.chatter.line)
+      if not plan.chatter.is_blank { has_missed.swap_remove(four[plan.chatterer]) }
+      wait(90s)
+
+      var late: Text? = writer
+      if plan.outcome is not :never_sent {
+        board = say(writer, "send sorry").split('[').list()
+        has_missed.swap_remove(writer)
+        late = guesser
+        if plan.outcome is :guessed {
+          blanks = board
+            .filter(part => not part.contains("s left]"))
+            .last_items(4)
+            .map(part => part.cut(' ').0)
+          expect say(guesser, "guess {blanks.join(" ")}").contains("{guesser} guesses")
+          has_missed.swap_remove(guesser)
+          late = none
+        }
+      }
+
+      wait(90s)
+      var gone: Text? = none
+      if late is some(name) and not has_missed.add(name) { gone = name }
+      for name in four {
+        reply = write_bytes(name, "", 1s)
+        expect reply.is_closed() == (gone == name)
+        expect reply.bytes().ends_with(away_goodbye) == (gone == name)
+        expect reply.bytes().contains("has left.") == (gone is not none and gone != name)
+      }
+
+      // They come back as a newcomer, with no misses.
+      if gone is some(name) {
+        close(name)
+        has_missed.swap_remove(name)
+        seat([name])
+        for other in four { _ = receive(other) }
+      }
+    }
+  })
+}
+
+test "a player isn't taken to be away while a line of theirs is waiting to be read" with scenarios {
+  scenarios.run(main, settings: ["--listen", "127.0.0.1:8090", "--clock", "5s"], () => {
+    seat(four)
+    _ = say("ann", "start")
+    _ = say("bo", "pass")
+    _ = say("ann", "send sorry")
+    _ = write_bytes("cy", "rules\n".repeat(200), 0s)
+    wait(6s)
+    _ = write_bytes("cy", "dance\n", 0s)
+    for _ in 0..2 {
+      _ = say("ann", "start")
+      wait(11s)
+    }
+
+    expect receive("di").count("Time's up.") == 3
+    heard = write_bytes_until("cy", "", 1m, so_far => so_far.bytes().contains("isn't a command"))
+    expect heard.bytes().contains("cy owes ann an apology") and not heard.is_closed()
+    expect say("cy", "who") == "Red: ann, cy\nBlue: bo, di\n"
+  })
+}
+
 test "the rules publish the mix, and the habits show what earlier rounds left" with scenarios {
   with_server(() => {
     seat(four)
