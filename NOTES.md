@@ -1,8 +1,7 @@
 # Notes
 
 ## Open questions about the spec
-- **Should an idle player lose their seat?** They keep it, and their rounds run out of time. Twelve
-  idle connections fill the table until the host restarts the server.
+None.
 
 ## Rules that must always hold
 1. Each word that my partner gets is the best one in the host's list, by the published mix of key
@@ -14,6 +13,8 @@
 5. Only my opponents can teach against me, and only a few pairs for each message.
 6. After the guess, we all see the true reason for each word that was replaced.
 7. Only my partner can guess, and only once, and we score for just what they got right.
+8. I lose my seat for being away only when my time has run out twice, and I've typed nothing in
+   between.
 
 ## Other rules
 - This is a game for friends, so it doesn't police second connections or names.
@@ -33,6 +34,11 @@
 - A guess that never comes, because the guesser leaves or runs out of time, is a blank guess. The
   round closes for no points, and only then is the original shown.
 - A round ends for no points if its writer runs out of time, or leaves before sending.
+- A miss is the writer's or the guesser's alone, and running out of time to teach is nobody's. Any
+  line that isn't blank clears a player's misses, even one that's refused or too long. Misses carry
+  into the next match. Silence alone never costs a seat.
+- At a second miss, the round is explained first, and then the player is told goodbye and leaves. If
+  lines of theirs are still waiting to be read, those are read first, and may clear their misses.
 - A match can be a draw. The memory carries into the next match, until the table is empty.
 - A command's name ends at the first space, so `send,sorry` isn't a command. In what follows, the
   marks . , ! ? ; : ( ) " “ ” … — – separate words as a space does. Case, apostrophes and hyphens

@@ -33,6 +33,9 @@ In each round, everyone sees the choices, and the writer is secretly dealt one f
            hat costs -7: keys 4 - habit 11 (bo taught "your hat")
            cat costs 0: keys 0 - habit 0
 
+Running out of time to write or to guess is a miss. A player who misses twice, and types nothing in
+between, loses their seat. They may join again as a newcomer.
+
 `help` lists the other commands, and `rules` prints the mix below.
 
 ## The published mix

@@ -15,6 +15,7 @@ import ./round { Reveal }
 import ./word_list { WordList }
 
 const max_outbox_size = 64 << 10  // A player who falls further behind than this is disconnected.
+const max_misses = 2  // A player whose time runs out this often with nothing typed between is away.
 const output_added = tasks.Notify.new()
 const deadline_moved = tasks.Notify.new()
 
@@ -52,6 +53,7 @@ pub type Hall {
   time_limit: TimeLimit,
   deadline: MonotonicTime? = none,  // when the current phase ends, if a round is on
   last_lesson_at: MonotonicTime? = none,
+  misses: Map<PlayerId, Int> = Map(),  // how often each player's time ran out since they last typed
   outboxes: Table<PlayerId, Outbox> = Table(),
 }
 
@@ -70,6 +72,36 @@ pub fn Hall.has_output(self, id: PlayerId) -> Bool { @outboxes.at(id).text != ""
 
 pub fn Hall.take_outbox(edit self, id: PlayerId) -> Outbox {
   replace(edit @outboxes.at_to_edit(id), Outbox {})
+}
+
+fn Hall.misses_of(self, id: PlayerId) -> Int { @misses.get(id) else 0 }
+
+// Notes that this player typed a line that isn't blank, whether or not it's a command.
+pub fn Hall.hear_from(edit self, id: PlayerId) {
+  claim @misses_of(id) == 0
+  claim every other: PlayerId {
+    if other != id { @misses_of(other) == (old self).misses_of(other) }
+  }
+
+  claim identical(self, Hall { ..old self, misses: @misses })
+
+  @misses.swap_remove(id)
+}
+
+// Says goodbye to a player who is away. Call it only once all of their lines have been read, since
+// one that's still waiting may clear their misses.
+pub fn Hall.dismiss_if_away(edit self, edit tx: Tx, id: PlayerId) {
+  claim if (old self).misses_of(id) < 2 {
+    identical(self, old self)
+  } else {
+    @outboxes.at(id).is_last
+  }
+
+  claim identical(self, Hall { ..old self, outboxes: @outboxes })
+
+  if @misses_of(id) < max_misses { return }
+  @announce(edit tx, :private(id, narration.away_too_long))
+  @outboxes.at_to_edit(id).is_last = true
 }
 
 // Something to be said. Each player gets their own wording of it, or none. All that goes into an
@@ -148,6 +180,7 @@ pub fn Hall.leave(edit self, edit tx: Tx, id: PlayerId) {
   name = @game.roster.at(id).name
   outcome = @game.leave(id)
   @outboxes.remove(id)
+  @misses.swap_remove(id)
   @announce(edit tx, :public("{name} has left."))
   if outcome is some(ended) {
     @announce(edit tx, ending(@game, ended))
@@ -180,6 +213,9 @@ pub fn Hall.run(
       @game.is_after_send(old @game, list, id, apology)
     }
   }
+
+  // No command is a miss, for anyone.
+  claim @misses == old @misses
 
   // A guess that's accepted ends the round, and everyone is told the truth about it.
   claim if command is :guess(card) and (old @game).accepts_guess(id, card) {
@@ -289,6 +325,8 @@ fn Hall.time_left(self) -> Duration? { (try @deadline) - Clock.monotonic() }
 
 // Starts the clock for a phase that has just begun, or stops it if the round has ended.
 fn Hall.begin_phase(edit self, edit tx: Tx) {
+  claim identical(self, Hall { ..old self, deadline: @deadline, outboxes: @outboxes })
+
   if @game.phase() is none {
     @deadline = none
     return
@@ -300,8 +338,23 @@ fn Hall.begin_phase(edit self, edit tx: Tx) {
 }
 
 fn Hall.check_deadline(edit self, edit tx: Tx) {
+  // A round that runs out of time is a miss for whoever should have written or guessed, and for
+  // nobody else. Nothing else is a miss.
+  claim every id: PlayerId {
+    @misses_of(id)
+      == (old self).misses_of(id)
+        + if (old @game).round() is some(was)
+            and @game.round() is none
+            and id == (if was.phase is :guessing { was.guesser.id } else { was.writer.id }) {
+              1
+            } else {
+              0
+            }
+  }
+
   deadline = @deadline else return
   if Clock.monotonic() < deadline { return }
+  if @game.player_to_move() is some(id) { @misses[id] = @misses_of(id) + 1 }
   if @game.time_out() is some(outcome) { @announce(edit tx, ending(@game, outcome)) }
   @begin_phase(edit tx)
 }

@@ -42,6 +42,9 @@ pub fn rules() -> Text {
 
     It remembers the last {memory_size} pairs, from both teams' lessons and from the corrected
     messages that it has overheard. So what you teach will be waiting for you, too.
+
+    Running out of time to write or to guess is a miss. At a second miss you're
+    taken to be away, and lose your seat. Typing anything clears your misses.
     """
 }
 

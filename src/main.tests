@@ -721,9 +721,10 @@ test "a player isn't taken to be away while a line of theirs is waiting to be re
     _ = say("ann", "start")
     _ = say("bo", "pass")
     _ = say("ann", "send sorry")
-    _ = write_bytes("cy", "rules\n".repeat(200), 0s)
+
+    // The server can't tell whether cy typed her last line before or after her first miss.
+    _ = write_bytes("cy", "{"rules\n\n".repeat(200)}dance\n", 0s)
     wait(6s)
-    _ = write_bytes("cy", "dance\n", 0s)
     for _ in 0..2 {
       _ = say("ann", "start")
       wait(11s)
@@ -743,6 +744,7 @@ test "the rules publish the mix, and the habits show what earlier rounds left" w
     expect rules.contains("cost = keys - habit keys: 2 for each")
       and rules.contains("and 4 for each")
     expect rules.contains("taught 11 5 overheard 3 1")
+    expect rules.contains("At a second miss you're taken to be away, and lose your seat.")
 
     right_guess = deal("ann")
     _ = send("bo", "teach about flowers\npass\n")

@@ -10,6 +10,7 @@ pub const first_steps = "Type rules to learn the game, or help for the commands.
 pub const bad_name = "A name is 1 to {max_name_size} letters, from a to z. What's your name?"
 
 pub const overtaken = "A lesson came while your apology was waiting to be read. Send it again."
+pub const away_too_long = "You've been away too long. Goodbye."
 
 pub table join_refusal(refusal: JoinRefusal) -> Str {
   :name_taken => "That name is taken. What's your name?"

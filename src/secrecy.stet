@@ -10,6 +10,7 @@ spec fn look_alike(a: Hall, b: Hall, viewer: PlayerId) -> Bool {
     and a.time_limit == b.time_limit
     and a.deadline == b.deadline
     and a.last_lesson_at == b.last_lesson_at
+    and a.misses == b.misses
     and a.outboxes.get(viewer) == b.outboxes.get(viewer)
 }
 
@@ -63,6 +64,7 @@ pub fn a_command_keeps_the_secret(
     (game_b, news_b) = answered(b, list, id, twin, twin_seed, left, is_overtaken)
     proof same_answer(a, b, list, id, command, twin, seed, twin_seed, left, is_overtaken)
     prove news == news_b
+    prove a.game.phase() == b.game.phase()
 
     a.run(edit tx, list, id, command, seed, held_since)
     b.run(edit tx, list, id, twin, twin_seed, held_since)
@@ -152,6 +154,38 @@ pub fn the_clock_keeps_the_secret(
   }
 
   prove a.game.looks_like(b.game)
+  proof same_tellings(a.game, b.game, viewer)
+  proof_only(look_alike(a, b, viewer))
+}
+
+// Covers hearing that anyone has typed something.
+pub fn hearing_keeps_the_secret(
+  edit a: Hall,
+  edit b: Hall,
+  viewer: PlayerId,
+  id: PlayerId,
+) -> ProofOnly<Bool> fails nothing {
+  proved require look_alike(a, b, viewer)
+  claim result
+
+  a.hear_from(id)
+  b.hear_from(id)
+  proof_only(look_alike(a, b, viewer))
+}
+
+// Covers saying goodbye to anyone who is away.
+pub fn a_dismissal_keeps_the_secret(
+  edit a: Hall,
+  edit b: Hall,
+  edit tx: Tx,
+  viewer: PlayerId,
+  id: PlayerId,
+) -> ProofOnly<Bool> fails nothing {
+  proved require look_alike(a, b, viewer) and not is_writer(a.game, viewer)
+  claim result
+
+  a.dismiss_if_away(edit tx, id)
+  b.dismiss_if_away(edit tx, id)
   proof same_tellings(a.game, b.game, viewer)
   proof_only(look_alike(a, b, viewer))
 }

@@ -51,7 +51,11 @@ pub fn handle_connection(edit connection: listener.Connection, list: WordList) {
   connection.idle_timeout = forever  // Players mostly listen. TCP keepalive drops a dead one.
   var allowance = empty_allowance()
   loop {
-    if is_caught_up(connection) { input.caught_up_at = Clock.monotonic() }
+    if is_caught_up(connection) {
+      input.caught_up_at = Clock.monotonic()
+      shared_state.change(Shared, (state, tx) => state.dismiss_if_away(edit tx, seat.id))
+    }
+
     outbox = shared_state.change(Shared, (state, _) => state.take_outbox(seat.id))
     connection.send(outbox.text)
     if outbox.is_last { return }
@@ -145,6 +149,7 @@ fn next_line(edit connection: listener.Connection, id: PlayerId, edit input: Inp
     hall.output_for(id),
     () => shared_state.read(Shared, state => state.has_output(id)),
   ) catch :too_long {
+    note_presence(id, connection.buffered()[..max_line_size].utf8_lossy())
     if not input.is_dropping { connection.send("That line is too long.\n") }
     input.is_dropping = true
     connection.skip(max_line_size)
@@ -153,7 +158,14 @@ fn next_line(edit connection: listener.Connection, id: PlayerId, edit input: Inp
 
   if is_listening { input.caught_up_at = Clock.monotonic() }
   text = (try line).utf8_lossy()
+  note_presence(id, text)
   if replace(edit input.is_dropping, false) { none } else { text }
+}
+
+fn note_presence(id: PlayerId, typed: Str) {
+  if not typed.is_blank() {
+    shared_state.change(Shared, (state, _) => state.hear_from(id))
+  }
 }
 
 // The listener calls this whenever a connection ends, unless handle_connection returned normally.
