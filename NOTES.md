@@ -23,6 +23,7 @@ None.
 - A name is 1 to 16 letters, and no two at the table differ only by case. One must come within 60 s.
 - A player is a connection. Whoever reconnects is a new player, even under the same name.
 - Red writes first. A team's players write in the order that they joined, each to the next.
+- Each blank of a card is dealt independently and evenly.
 - Any player can deal the next round, and any opponent can use the team's lessons or pass for it.
 - A pair is two words in a row, as in "your hat". It isn't an order to swap one word for another.
 - Both words of a lesson must be in the word list. The writer's team sees only that one was taught.

@@ -22,3 +22,13 @@ test "every word in the deck gets dealt" {
 
   expect seen == Set.of(all_words())
 }
+
+test "a board's 256 cards are dealt about equally often" {
+  var rng = random.new(each(1..=3)), counts = Map<Text, Int>()
+  board = deal_board(edit rng)
+  for _ in 0..256 * 400 { counts.increment(board.deal_card(edit rng).sentence()) }
+
+  // A fair count is 400, with a standard deviation of 20.
+  expect counts.size == 256
+  for _, count in counts { expect 300 <= count <= 500 }
+}
