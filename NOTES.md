@@ -40,7 +40,8 @@ None.
   into the next match. Silence alone never costs a seat.
 - At a second miss, the round is explained first, and then the player is told goodbye and leaves. If
   lines of theirs are still waiting to be read, those are read first, and may clear their misses.
-- A match can be a draw. The memory carries into the next match, until the table is empty.
+- The team with more points wins, and a match can be a draw.
+- The memory carries into the next match, until the table is empty.
 - A command's name ends at the first space, so `send,sorry` isn't a command. In what follows, the
   marks . , ! ? ; : ( ) " “ ” … — – separate words as a space does. Case, apostrophes and hyphens
   are dropped, so "I'll" is "ill". The limits on words and letters apply after that.

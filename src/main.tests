@@ -607,6 +607,30 @@ fn play_round(writer: Str, opponent: Str, guesser: Str) {
   expect say(guesser, deal_and_send(writer, opponent)).contains("2 points for")
 }
 
+// Plays a round in which the guesser earns this many points.
+fn play_for(points: Int, writer: Str, opponent: Str, guesser: Str) -> Text {
+  var words = deal_and_send(writer, opponent).words().map(word => "{word.trim_suffix(".")}")
+  _ = receive(guesser)
+  board = say(guesser, "look").split('[').map(part => part.cut(']').0.words().list()).list()
+  for at in [1, 3][points..] {
+    words[at] = board[at].first_where(word => word != words[at]) else panic("no other choice")
+  }
+
+  say(guesser, words.join(" "))
+}
+
+test "the team with more points wins" with scenarios {
+  (red, blue, verdict) =
+    each((0, 2, "Blue wins!"), (1, 2, "Blue wins!"), (1, 0, "Red wins!"), (1, 1, "It's a draw."))
+
+  with_server(() => {
+    seat(four)
+    _ = play_for(red, "ann", "bo", "cy")
+    expect play_for(blue, "bo", "ann", "di")
+      .ends_with("\nRed {red}, Blue {blue}. {verdict} Type start for a new match.\n")
+  })
+}
+
 test "a player who misses twice loses their seat, unless they typed something in between"
     with scenarios {
   between = each("", "\n", "dance\n")

@@ -108,6 +108,14 @@ pub fn lesson(teacher: Name, view: View) -> Text {
 }
 
 pub fn between_rounds(state: Game) -> Text {
+  // At the end of a match, the team with more points is named as the winner.
+  claim if state.is_over() {
+    result.ends_with("Red wins! Type start for a new match.")
+        == (state.score.red > state.score.blue)
+      and result.ends_with("Blue wins! Type start for a new match.")
+        == (state.score.blue > state.score.red)
+  }
+
   score = state.score
   tally = "Red {score.red}, Blue {score.blue}."
   if state.is_over() {
