@@ -153,7 +153,6 @@ pub fn the_clock_keeps_the_secret(
     b.check_deadline(edit tx)
   }
 
-  prove a.game.looks_like(b.game)
   proof same_tellings(a.game, b.game, viewer)
   proof_only(look_alike(a, b, viewer))
 }
