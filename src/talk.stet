@@ -142,7 +142,7 @@ fn line_by(edit connection: listener.Connection, deadline: MonotonicTime) -> Tex
 fn next_line(edit connection: listener.Connection, id: PlayerId, edit input: Input) -> Text? {
   // If the read has to wait, then what it gets has only just arrived. That holds only if it has no
   // output to flush first.
-  if is_caught_up(connection) { connection.flush() }
+  if not connection.buffered().has('\n') { connection.flush() }
   is_listening = is_caught_up(connection)
   line = connection.read_line_or(
     max_line_size,
