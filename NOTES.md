@@ -56,4 +56,5 @@ None.
   During a round, nobody's are held back.
 - The table takes 30 requests to join in any 10 s, and the rest wait their turn.
 - A player who stops reading is disconnected, once 64 KB behind or after a write has waited 60 s.
-  While a write to them is waiting, their own lines aren't read.
+  While a write to them is waiting, their own lines aren't read, so their lesson or guess may come
+  too late.

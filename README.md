@@ -80,10 +80,14 @@ stop short of the sockets.
   game never hands out the original without closing the round.
 - **Who may do what.** A round takes lessons only from opponents, and at most three. It takes one
   message, from its writer, and one guess, from the writer's teammate. Neither of them can change
-  sides during it. A lesson, message or guess that the rules allow is always accepted.
+  sides during it. A lesson, message or guess that the rules allow is always accepted, except for
+  a message that may have been waiting since before the last lesson, which never is.
+- **Misses.** When time runs out, that's one miss for whoever should have written or guessed, and
+  none for anyone else. No command is a miss. Nobody is dismissed as away with fewer than two.
+  Noticing that a player has typed, which clears them, is only tested.
 - **Scoring.** The offense and the remedy are a point each, for the writer's team alone, and each
   needs both of its words. There are no points without a guess, and the score stands until a new
-  match begins or the table empties.
+  match begins or the table empties. The line that ends a match names the team with more points.
 - **The memory** changes only when a round ends, or when the table empties. A round adds its lessons,
   even late ones, and then each two words in a row of the corrected message. The last 40 pairs stay.
 - **The explanation** has a line for each replaced word, and the reason that it gives in words is
@@ -100,9 +104,13 @@ These are only tested:
 - That each connection acts as its own player, and is sent its own queue. One test plays a round over
   the simulated network twice, with different cards and originals, and compares each byte that the
   other players get.
-- That a lesson, a message or a guess isn't kept waiting while a later move overtakes it.
 - That the writer's team can't tell which pairs were taught, which is tested in the same way.
-- The table of which keys touch, and the dealing of boards and cards, each time from a fresh seed.
+- That no later move overtakes the lesson, message or guess of a player who reads normally.
+- Knowing how long a message has waited and when the last lesson came, and so that a lesson never
+  changes a message that had already arrived.
+- That a player who is away is told goodbye and leaves, and that one who has typed doesn't.
+- The table of which keys touch, and the dealing of boards and cards, each time from a fresh seed,
+  with every card equally likely.
 - Joining the explanation's lines, and announcing a lesson or a round that ends without a guess.
 - The rest of the wording, including how the corrected words, the costs and the score are printed.
 - Reading commands and word lists, taking turns, setting each phase's deadline, and players who race,
