@@ -15,6 +15,11 @@ None.
 7. Only my partner can guess, and only once, and we score for just what they got right.
 8. I lose my seat for being away only when my time has run out twice, and I've typed nothing in
    between.
+9. On our turn, until we peek at a part or the round ends, the server tells my team nothing about
+   that part's choices, beyond the writer's card and the corrected apology. That goes for refusals
+   too.
+10. A part earns 2 points only if my partner got both of its words without peeking at it, and 1 only
+    if they got both after peeking.
 
 ## Other rules
 - This is a game for friends, so it doesn't police second connections or names.
@@ -23,15 +28,24 @@ None.
 - A name is 1 to 16 letters, and no two at the table differ only by case. One must come within 60 s.
 - A player is a connection. Whoever reconnects is a new player, even under the same name.
 - Red writes first. A team's players write in the order that they joined, each to the next.
-- Each blank of a card is dealt independently and evenly.
+- Each blank of a card is dealt independently and evenly. Its choices are put in a fresh random order
+  for each round, which is the same for everyone, and says nothing about the card.
+- Whoever joins during a round sees the same choices as the rest of their team.
 - Any player can deal the next round, and any opponent can use the team's lessons or pass for it.
 - A pair is two words in a row, as in "your hat". It isn't an order to swap one word for another.
 - Both words of a lesson must be in the word list. The writer's team sees only that one was taught.
 - A lesson that comes before the message counts, even after a pass.
 - Words that the autocorrect left alone reach the guesser unmarked.
 - The time that a correction takes isn't hidden, though it's longer for words far from the list.
-- Both words of the offense must be right for its point, and the same goes for the remedy.
-- A guess that isn't on the board is refused, and doesn't use up the turn.
+- Only the guesser can peek, and only once the apology has come. Everyone is told of the parts that
+  are newly shown, and a peek that would show nothing new is refused. Each round starts with nothing
+  peeked at.
+- `peek` with anything after it but `offense` or `remedy` is told how to type it, whoever sends it
+  and whenever. That goes for digits and symbols too.
+- A peek doesn't restart the clock, and isn't a guess, so the guesser can still get a miss.
+- A guess is refused, and doesn't use up the turn, if a word for a part that was peeked at isn't among
+  its blank's choices. For a blind part any two words are taken, even if they aren't in the word list.
+- However a round ends, everyone is shown its choices, just before the card.
 - A guess that never comes, because the guesser leaves or runs out of time, is a blank guess. The
   round closes for no points, and only then is the original shown.
 - A round ends for no points if its writer runs out of time, or leaves before sending.
