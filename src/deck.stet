@@ -99,8 +99,11 @@ pub fn all_words() -> List<Word> {
   [deeds[..], things[..], fixes[..], gifts[..]].flat_map(lines => lines.flat_map(words_in))
 }
 
+// The order is new each time, so that a writer can't name a choice by its place.
 fn deal_choices(edit rng: random.Rng, lines: [Str]) -> List<Word> {
-  words_in(lines[rng.below(lines.size)])
+  var choices = words_in(lines[rng.below(lines.size)])
+  rng.shuffle(edit choices)
+  choices
 }
 
 fn pick(edit rng: random.Rng, choices: [Word]) -> Word { choices[rng.below(choices.size)] }

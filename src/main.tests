@@ -279,28 +279,24 @@ test "before the guess, nobody else is sent the original or the card" with scena
   })
 }
 
-// Two seeds that deal the same board, and cards with no word in common.
-fn twin_deals() -> [(Int, Card); 2] {
-  var earlier = List<(Int, Board, Card)>()
-  for seed in 0..10_000 {
-    var rng = random.new(seed)
-    board = deck.deal_board(edit rng)
-    card = board.deal_card(edit rng)
-    for (twin_seed, twin_board, twin) in earlier {
-      if twin_board == board
-          and (twin.deed != card.deed and twin.thing != card.thing)
-          and (twin.fix != card.fix and twin.gift != card.gift) {
-        return [(seed, card), (twin_seed, twin)]
-      }
-    }
+// What a round is dealt if `seed` is the server's next random number.
+data Deal { seed: Int, board: Board, card: Card }
 
-    earlier.push((seed, board, card))
-  }
-
-  panic("no two seeds match")
+fn deal_from(seed: Int) -> Deal {
+  var rng = random.new(seed)
+  board = deck.deal_board(edit rng)
+  Deal { seed, board, card: board.deal_card(edit rng) }
 }
 
-const twins = twin_deals()
+// Such a pair takes some 200,000 seeds to find, so search again only if the dealing changes.
+const twins = [deal_from(70_220), deal_from(214_248)]
+
+test "the twins have the same board, and cards with no word in common" {
+  (one, other) = (twins[0].card, twins[1].card)
+  expect twins[0].board == twins[1].board
+  expect one.deed != other.deed and one.thing != other.thing
+  expect one.fix != other.fix and one.gift != other.gift
+}
 
 // The cards of the rounds after the first, on a server whose first random number is known.
 fn later_cards(first_number: Int) -> List<Text> {
@@ -330,7 +326,7 @@ data Secrets { seed: Int, card: Card, original: Text, lesson: Text }
 // and a newcomer were sent before the guess. The probes are the same whatever the secrets are.
 fn transcripts(secrets: Secrets) -> Map<Text, Text> {
   var seen = Map<Text, Text>()
-  card = twins[0].1
+  card = twins[0].card
   a_guess = "guess {card.deed} {card.thing} {card.fix} {card.gift}"
   probes = "look\nwho\nhabits\nlookup kittenish\nswitch\nstart\nguess a b c d\nteach zz zz\nhelp\n"
   moves: List<(Text, Text)> = [
@@ -372,13 +368,19 @@ fn transcripts(secrets: Secrets) -> Map<Text, Text> {
 test "before the guess, nobody else is sent a byte that depends on the card or the original"
     with scenarios {
   first = Secrets {
-    seed: twins[0].0,
-    card: twins[0].1,
+    seed: twins[0].seed,
+    card: twins[0].card,
     original: "sorry kitten",
     lesson: "about flowers",
   }
 
-  second = Secrets { ..first, seed: twins[1].0, card: twins[1].1, original: "sorrowy kittenish" }
+  second = Secrets {
+    ..first,
+    seed: twins[1].seed,
+    card: twins[1].card,
+    original: "sorrowy kittenish",
+  }
+
   (one, other) = (transcripts(first), transcripts(second))
   expect one["ann"] != other["ann"]
   for name in ["bo", "cy", "di", "newcomer"] {
@@ -390,8 +392,8 @@ test "before the guess, nobody else is sent a byte that depends on the card or t
 test "before the guess, the writer's team isn't sent a byte that depends on the lessons"
     with scenarios {
   first = Secrets {
-    seed: twins[0].0,
-    card: twins[0].1,
+    seed: twins[0].seed,
+    card: twins[0].card,
     original: "sorry kitten",
     lesson: "about flowers",
   }
