@@ -64,6 +64,19 @@ const gifts = [
 // The choices for one round, which everyone sees.
 pub data Board { deeds: List<Word>, things: List<Word>, fixes: List<Word>, gifts: List<Word> }
 
+// The two sentences of a card, which have two blanks each.
+pub type Part = offense | remedy
+
+// The choices for one part's blanks.
+pub data Choices { verbs: List<Word>, nouns: List<Word> }
+
+pub fn Board.choices(self, part: Part) -> Choices {
+  match part {
+    :offense => Choices { verbs: @deeds, nouns: @things }
+    :remedy => Choices { verbs: @fixes, nouns: @gifts }
+  }
+}
+
 // One choice for each blank. It's either the writer's secret, or a guess at it.
 pub data Card { deed: Word, thing: Word, fix: Word, gift: Word }
 

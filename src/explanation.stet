@@ -2,16 +2,18 @@
 import ./autocorrect { Candidate, Correction, is_right_word, published_cost }
 import ./keyboard { Word, published_distance }
 import ./memory { Pair, published_habit }
+import ./narration { choices_line }
 import ./slips
 import ./round { Reveal }
 
 pub fn of_round(outcome: Reveal) -> Text { lines_of(outcome).join("\n") }
 
 fn lines_of(outcome: Reveal) -> List<Text> {
-  // After two lines comes each lesson, which is marked if it came after the message, and only then.
-  claim result.size > 2 + outcome.lessons.size
+  // After four lines comes each lesson, which is marked if it came after the message, and only
+  // then.
+  claim result.size > 4 + outcome.lessons.size
   claim every at, lesson in outcome.lessons {
-    result[2 + at]
+    result[4 + at]
       == if outcome.message.is_empty() or at < outcome.lessons_in_time {
         "{lesson.story()}."
       } else {
@@ -32,6 +34,8 @@ fn lines_of(outcome: Reveal) -> List<Text> {
     },
   ]
 
+  lines.push(choices_line(:offense, outcome.board.choices(:offense)))
+  lines.push(choices_line(:remedy, outcome.board.choices(:remedy)))
   lines.push("The card was: {outcome.card.sentence()}")
   for at, lesson in outcome.lessons {
     is_late = not outcome.message.is_empty() and at >= outcome.lessons_in_time

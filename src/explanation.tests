@@ -1,8 +1,15 @@
-import ./deck { Card }
+import ./deck { Board, Card }
 import ./helpers { lesson, memory_of, words_of }
 import ./memory { Pair }
 import ./players { Player, PlayerId }
 import ./word_list { WordList }
+
+const board = Board {
+  deeds: words_of("washed mashed smashed stashed"),
+  things: words_of("cat car hat rat"),
+  fixes: words_of("bake make fake take"),
+  gifts: words_of("cake cape cave lake"),
+}
 
 const card = Card { deed: "washed", thing: "cat", fix: "bake", gift: "cake" }
 
@@ -19,6 +26,7 @@ fn outcome_of(message: List<Correction>, ending: round.Ending) -> Reveal {
   Reveal {
     writer: Player { id: PlayerId(0), name: "ann", team: :red },
     guesser: Player { id: PlayerId(2), name: "cy", team: :red },
+    board,
     card,
     lessons: [lesson("your hat"), lesson("sorry cart")],
     lessons_in_time: 1,
@@ -31,6 +39,8 @@ test "a round is explained from the guess to the points" {
   message = corrections("sorry your cat", "sprry your cat", [lesson("your hat")])
   expect of_round(outcome_of(message, :guessed(Card { ..card, thing: "hat" }))) == """
     cy guesses: I washed your hat. I will bake you a cake.
+      I [washed mashed smashed stashed] your [cat car hat rat].
+      I will [bake make fake take] you a [cake cape cave lake].
     The card was: I washed your cat. I will bake you a cake.
     bo taught "your hat".
     bo taught "sorry cart", too late for this message.
@@ -46,9 +56,11 @@ test "a round is explained from the guess to the points" {
     """
 }
 
-test "a round with no message shows the card and the lessons" {
+test "a round with no message shows the choices, the card and the lessons" {
   expect of_round(outcome_of([], :out_of_time)) == """
     Time's up.
+      I [washed mashed smashed stashed] your [cat car hat rat].
+      I will [bake make fake take] you a [cake cape cave lake].
     The card was: I washed your cat. I will bake you a cake.
     bo taught "your hat".
     bo taught "sorry cart".

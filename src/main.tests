@@ -192,6 +192,47 @@ fn deal(writer: Str) -> Text {
   "guess {words[1]} {words[3]} {words[6]} {words[9]}"
 }
 
+// This seed deals the card and the choices below.
+const example_seed = 14_511_496
+const example_card = "I washed your cat. I will bake you a cake."
+const offense_choices = "  I [stashed washed smashed mashed] your [rat car cat hat].\n"
+const remedy_choices = "  I will [fake take make bake] you a [cave lake cake cape].\n"
+const choices = offense_choices + remedy_choices
+
+// Has ann deal the example, and returns the right guess.
+fn deal_example() -> Text {
+  Random.below.answer_next(example_seed)
+  deal("ann")
+}
+
+table WayOut    | writer_types: Str | heading: Str {
+  guessed       | "send sorry"      | "cy guesses: I washed your cat. I will bake you a cake."
+  never_sent    | ""                | "Time's up."
+  never_guessed | "send sorry"      | "Time's up."
+  writer_left   | ""                | "The round can't go on."
+  guesser_left  | "send sorry"      | "The round can't go on."
+}
+
+test "however a round ends, everyone is shown its choices just before the card" with scenarios {
+  way = each(WayOut.all)
+  with_server(() => {
+    seat(["ann", "bo", "cy", "di", "eve"])
+    right_guess = deal_example()
+    _ = say("bo", "pass")
+    _ = say("ann", way.writer_types)
+    match way {
+      :guessed => _ = say("cy", right_guess)
+      :never_sent | :never_guessed => wait(90s)
+      :writer_left => close("ann")
+      :guesser_left => close("cy")
+    }
+
+    for name in ["bo", "di", "eve"] {
+      expect receive(name).contains("\n{way.heading}\n{choices}The card was: {example_card}\n")
+    }
+  })
+}
+
 test "a match is played from the deal to the winner" with scenarios {
   with_server(() => {
     seat(four)
@@ -565,7 +606,7 @@ test "opponents who teach at once share three lessons" with scenarios {
 test "each phase gets its own ninety seconds" with scenarios {
   with_server(() => {
     seat(four)
-    right_guess = deal("ann")
+    right_guess = deal_example()
     wait(85s)
     expect say("ann", "send sorry") == "Your opponents are still teaching.\n"
     wait(5s)
@@ -575,7 +616,7 @@ test "each phase gets its own ninety seconds" with scenarios {
     wait(85s)
     expect not receive("cy").contains("meant")
     wait(5s)
-    expect receive("cy").contains("Time's up.\nThe card was")
+    expect receive("cy").contains("Time's up.\n{choices}The card was")
     expect say("cy", right_guess).starts_with("No round is on.")
 
     // The clock doesn't run between rounds.
@@ -648,12 +689,13 @@ test "a player who misses twice loses their seat, unless they typed something in
     expect send("eve", between).contains("isn't a command") == (between == "dance\n")
     _ = say("bo", right_guess)
 
+    Random.below.answer_next(example_seed)
     expect say("ann", "start").contains("Round 5 of 8: eve owes ann an apology.")
     _ = say("bo", "pass")
     wait(90s)
     ending = "0 points for Red.\nRed 2, Blue 4. Type start for round 6 of 8.\n"
     last = write_bytes("eve", "", 1s)
-    expect last.bytes().contains("Time's up.\nThe card was: ")
+    expect last.bytes().contains("Time's up.\n{choices}The card was: ")
     if between == "dance\n" {
       expect last.bytes().ends_with(ending) and not last.is_closed()
       expect say("ann", "who").ends_with("{ending}Red: ann, cy, eve\nBlue: bo, di\n")

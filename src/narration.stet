@@ -1,5 +1,5 @@
 // The words that players read. All that they say of a round comes from that player's View.
-import ./deck { Board }
+import ./deck { Choices, Part }
 import ./game { Game }
 import ./keyboard { Word }
 import ./players { JoinRefusal, Name, Player, PlayerId, Roster, Team, max_name_size }
@@ -66,7 +66,7 @@ pub fn situation(state: Game, id: PlayerId, left: Duration?) -> Text {
     },
   ]
 
-  lines.push(choices(view.board))
+  for part in Part.all { lines.push(choices_line(part, view.board.choices(part))) }
   if view.card is some(card) { lines.push("Your secret: {card.sentence()}") }
   if view.lessons is some(pairs) and not pairs.is_empty() {
     lines.push("Your team has taught {pairs.map(pair => pair.quoted()).join(", ")}.")
@@ -77,9 +77,12 @@ pub fn situation(state: Game, id: PlayerId, left: Duration?) -> Text {
   lines.join("\n")
 }
 
-fn choices(board: Board) -> Text {
-  "  I {blank(board.deeds)} your {blank(board.things)}.\n"
-    + "  I will {blank(board.fixes)} you a {blank(board.gifts)}."
+pub fn choices_line(part: Part, choices: Choices) -> Text {
+  (verb, noun) = (blank(choices.verbs), blank(choices.nouns))
+  match part {
+    :offense => "  I {verb} your {noun}."
+    :remedy => "  I will {verb} you a {noun}."
+  }
 }
 
 fn blank(words: [Word]) -> Text { "[{words.map(word => "{word}").join(" ")}]" }

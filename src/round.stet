@@ -236,6 +236,7 @@ pub type Ending = guessed(Card) | out_of_time | walked_out
 pub data Reveal {
   writer: Player,
   guesser: Player,
+  board: Board,
   card: Card,
   lessons: List<Pair>,
   lessons_in_time: Size,
@@ -251,6 +252,7 @@ pub spec fn Round.pairs_to_learn(self) -> [Pair] { @lessons + memory.overheard_i
 pub spec fn Reveal.is_of(self, round: Round, ending: Ending) -> Bool {
   @writer == round.writer
     and @guesser == round.guesser
+    and @board == round.board
     and @card == round.card
     and @lessons == round.lessons
     and @lessons_in_time == round.lessons_in_time
@@ -311,6 +313,7 @@ fn Round.disclose(self, ending: Ending) -> Reveal {
   Reveal {
     writer: @writer,
     guesser: @guesser,
+    board: @board,
     card: @card,
     lessons: @lessons,
     lessons_in_time: @lessons_in_time,
