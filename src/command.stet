@@ -1,5 +1,5 @@
 // What a player can type.
-import ./deck { Card }
+import ./deck { Card, Part }
 import ./keyboard { Word, is_punctuation, max_word_size }
 import ./round { Apology, max_apology_size }
 
@@ -8,6 +8,7 @@ pub type Command =
   | teach(Word, Word)
   | pass
   | send(Apology)
+  | peek(List<Part>)
   | guess(Card)
   | switch
   | look
@@ -35,6 +36,11 @@ pub fn parse(line: Str) -> Command {
     "send" => :send(Apology.of(parse_words(rest)) else fail BadCommand {
       advice: "An apology is 1 to {max_apology_size} words: send sorry about the cat",
     })
+    "peek" => {
+      parts = parse_parts(rest)
+        else fail BadCommand { advice: "Type peek, peek offense or peek remedy." }
+      :peek(parts)
+    }
     "guess" => {
       [deed, thing, fix, gift] = parse_words(rest) else fail BadCommand {
         advice: "Give one word for each of the four blanks, in order: guess washed cat bake cake",
@@ -54,6 +60,15 @@ pub fn parse(line: Str) -> Command {
     "help" => :help
     "quit" => :quit
     else => fail BadCommand { advice: "That isn't a command. Type help to see them." }
+  }
+}
+
+// The part that's named, or both if none is.
+fn parse_parts(text: Str) -> List<Part>? {
+  match parse_words(text) catch _ { return none } {
+    [] => [:offense, :remedy]
+    [word] => [try Part.from_name(word)]
+    else => none
   }
 }
 

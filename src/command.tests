@@ -14,6 +14,15 @@ expect parse("send{" a".repeat(10)}") is :send(_)
 expect parse("guess hid cat buy pie")
   == :guess(Card { deed: "hid", thing: "cat", fix: "buy", gift: "pie" })
 
+expect parse(each("peek", " PEEK  ", "peek ...")) == :peek([:offense, :remedy])
+expect parse(each("peek offense", "Peek (OF-FENSE)")) == :peek([:offense])
+expect parse(each("peek remedy", "peek Remedy!")) == :peek([:remedy])
+
+test "anything else after peek gets the same advice" {
+  rest = each("cat", "offense remedy", "offense,offense", "r2d2", "remedy 2", "é", "x".repeat(25))
+  expect parse("peek {rest}") fails BadCommand { advice: "Type peek, peek offense or peek remedy." }
+}
+
 test "a move with the wrong number of words is refused" {
   line =
     each("teach a", "teach a b c", "send", "send !", "send a a a a a a a a a a a", "guess a b c")
@@ -53,7 +62,7 @@ test "in every command, a mark either separates words as a space does, or is dro
     plain.add("abcdefgh")
   }
 
-  for verb in ["send", "teach", "guess", "lookup"] {
+  for verb in ["send", "teach", "peek", "guess", "lookup"] {
     expect outcome_of("{verb} {marked}") == outcome_of("{verb} {plain}")
   }
 }

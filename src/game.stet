@@ -1,6 +1,6 @@
 // A match: whose turn it is, the score, and the memory that carries from one round to the next.
 import random
-import ./deck { Card }
+import ./deck { Card, Part }
 import ./keyboard { Word }
 import ./memory { Memory }
 import ./players { Name, Player, PlayerId, Roster, Team }
@@ -239,6 +239,12 @@ pub fn Game.send(edit self, edit rng: random.Rng, list: WordList, id: PlayerId, 
 
   edit current = @current else fail Refusal.no_round
   current.send(edit rng, list, @memory, id, apology)
+}
+
+// Returns the parts that are newly shown.
+pub fn Game.peek(edit self, id: PlayerId, parts: [Part]) -> List<Part> {
+  edit current = @current else fail Refusal.no_round
+  current.peek(id, parts)
 }
 
 pub spec fn Game.accepts_guess(self, id: PlayerId, guess: Card) -> Bool {

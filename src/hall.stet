@@ -6,6 +6,7 @@ import random
 import shared_state { SharedState, Table, Tx, Visitor }
 import tasks
 import ./command { Command }
+import ./deck { Part }
 import ./explanation
 import ./game { Game, Turns }
 import ./help
@@ -112,6 +113,7 @@ type News =
   | private(PlayerId, Text)
   | situation(PlayerId, Duration?)
   | lesson(Name)
+  | peek(List<Part>)
   | new_phase(Duration)
 
 fn News.wording(self, state: Game, reader: PlayerId) -> Text? {
@@ -125,6 +127,7 @@ fn News.wording(self, state: Game, reader: PlayerId) -> Text? {
       none
     }
     :lesson(teacher) => narration.lesson(teacher, state.view(reader) else panic("a round is on"))
+    :peek(parts) => narration.peek(parts, state.view(reader) else panic("a round is on"))
     :new_phase(left) => "\n{narration.situation(state, reader, left)}"
   }
 }
@@ -299,6 +302,7 @@ fn obey(
       state.send(edit rng, list, player.id, apology)
       :nothing
     }
+    :peek(parts) => :peek(state.peek(player.id, parts))
     :guess(card) => {
       outcome = state.guess(player.id, card)
       ending(state, outcome)

@@ -2,7 +2,19 @@ import ./deck { Card }
 import ./helpers { sturdy_list, words_of }
 
 type Seat = Int where 0 <= it < 5
-type Move = start | teach | pass | send | guess | switch | look | habits | rejoin | time_out
+
+type Move =
+  | start
+  | teach
+  | pass
+  | send
+  | peek(Part)
+  | guess
+  | switch
+  | look
+  | habits
+  | rejoin
+  | time_out
 
 // A word that's in no list and no prompt, so it can only appear as the original.
 const original = "kittenish"
@@ -17,6 +29,7 @@ fn command_for(move: Move, view: round.View?) -> Command? {
     :teach => :teach("sorry", "bitten")
     :pass => :pass
     :send => :send(words_of("sorry {original}"))
+    :peek(part) => :peek([part])
     :guess => {
       board = (try view).board
       :guess(Card {

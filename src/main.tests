@@ -258,6 +258,79 @@ test "a match is played from the deal to the winner" with scenarios {
   })
 }
 
+// Plays the example up to the guess, and drops what the four have been sent so far.
+fn send_example() {
+  _ = deal_example()
+  _ = say("bo", "pass")
+  _ = say("ann", "send sorry")
+  for name in four { _ = receive(name) }
+}
+
+// Has cy say a line, and expects all four to be told just this.
+fn expect_notice(line: Str, notice: Str) {
+  expect say("cy", line) == notice
+  for name in ["ann", "bo", "di"] { expect receive(name) == notice }
+}
+
+// Expects a line to get this reply, and nobody else to hear of it.
+fn expect_refusal(name: Str, line: Str, reply: Str) {
+  for other in four { _ = receive(other) }
+  expect say(name, line) == "{reply}\n"
+  for other in four { expect receive(other) == "" }
+}
+
+test "everyone is told of a peek, and of only what it newly shows" with scenarios {
+  with_server(() => {
+    seat(four)
+    send_example()
+    expect_notice("peek offense", "cy peeks at the offense.\n{offense_choices}")
+    expect_refusal("cy", "peek offense", "You've already seen those choices.")
+    expect_notice("peek", "cy peeks at the remedy.\n{remedy_choices}")
+    expect_refusal("cy", "peek", "You've already seen those choices.")
+  })
+}
+
+test "a peek that's refused changes nothing, and is told to nobody else" with scenarios {
+  with_server(() => {
+    seat(four)
+    expect_refusal("cy", "peek", "No round is on. Type start to deal one.")
+    right_guess = deal_example()
+    expect_refusal("cy", "peek", "The apology hasn't come yet.")
+    _ = say("bo", "pass")
+    expect_refusal("cy", "peek", "The apology hasn't come yet.")
+    _ = say("ann", "send sorry")
+    for name in ["ann", "bo"] {
+      expect_refusal(name, "peek", "You aren't the guesser this round.")
+    }
+
+    for line in ["peek cat", "peek offense remedy"] {
+      expect_refusal("cy", line, "Type peek, peek offense or peek remedy.")
+    }
+
+    expect say("cy", right_guess).contains("2 points for Red.")
+  })
+}
+
+test "a peek doesn't restart the clock" with scenarios {
+  scenarios.run(main, settings: ["--listen", "127.0.0.1:8090", "--clock", "4s"], () => {
+    seat(four)
+    _ = deal_example()
+    _ = say("bo", "pass")
+    _ = write_bytes_until("ann", "send sorry\n", 1s, so_far => so_far.bytes().contains("ann says"))
+    sent = checkpoint()
+    for name in ["bo", "cy", "di"] { _ = receive(name) }
+    wait(2s)
+    expect_notice("peek", "cy peeks at the offense and the remedy.\n{choices}")
+
+    reply = write_bytes_until("cy", "", 1m, so_far => so_far.bytes().contains("Type start"))
+    ending = reply.bytes().utf8_lossy()
+    expect (checkpoint().at - sent.at - 4000).abs() <= 10
+    expect ending.starts_with("\nTime's up.\n{choices}The card was: {example_card}\n")
+    expect ending.contains("\n0 points for Red.\n")
+    for name in ["ann", "bo", "di"] { expect receive(name) == ending }
+  })
+}
+
 // The words on an explanation's line for what the writer meant.
 fn meant_in(ending: Str) -> Text {
   line = ending.lines().first_where(line => line.starts_with("  meant:")) else panic("no original")
@@ -726,7 +799,7 @@ table Chatter | line: Text            | is_blank: Bool {
 }
 
 type Chair = Int where 0 <= it < 4
-type Outcome = never_sent | never_guessed | guessed
+type Outcome = never_sent | never_guessed | only_peeked | guessed
 
 // What players do in one round. The teaching always runs out of time.
 data Plan { dealer: Chair, chatterer: Chair, chatter: Chatter, outcome: Outcome }
@@ -751,7 +824,10 @@ test "a seat is lost exactly when its player's time has run out twice with nothi
         board = say(writer, "send sorry").split('[').list()
         has_missed.swap_remove(writer)
         late = guesser
-        if plan.outcome is :guessed {
+        if plan.outcome is :only_peeked {
+          expect say(guesser, "peek").contains("{guesser} peeks")
+          has_missed.swap_remove(guesser)
+        } else if plan.outcome is :guessed {
           blanks = board
             .filter(part => not part.contains("s left]"))
             .last_items(4)

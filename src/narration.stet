@@ -49,6 +49,7 @@ pub fn round_refusal(refusal: round.Refusal) -> Text {
     :done_teaching => "The writer isn't waiting for you any more."
     :already_sent => "You've sent it, and there's no taking it back."
     :not_sent_yet => "The apology hasn't come yet."
+    :already_seen => "You've already seen those choices."
     :not_on_the_board =>
       "Pick one word from each pair of brackets, in order. Type look to see them."
   }
@@ -108,6 +109,13 @@ pub fn lesson(teacher: Name, view: View) -> Text {
   what = view.lessons?.last()?.quoted() else "it something"
   timing = if view.phase is :guessing { ", too late for this message" } else { "" }
   "{teacher} teaches {what}{timing} ({view.lessons_left} left)."
+}
+
+// Tells one player of the parts that were just peeked at.
+pub fn peek(parts: [Part], view: View) -> Text {
+  names = parts.map(part => "the {part.name}").join(" and ")
+  lines = parts.map(part => choices_line(part, view.board.choices(part)))
+  "{view.guesser.name} peeks at {names}.\n{lines.join("\n")}"
 }
 
 pub fn between_rounds(state: Game) -> Text {

@@ -2,7 +2,7 @@
 // and get out only through `view`, and in the Reveal that ends the round.
 import random
 import ./autocorrect { Correction, is_corrected }
-import ./deck { Board, Card }
+import ./deck { Board, Card, Part }
 import ./keyboard { Word }
 import ./memory { Memory, Pair }
 import ./players { Player, PlayerId }
@@ -25,6 +25,7 @@ pub type Refusal =
   | done_teaching
   | already_sent
   | not_sent_yet
+  | already_seen
   | not_on_the_board
 
 pub type Round {
@@ -32,6 +33,7 @@ pub type Round {
   pub readonly guesser: Player,
   pub readonly board: Board,
   pub readonly phase: Phase = :teaching,
+  pub readonly peeked: List<Part> = [],
   card: Card,
   lessons: List<Pair> = [],
   lessons_in_time: Size = 0,  // how many of them came before the message
@@ -42,19 +44,22 @@ pub type Round {
   claim @lessons.size <= 3
   claim @lessons_in_time <= @lessons.size
   claim @message.is_empty() == (@phase is not :guessing)
+  claim if @phase is not :guessing { @peeked.is_empty() }
   claim every method { @continues(old self) }
 
   // The right answer is always one that may be guessed.
   claim @board.offers(@card)
 
 // Whether this is still the round that `was`. Nothing changes its players or its card, or takes
-// back a lesson. Nothing changes a message that's been sent, or which lessons came before it.
+// back a lesson or a peek. Nothing changes a message that's been sent, or which lessons came before
+// it.
 pub spec fn Round.continues(self, was: Round) -> Bool {
   @writer == was.writer
     and @guesser == was.guesser
     and @board == was.board
     and @card == was.card
     and was.lessons.is_prefix_of(@lessons)
+    and was.peeked.is_prefix_of(@peeked)
     and if was.phase is :guessing {
       @phase is :guessing and @message == was.message and @lessons_in_time == was.lessons_in_time
     }
@@ -178,6 +183,17 @@ pub fn Round.send(
   @phase = :guessing
 }
 
+// Returns the parts that are newly shown.
+pub fn Round.peek(edit self, player: PlayerId, parts: [Part]) -> List<Part> {
+  if player != @guesser.id { fail Refusal.not_the_guesser }
+  if @phase is not :guessing { fail Refusal.not_sent_yet }
+  unseen = parts.filter(part => not @peeked.has(part))
+  if unseen.is_empty() { fail Refusal.already_seen }
+
+  @peeked.extend(unseen)
+  unseen
+}
+
 // All that one player may know while the round is on.
 pub data View {
   writer: Player,
@@ -217,6 +233,7 @@ pub spec fn Round.looks_like(self, other: Round) -> Bool {
     and @guesser == other.guesser
     and @board == other.board
     and @phase == other.phase
+    and @peeked == other.peeked
     and @lessons == other.lessons
     and @delivered() == other.delivered()
 }

@@ -79,6 +79,18 @@ fn sent_round() -> Round {
   round
 }
 
+test "only the guesser peeks, once there's a message, and only at something new" {
+  var early = new_round(), round = sent_round()
+  expect early.peek(cy.id, [:offense]) fails :not_sent_yet
+  expect round.peek(each(ann.id, bo.id), [:offense]) fails :not_the_guesser
+  expect early.peeked.is_empty() and round.peeked.is_empty()
+
+  expect round.peek(cy.id, [:remedy]) == [:remedy]
+  expect round.peek(cy.id, [:remedy]) fails :already_seen
+  expect round.peek(cy.id, Part.all) == [:offense]
+  expect round.peek(cy.id, Part.all) fails :already_seen
+}
+
 test "only the guesser guesses, once there's a message, and from the board" {
   round = sent_round()
   expect new_round().guess(cy.id, round.card) fails :not_sent_yet
