@@ -101,10 +101,14 @@ pub fn Board.deal_card(self, edit rng: random.Rng) -> Card {
 }
 
 pub fn Board.offers(self, card: Card) -> Bool {
-  @deeds.has(card.deed)
-    and @things.has(card.thing)
-    and @fixes.has(card.fix)
-    and @gifts.has(card.gift)
+  @offers_part(:offense, card) and @offers_part(:remedy, card)
+}
+
+pub fn Board.offers_part(self, part: Part, card: Card) -> Bool {
+  match part {
+    :offense => @deeds.has(card.deed) and @things.has(card.thing)
+    :remedy => @fixes.has(card.fix) and @gifts.has(card.gift)
+  }
 }
 
 // Every word that can be on a card.

@@ -1,5 +1,6 @@
 // What everyone reads once a round is over: the original, and why each word was replaced.
 import ./autocorrect { Candidate, Correction, is_right_word, published_cost }
+import ./deck { Part }
 import ./keyboard { Word, published_distance }
 import ./memory { Pair, published_habit }
 import ./narration { choices_line }
@@ -50,11 +51,12 @@ fn lines_of(outcome: Reveal) -> List<Text> {
 fn verdict(outcome: Reveal) -> Text {
   points = "{outcome.points().with_noun("point", "points")} for {outcome.writer.team.title}."
   if outcome.ending is not :guessed(_) { return points }
-  "The offense is {mark(outcome.got_offense())}, and the remedy is {mark(outcome.got_remedy())}: {points}"
+  "The offense is {mark(outcome, :offense)}, and the remedy is {mark(outcome, :remedy)}: {points}"
 }
 
-fn mark(is_right: Bool) -> Str {
-  if is_right { "right" } else { "wrong" }
+fn mark(outcome: Reveal, part: Part) -> Text {
+  how = if outcome.peeked.has(part) { "peeked" } else { "blind" }
+  "{if outcome.got(part) { "right" } else { "wrong" }} ({how})"
 }
 
 // Lines up the three versions of the message, and then goes through the words that changed.

@@ -27,6 +27,7 @@ fn outcome_of(message: List<Correction>, ending: round.Ending) -> Reveal {
     writer: Player { id: PlayerId(0), name: "ann", team: :red },
     guesser: Player { id: PlayerId(2), name: "cy", team: :red },
     board,
+    peeked: [:remedy],
     card,
     lessons: [lesson("your hat"), lesson("sorry cart")],
     lessons_in_time: 1,
@@ -52,7 +53,7 @@ test "a round is explained from the guess to the points" {
       cat -> hat: force of habit.
           hat costs -7: keys 4 - habit 11 (bo taught "your hat")
           cat costs 0: keys 0 - habit 0
-    The offense is wrong, and the remedy is right: 1 point for Red.
+    The offense is wrong (blind), and the remedy is right (peeked): 1 point for Red.
     """
 }
 

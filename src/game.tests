@@ -52,7 +52,7 @@ test "the teams take turns, partners swap roles, and a new match starts from not
   }
 
   expect pairs == ["ann to cy", "bo to di", "cy to ann", "di to bo"]
-  expect game.is_over() and game.score == Score { red: 4, blue: 2, rounds_played: 4 }
+  expect game.is_over() and game.score == Score { red: 8, blue: 4, rounds_played: 4 }
   _ = game.deal()
   expect game.score == Score {}
 }
@@ -119,7 +119,7 @@ test "a late lesson misses its message, and hits the teacher's own in the next r
   expect game.memory.pairs.is_empty()
 
   card = game.card_of(ann)
-  expect game.guess(cy, card).points() == 2
+  expect game.guess(cy, card).points() == 4
   expect game.guess(cy, card) fails :no_round
   expect game.memory.pairs == [lesson("sorry bitten")] + memory.pairs_in(words_of("sorry kitten"))
 

@@ -248,12 +248,12 @@ test "a match is played from the deal to the winner" with scenarios {
     ending = say("cy", right_guess)
     expect ending.contains("meant:     sorry about kitten flowers tomorrow\n")
     expect ending.contains("habit 11 (bo taught \"about bitten\")\n")
-    expect ending.ends_with("2 points for Red.\nRed 2, Blue 0. Type start for round 2 of 2.\n")
+    expect ending.ends_with("4 points for Red.\nRed 4, Blue 0. Type start for round 2 of 2.\n")
     for name in ["ann", "bo", "di"] { expect receive(name).ends_with(ending) }
 
     _ = deal("bo")
     close("di")
-    expect receive("bo").ends_with("Red 2, Blue 0. Red wins! Type start for a new match.\n")
+    expect receive("bo").ends_with("Red 4, Blue 0. Red wins! Type start for a new match.\n")
     expect say("bo", "start").starts_with("Each team needs two players.")
   })
 }
@@ -290,6 +290,62 @@ test "everyone is told of a peek, and of only what it newly shows" with scenario
   })
 }
 
+const pick_from_brackets =
+  "Pick one word from each pair of brackets, in order. Type look to see them."
+
+test "a guess at a part that was peeked at has to be among its choices" with scenarios {
+  with_server(() => {
+    seat(four)
+    send_example()
+    expect_notice("peek Remedy!", "cy peeks at the remedy.\n{remedy_choices}")
+    expect_refusal("cy", "guess washed cat bake pie", pick_from_brackets)
+    expect_refusal("cy", "guess zzz zzz bake pie", pick_from_brackets)
+    expect say("cy", "guess washed cat bake cake").contains(
+      "\nThe offense is right (blind), and the remedy is right (peeked): 3 points for Red.\n"
+    )
+  })
+}
+
+test "the verdict says which parts were right, and which were blind" with scenarios {
+  (lines, offense, remedy, points) = each(
+    ("guess washed cat bake cake", "right (blind)", "right (blind)", 4),
+    ("guess laundered zzz bake cake", "wrong (blind)", "right (blind)", 2),
+    ("guess cat washed a {"x".repeat(24)}", "wrong (blind)", "wrong (blind)", 0),
+    ("peek offense\nguess washed cat zzz zzz", "right (peeked)", "wrong (blind)", 1),
+    ("peek offense\npeek\nguess washed cat bake lake", "right (peeked)", "wrong (peeked)", 1),
+  )
+
+  verdict =
+    "The offense is {offense}, and the remedy is {remedy}: {points.with_noun("point", "points")}"
+  with_server(() => {
+    seat(four)
+    send_example()
+    ending = say("cy", lines)
+    expect ending.contains("\n{choices}The card was: {example_card}\n")
+    expect ending.ends_with(
+      "\n{verdict} for Red.\nRed {points}, Blue 0. Type start for round 2 of 2.\n"
+    )
+    for name in ["ann", "bo", "di"] { expect receive(name) == ending }
+  })
+}
+
+test "of three who peek at once, only the guesser is heard, or costs the team anything"
+    with scenarios {
+  with_server(() => {
+    seat(four)
+    send_example()
+    moves = [
+      ("cy", "peek remedy\nguess washed cat bake cake"),
+      ("ann", "peek offense"),
+      ("bo", "peek"),
+    ]
+    _ = simulate(only: [], () => tasks.map(moves, ((name, line)) => say(name, line)))
+    seen = receive("di")
+    expect seen.starts_with("cy peeks at the remedy.\n{remedy_choices}\ncy guesses")
+    expect seen.contains("right (blind), and the remedy is right (peeked): 3 points for Red.")
+  })
+}
+
 test "a peek that's refused changes nothing, and is told to nobody else" with scenarios {
   with_server(() => {
     seat(four)
@@ -307,7 +363,7 @@ test "a peek that's refused changes nothing, and is told to nobody else" with sc
       expect_refusal("cy", line, "Type peek, peek offense or peek remedy.")
     }
 
-    expect say("cy", right_guess).contains("2 points for Red.")
+    expect say("cy", right_guess).contains("4 points for Red.")
   })
 }
 
@@ -369,7 +425,7 @@ test "commas separate the words of a lesson and a guess, but dots don't split a 
     expect say("bo", "teach your,hat").ends_with("bo teaches \"your hat\" (2 left).\n")
     _ = say("bo", "pass")
     _ = say("ann", "send hat")
-    expect say("cy", "guess {blanks}").contains("2 points for Red.")
+    expect say("cy", "guess {blanks}").contains("4 points for Red.")
   })
 }
 
@@ -383,7 +439,7 @@ test "before the guess, nobody else is sent the original or the card" with scena
     close("ann")
     expect not say("impostor", "ann").contains("secret")
     for name in ["bo", "cy", "di", "impostor"] {
-      seen = send(name, "look\nwho\nhabits\nswitch\nstart\nsend sorry\nguess a b c d\n")
+      seen = send(name, "look\nwho\nhabits\nswitch\nstart\nsend sorry\npeek\nguess a b c d\n")
       expect seen.contains("ann says: \"sorry kitten\"")
       expect not seen.contains("kittenish")
         and not seen.contains("secret")
@@ -442,7 +498,8 @@ fn transcripts(secrets: Secrets) -> Map<Text, Text> {
   var seen = Map<Text, Text>()
   card = twins[0].card
   a_guess = "guess {card.deed} {card.thing} {card.fix} {card.gift}"
-  probes = "look\nwho\nhabits\nlookup kittenish\nswitch\nstart\nguess a b c d\nteach zz zz\nhelp\n"
+  probes =
+    "look\nwho\nhabits\nlookup kittenish\nswitch\nstart\npeek\nguess a b c d\nteach zz zz\nhelp\n"
   moves: List<(Text, Text)> = [
     ("ann", "start"),
     ("bo", "teach {secrets.lesson}"),
@@ -460,7 +517,10 @@ fn transcripts(secrets: Secrets) -> Map<Text, Text> {
     seat(four)
     Random.below.answer_next(secrets.seed)
     var present: List<Text> = ["ann", "bo", "cy", "di"]
-    for (mover, lines) in moves {
+    began = checkpoint().at
+    for at, (mover, lines) in moves {
+      // A scene drifts by a few milliseconds, so keep each prompt's clock away from a whole second.
+      wait(Duration.from_ms(began + 1050 * (at + 1) - checkpoint().at))
       seen.get_or_insert(mover, "").add(say(mover, lines))
       if lines == "quit" {
         present.retain(name => name != mover)
@@ -594,7 +654,7 @@ test "a lesson counts against a writer who pauses partway through a line" with s
   })
 }
 
-// Lines that change nothing during a round, whoever sends them.
+// Lines that change nothing during a round, whoever sends them, once the guesser has peeked.
 table Filler | line: Text {
   blank      | ""
   nonsense   | "dance"
@@ -625,7 +685,7 @@ test "each move counts from when it arrives, whatever its player sent just befor
     _ = say("di", "teach about kitten")
     expect receive("cy").contains("ann says: \"sorry bitten about bitten\"")
     wait(87s)
-    _ = say("cy", "{burst}{right_guess}")
+    _ = say("cy", "peek\n{burst}{right_guess}")
     wait(1m)
 
     ending = receive("di")
@@ -720,14 +780,14 @@ fn deal_and_send(writer: Str, opponent: Str) -> Text {
 }
 
 fn play_round(writer: Str, opponent: Str, guesser: Str) {
-  expect say(guesser, deal_and_send(writer, opponent)).contains("2 points for")
+  expect say(guesser, deal_and_send(writer, opponent)).contains("4 points for")
 }
 
-// Plays a round in which the guesser earns this many points.
+// Plays a round in which the guesser peeks, and earns this many points.
 fn play_for(points: Int, writer: Str, opponent: Str, guesser: Str) -> Text {
   var words = deal_and_send(writer, opponent).words().map(word => "{word.trim_suffix(".")}")
   _ = receive(guesser)
-  board = say(guesser, "look").split('[').map(part => part.cut(']').0.words().list()).list()
+  board = say(guesser, "peek").split('[').map(part => part.cut(']').0.words().list()).list()
   for at in [1, 3][points..] {
     words[at] = board[at].first_where(word => word != words[at]) else panic("no other choice")
   }
@@ -766,7 +826,7 @@ test "a player who misses twice loses their seat, unless they typed something in
     expect say("ann", "start").contains("Round 5 of 8: eve owes ann an apology.")
     _ = say("bo", "pass")
     wait(90s)
-    ending = "0 points for Red.\nRed 2, Blue 4. Type start for round 6 of 8.\n"
+    ending = "0 points for Red.\nRed 4, Blue 8. Type start for round 6 of 8.\n"
     last = write_bytes("eve", "", 1s)
     expect last.bytes().contains("Time's up.\n{choices}The card was: ")
     if between == "dance\n" {

@@ -12,6 +12,10 @@ import ./word_list { WordList }
 pub const max_lessons = 3
 pub const max_apology_size = 10
 
+// What a right part is worth.
+pub const blind_points = 2
+pub const peeked_points = 1
+
 pub type Apology = List<Word> where 1 <= it.size <= max_apology_size
 pub type Phase = teaching | writing | guessing
 
@@ -254,6 +258,7 @@ pub data Reveal {
   writer: Player,
   guesser: Player,
   board: Board,
+  peeked: List<Part>,
   card: Card,
   lessons: List<Pair>,
   lessons_in_time: Size,
@@ -270,6 +275,7 @@ pub spec fn Reveal.is_of(self, round: Round, ending: Ending) -> Bool {
   @writer == round.writer
     and @guesser == round.guesser
     and @board == round.board
+    and @peeked == round.peeked
     and @card == round.card
     and @lessons == round.lessons
     and @lessons_in_time == round.lessons_in_time
@@ -280,10 +286,10 @@ pub spec fn Reveal.is_of(self, round: Round, ending: Ending) -> Bool {
 pub spec fn Round.accepts_guess(self, player: PlayerId, guess: Card) -> Bool {
   player == @guesser.id
     and @phase is :guessing
-    and @board.deeds.has(guess.deed)
-    and @board.things.has(guess.thing)
-    and @board.fixes.has(guess.fix)
-    and @board.gifts.has(guess.gift)
+    and (if @peeked.has(:offense) {
+      @board.deeds.has(guess.deed) and @board.things.has(guess.thing)
+    })
+    and (if @peeked.has(:remedy) { @board.fixes.has(guess.fix) and @board.gifts.has(guess.gift) })
 }
 
 pub fn Round.guess(self, player: PlayerId, guess: Card) -> Reveal {
@@ -292,7 +298,9 @@ pub fn Round.guess(self, player: PlayerId, guess: Card) -> Reveal {
 
   if player != @guesser.id { fail Refusal.not_the_guesser }
   if @phase is not :guessing { fail Refusal.not_sent_yet }
-  if not @board.offers(guess) { fail Refusal.not_on_the_board }
+
+  // A blind part isn't checked, since a refusal would tell of its choices.
+  if @peeked.any(part => not @board.offers_part(part, guess)) { fail Refusal.not_on_the_board }
   @disclose(:guessed(guess))
 }
 
@@ -331,6 +339,7 @@ fn Round.disclose(self, ending: Ending) -> Reveal {
     writer: @writer,
     guesser: @guesser,
     board: @board,
+    peeked: @peeked,
     card: @card,
     lessons: @lessons,
     lessons_in_time: @lessons_in_time,
@@ -339,25 +348,34 @@ fn Round.disclose(self, ending: Ending) -> Reveal {
   }
 }
 
-pub fn Reveal.got_offense(self) -> Bool {
-  @ending is :guessed(guess) and guess.deed == @card.deed and guess.thing == @card.thing
+pub fn Reveal.got(self, part: Part) -> Bool {
+  @ending is :guessed(guess) and match part {
+    :offense => guess.deed == @card.deed and guess.thing == @card.thing
+    :remedy => guess.fix == @card.fix and guess.gift == @card.gift
+  }
 }
 
-pub fn Reveal.got_remedy(self) -> Bool {
-  @ending is :guessed(guess) and guess.fix == @card.fix and guess.gift == @card.gift
+spec fn published_points(is_right: Bool, is_peeked: Bool) -> Int {
+  if not is_right { 0 } else if is_peeked { 1 } else { 2 }
 }
 
 pub fn Reveal.points(self) -> Int {
-  // The offense is a point and the remedy is a point, and each needs both of its words.
+  // Each part is scored by itself, and needs both of its words.
   claim if @ending is :guessed(guess) {
     result
-      == (if (guess.deed, guess.thing) == (@card.deed, @card.thing) { 1 } else { 0 })
-        + (if (guess.fix, guess.gift) == (@card.fix, @card.gift) { 1 } else { 0 })
+      == published_points(
+        (guess.deed, guess.thing) == (@card.deed, @card.thing),
+        @peeked.has(:offense),
+      ) + published_points((guess.fix, guess.gift) == (@card.fix, @card.gift), @peeked.has(:remedy))
   }
 
-  // Only the card itself gets full marks, and there's nothing without a guess.
-  claim (result == 2) == (@ending == :guessed(@card))
+  // Only the card itself, guessed blind, gets full marks, and there's nothing without a guess.
+  claim (result == 4) == (@ending == :guessed(@card) and @peeked.is_empty())
   claim if @ending is not :guessed(_) { result == 0 }
 
-  [@got_offense(), @got_remedy()].count(is_right => is_right)
+  @points_for(:offense) + @points_for(:remedy)
+}
+
+fn Reveal.points_for(self, part: Part) -> Int {
+  if not @got(part) { 0 } else if @peeked.has(part) { peeked_points } else { blind_points }
 }

@@ -91,29 +91,52 @@ test "only the guesser peeks, once there's a message, and only at something new"
   expect round.peek(cy.id, Part.all) fails :already_seen
 }
 
-test "only the guesser guesses, once there's a message, and from the board" {
+test "only the guesser guesses, once there's a message" {
   round = sent_round()
   expect new_round().guess(cy.id, round.card) fails :not_sent_yet
   expect round.guess(each(ann.id, bo.id), round.card) fails :not_the_guesser
-  expect round.guess(cy.id, Card { ..round.card, gift: "zzz" }) fails :not_on_the_board
 }
 
-test "the offense and the remedy are a point each, and each needs both of its words" {
-  round = sent_round()
-  card = round.card
-  wrong = Card {
-    deed: round.board.deeds.filter(word => word != card.deed)[0],
-    thing: round.board.things.filter(word => word != card.thing)[0],
-    fix: round.board.fixes.filter(word => word != card.fix)[0],
-    gift: round.board.gifts.filter(word => word != card.gift)[0],
+// What a guess has in one blank.
+type Fill = right | other_choice | off_the_board
+
+fn Fill.word(self, right: Word, choices: [Word]) -> Word {
+  match self {
+    :right => right
+    :other_choice => choices.filter(word => word != right)[0]
+    :off_the_board => "zzz"
+  }
+}
+
+// What a part earns, or none if the guess is refused for it.
+table worth(is_peeked: Bool, first: Fill, second: Fill) -> Int? {
+  false | :right         | :right         => 2
+  true  | :right         | :right         => 1
+  true  | :off_the_board | _              => none
+  true  | _              | :off_the_board => none
+  _     | _              | _              => 0
+}
+
+test "each part is checked and scored by its two words, and by whether it was peeked at" {
+  var round = sent_round()
+  (at_offense, at_remedy) = (each(false, true), each(false, true))
+  if at_offense { _ = round.peek(cy.id, [:offense]) }
+  if at_remedy { _ = round.peek(cy.id, [:remedy]) }
+
+  (deed, thing, fix, gift) = (each(Fill.all), each(Fill.all), each(Fill.all), each(Fill.all))
+  guess = Card {
+    deed: deed.word(round.card.deed, round.board.deeds),
+    thing: thing.word(round.card.thing, round.board.things),
+    fix: fix.word(round.card.fix, round.board.fixes),
+    gift: gift.word(round.card.gift, round.board.gifts),
   }
 
-  expect round.guess(cy.id, card).points() == 2
-  expect round.guess(cy.id, Card { ..card, deed: wrong.deed }).points() == 1
-  expect round.guess(cy.id, Card { ..card, thing: wrong.thing }).points() == 1
-  expect round.guess(cy.id, Card { ..card, fix: wrong.fix }).points() == 1
-  expect round.guess(cy.id, Card { ..card, gift: wrong.gift }).points() == 1
-  expect round.guess(cy.id, Card { ..card, deed: wrong.deed, gift: wrong.gift }).points() == 0
+  if worth(at_offense, deed, thing) is some(offense)
+      and worth(at_remedy, fix, gift) is some(remedy) {
+    expect round.guess(cy.id, guess).points() == offense + remedy
+  } else {
+    expect round.guess(cy.id, guess) fails :not_on_the_board
+  }
 }
 
 test "slow teaching lets the writer begin, and slow writing or guessing ends the round" {

@@ -86,6 +86,8 @@ def play_round(players, number, early, meant, late):
     for first, second in late:
         opponent.say(f"teach {first} {second}", "too late")
     before = guesser.say("who", "Blue: ")
+    if number % 3:
+        guesser.say(["peek remedy", "peek"][number % 3 - 1], " peeks at ")
     guesser.say("guess " + " ".join(card), " guesses: ")
     endings = {player.read_until(" Type start for").split("The card was")[1] for player in players}
     assert len(endings) == 1, endings
@@ -107,6 +109,7 @@ def check_a_match():
                 re.search(f"  {label}: (.*)", ending)[1].split()
                 for label in ["meant", "slipped", "corrected"]
             )
+            assert f": {4 - number % 3} points for " in ending
             assert shown == meant and f'says: "{" ".join(sent)}"' in before
             assert sum(distance(a, b) for a, b in zip(meant, typed)) == 2 * -(-len(meant) // 3)
 
@@ -119,7 +122,7 @@ def check_a_match():
                     assert f" {best} costs {keys - pull}: keys {keys} - habit {pull}" in ending
             pairs += [(first, second, True) for first, second in late]
             pairs += [(first, second, False) for first, second in zip(sent, sent[1:])]
-        assert "Red 12, Blue 12. It's a draw." in ending
+        assert "Red 18, Blue 18. It's a draw." in ending
 
 
 def check_a_writer_who_falls_behind():
