@@ -61,7 +61,7 @@ const gifts = [
   "snack snake shake steak",
 ]
 
-// The choices for one round, which everyone sees.
+// The choices for one round.
 pub data Board { deeds: List<Word>, things: List<Word>, fixes: List<Word>, gifts: List<Word> }
 
 // The two sentences of a card, which have two blanks each.

@@ -31,12 +31,12 @@ fn command_for(move: Move, view: round.View?) -> Command? {
     :send => :send(words_of("sorry {original}"))
     :peek(part) => :peek([part])
     :guess => {
-      board = (try view).board
+      (offense, remedy) = ((try view).offense, (try view).remedy)
       :guess(Card {
-        deed: board.deeds[0],
-        thing: board.things[0],
-        fix: board.fixes[0],
-        gift: board.gifts[0],
+        deed: offense?.verbs.first() else "zzz",
+        thing: offense?.nouns.first() else "zzz",
+        fix: remedy?.verbs.first() else "zzz",
+        gift: remedy?.nouns.first() else "zzz",
       })
     }
     :switch => :switch
@@ -57,6 +57,7 @@ test "whatever players do, a live round keeps its secrets and its message" (
   for seat in 0..5 { ids.push(hall.join(edit tx, name_at(seat))) }
 
   first_moves: List<(Seat, Move)> = [(0, :start), (1, :teach), (1, :pass), (0, :send)]
+  var peeked = Set<Part>()
   for (seat, move) in first_moves[..opening] + moves {
     before = hall.game.view(ids[seat])
     if command_for(move, before) is some(command) {
@@ -75,11 +76,23 @@ test "whatever players do, a live round keeps its secrets and its message" (
       expect now.phase == :guessing and now.delivered == was.delivered
     }
 
+    if after is none { peeked = Set() }
+    if move is :peek(part)
+        and before is some(was)
+        and was.phase is :guessing
+        and was.guesser.id == ids[seat] {
+      peeked.add(part)
+    }
+
     for id in ids {
       told = hall.take_outbox(id).text
       if after is some(now) {
         expect not told.contains(original) and not told.contains("The card was")
         expect id == now.writer.id or not told.contains("Your secret")
+        if hall.game.roster.at(id).team == now.writer.team {
+          expect peeked.has(:offense) or not told.contains("I [")
+          expect peeked.has(:remedy) or not told.contains("I will [")
+        }
       } else if before?.phase == :guessing {
         // Everyone sees the original, apart from someone who has only just arrived.
         expect told.contains(original) == not (move is :rejoin and id == ids[seat])

@@ -2,7 +2,7 @@
 import random
 import tasks
 import server/scenarios { checkpoint, close, send_sigterm, wait, write_bytes, write_bytes_until }
-import ./deck { Board, Card }
+import ./deck { Board, Card, Part }
 
 // These words are long and far apart, so every slip is repaired, and a lesson's effect is certain.
 const host_words = "sorry\nabout\nkitten\nbitten\nflowers\ntomorrow\n"
@@ -198,11 +198,38 @@ const example_card = "I washed your cat. I will bake you a cake."
 const offense_choices = "  I [stashed washed smashed mashed] your [rat car cat hat].\n"
 const remedy_choices = "  I will [fake take make bake] you a [cave lake cake cape].\n"
 const choices = offense_choices + remedy_choices
+const offense_blanks = "  I ____ your ____.\n"
+const blanks = offense_blanks + "  I will ____ you a ____.\n"
 
 // Has ann deal the example, and returns the right guess.
 fn deal_example() -> Text {
   Random.below.answer_next(example_seed)
   deal("ann")
+}
+
+// The lines of choices or blanks in what a player was sent.
+fn board_in(text: Str) -> Text {
+  text.lines().filter(line => line.starts_with("  I ")).map(line => "{line}\n").join("")
+}
+
+test "in each phase, the opponents see the choices and the writer's team sees blanks"
+    with scenarios {
+  with_server(() => {
+    seat(four)
+    Random.below.answer_next(example_seed)
+    moves = [("ann", "start"), ("bo", "pass"), ("ann", "send sorry")]
+    for at, (mover, line) in moves {
+      _ = write_bytes(mover, "{line}\n", 0s)
+      newcomers = [["eve", "flo"], ["gus", "hal"], ["ivy", "jo"]][at]
+      for place, name in four[..] + newcomers {
+        told = if newcomers.has(name) { say(name, name) } else { receive(name) }
+        for text in [told, say(name, "look")] {
+          expect board_in(text) == if place % 2 == 0 { blanks } else { choices }
+          expect text.contains("Your secret: {example_card}\n") == (name == "ann")
+        }
+      }
+    }
+  })
 }
 
 table WayOut    | writer_types: Str | heading: Str {
@@ -298,6 +325,10 @@ test "a guess at a part that was peeked at has to be among its choices" with sce
     seat(four)
     send_example()
     expect_notice("peek Remedy!", "cy peeks at the remedy.\n{remedy_choices}")
+    for name in ["ann", "cy"] {
+      expect board_in(say(name, "look")) == offense_blanks + remedy_choices
+    }
+
     expect_refusal("cy", "guess washed cat bake pie", pick_from_brackets)
     expect_refusal("cy", "guess zzz zzz bake pie", pick_from_brackets)
     expect say("cy", "guess washed cat bake cake").contains(
@@ -367,7 +398,16 @@ test "a peek that's refused changes nothing, and is told to nobody else" with sc
   })
 }
 
-test "a peek doesn't restart the clock" with scenarios {
+test "whoever joins the writer's team after a peek sees just that part's choices" with scenarios {
+  with_server(() => {
+    seat(four)
+    send_example()
+    _ = say("cy", "peek remedy")
+    expect board_in(say("eve", "eve")) == offense_blanks + remedy_choices
+  })
+}
+
+test "a peek doesn't restart the clock, or last into the next round" with scenarios {
   scenarios.run(main, settings: ["--listen", "127.0.0.1:8090", "--clock", "4s"], () => {
     seat(four)
     _ = deal_example()
@@ -384,6 +424,10 @@ test "a peek doesn't restart the clock" with scenarios {
     expect ending.starts_with("\nTime's up.\n{choices}The card was: {example_card}\n")
     expect ending.contains("\n0 points for Red.\n")
     for name in ["ann", "bo", "di"] { expect receive(name) == ending }
+
+    Random.below.answer_next(example_seed)
+    expect board_in(say("ann", "start")) == choices and board_in(receive("cy")) == choices
+    for name in ["bo", "di"] { expect board_in(receive(name)) == blanks }
   })
 }
 
@@ -421,11 +465,11 @@ test "commas separate the words of a lesson and a guess, but dots don't split a 
   with_server(words: "your\nhat\na.m.\n", scenario: () => {
     seat(four)
     expect say("di", "lookup am") == "The autocorrect knows \"am\".\n"
-    blanks = deal("ann").words().list()[1..].map(word => word.trim_suffix(".")).join(",")
+    words = deal("ann").words().list()[1..].map(word => word.trim_suffix(".")).join(",")
     expect say("bo", "teach your,hat").ends_with("bo teaches \"your hat\" (2 left).\n")
     _ = say("bo", "pass")
     _ = say("ann", "send hat")
-    expect say("cy", "guess {blanks}").contains("4 points for Red.")
+    expect say("cy", "guess {words}").contains("4 points for Red.")
   })
 }
 
@@ -490,16 +534,18 @@ test "someone who works out one deal's random number can't tell the later cards"
 }
 
 // What may differ between two runs of a round.
-data Secrets { seed: Int, card: Card, original: Text, lesson: Text }
+data Secrets { deal: Deal, original: Text = "sorry kitten", lesson: Text = "about flowers" }
+
+fn guess_of(card: Card) -> Text { "guess {card.deed} {card.thing} {card.fix} {card.gift}" }
 
 // Plays a round in which everyone tries everything in each phase. Returns all that each of the four
 // and a newcomer were sent before the guess. The probes are the same whatever the secrets are.
-fn transcripts(secrets: Secrets) -> Map<Text, Text> {
+// They include `peek` unless it's none, and then a guess that the peek gets refused.
+fn transcripts(secrets: Secrets, peek: Str?) -> Map<Text, Text> {
   var seen = Map<Text, Text>()
-  card = twins[0].card
-  a_guess = "guess {card.deed} {card.thing} {card.fix} {card.gift}"
-  probes =
-    "look\nwho\nhabits\nlookup kittenish\nswitch\nstart\npeek\nguess a b c d\nteach zz zz\nhelp\n"
+  a_guess = guess_of(twins[0].card)
+  probes = "look\nwho\nhabits\nlookup kittenish\nswitch\nstart\nteach zz zz\npeek cat\nhelp\n"
+    + if peek is some(line) { "{line}\nguess a b c d\n" } else { "" }
   moves: List<(Text, Text)> = [
     ("ann", "start"),
     ("bo", "teach {secrets.lesson}"),
@@ -515,7 +561,7 @@ fn transcripts(secrets: Secrets) -> Map<Text, Text> {
 
   with_server(() => {
     seat(four)
-    Random.below.answer_next(secrets.seed)
+    Random.below.answer_next(secrets.deal.seed)
     var present: List<Text> = ["ann", "bo", "cy", "di"]
     began = checkpoint().at
     for at, (mover, lines) in moves {
@@ -531,8 +577,8 @@ fn transcripts(secrets: Secrets) -> Map<Text, Text> {
       for name in present { seen.get_or_insert(name, "").add(send(name, probes)) }
     }
 
-    ending = say("cy", a_guess)
-    expect ending.contains("The card was: {secrets.card.sentence()}\n")
+    ending = say("cy", guess_of(secrets.deal.card))
+    expect ending.contains("The card was: {secrets.deal.card.sentence()}\n")
     expect ending.words().list().join(" ").contains("meant: {secrets.original} slipped:")
   })
 
@@ -541,21 +587,9 @@ fn transcripts(secrets: Secrets) -> Map<Text, Text> {
 
 test "before the guess, nobody else is sent a byte that depends on the card or the original"
     with scenarios {
-  first = Secrets {
-    seed: twins[0].seed,
-    card: twins[0].card,
-    original: "sorry kitten",
-    lesson: "about flowers",
-  }
-
-  second = Secrets {
-    ..first,
-    seed: twins[1].seed,
-    card: twins[1].card,
-    original: "sorrowy kittenish",
-  }
-
-  (one, other) = (transcripts(first), transcripts(second))
+  peek: Str? = each(none, "peek")
+  one = transcripts(Secrets { deal: twins[0] }, peek)
+  other = transcripts(Secrets { deal: twins[1], original: "sorrowy kittenish" }, peek)
   expect one["ann"] != other["ann"]
   for name in ["bo", "cy", "di", "newcomer"] {
     expect one[name].contains("ann says: \"sorry kitten\"")
@@ -565,15 +599,48 @@ test "before the guess, nobody else is sent a byte that depends on the card or t
 
 test "before the guess, the writer's team isn't sent a byte that depends on the lessons"
     with scenarios {
-  first = Secrets {
-    seed: twins[0].seed,
-    card: twins[0].card,
-    original: "sorry kitten",
-    lesson: "about flowers",
+  peek: Str? = each(none, "peek")
+  one = transcripts(Secrets { deal: twins[0] }, peek)
+  other = transcripts(Secrets { deal: twins[0], lesson: "flowers tomorrow" }, peek)
+  for name in ["ann", "cy", "newcomer"] { expect one[name] == other[name] }
+  for name in ["bo", "di"] { expect one[name] != other[name] }
+}
+
+test "without a peek, the writer's team isn't sent a byte that depends on the choices"
+    with scenarios {
+  one = transcripts(Secrets { deal: deal_from(example_seed) }, none)
+  other = transcripts(Secrets { deal: twins[0] }, none)
+  for name in ["cy", "newcomer"] { expect one[name] == other[name] }
+
+  // This seed deals the writer the same card, from choices in another order.
+  reordered = transcripts(Secrets { deal: deal_from(429_323) }, none)
+  expect one["ann"] == reordered["ann"]
+  for name in ["bo", "di"] {
+    expect one[name] != other[name] and one[name] != reordered[name]
+  }
+}
+
+// Two deals that have the same choices for this part, in the same order.
+fn deals_that_share(part: Part) -> (Deal, Deal) {
+  var earlier = Map<Text, Deal>()
+  for seed in 0..10_000 {
+    dealt = deal_from(seed)
+    key = "{dealt.board.choices(part)}"
+    if earlier.get(key) is some(twin) { return (twin, dealt) }
+    earlier[key] = dealt
   }
 
-  (one, other) = (transcripts(first), transcripts(Secrets { ..first, lesson: "flowers tomorrow" }))
-  for name in ["ann", "cy", "newcomer"] { expect one[name] == other[name] }
+  panic("no two seeds match")
+}
+
+test "a peek at one part tells the writer's team nothing of the other" with scenarios {
+  part = each(Part.all)
+  (first, second) = deals_that_share(part)
+  one = transcripts(Secrets { deal: first }, "peek {part.name}")
+  other = transcripts(Secrets { deal: second }, "peek {part.name}")
+  expect one["cy"].contains("cy peeks at the {part.name}.")
+    and one["cy"].contains(pick_from_brackets)
+  for name in ["cy", "newcomer"] { expect one[name] == other[name] }
   for name in ["bo", "di"] { expect one[name] != other[name] }
 }
 
@@ -881,18 +948,14 @@ test "a seat is lost exactly when its player's time has run out twice with nothi
 
       var late: Text? = writer
       if plan.outcome is not :never_sent {
-        board = say(writer, "send sorry").split('[').list()
+        _ = say(writer, "send sorry")
         has_missed.swap_remove(writer)
         late = guesser
         if plan.outcome is :only_peeked {
           expect say(guesser, "peek").contains("{guesser} peeks")
           has_missed.swap_remove(guesser)
         } else if plan.outcome is :guessed {
-          blanks = board
-            .filter(part => not part.contains("s left]"))
-            .last_items(4)
-            .map(part => part.cut(' ').0)
-          expect say(guesser, "guess {blanks.join(" ")}").contains("{guesser} guesses")
+          expect say(guesser, "guess a b c d").contains("{guesser} guesses")
           has_missed.swap_remove(guesser)
           late = none
         }

@@ -67,7 +67,7 @@ pub fn situation(state: Game, id: PlayerId, left: Duration?) -> Text {
     },
   ]
 
-  for part in Part.all { lines.push(choices_line(part, view.board.choices(part))) }
+  for part in Part.all { lines.push(choices_line(part, view.choices(part))) }
   if view.card is some(card) { lines.push("Your secret: {card.sentence()}") }
   if view.lessons is some(pairs) and not pairs.is_empty() {
     lines.push("Your team has taught {pairs.map(pair => pair.quoted()).join(", ")}.")
@@ -78,15 +78,19 @@ pub fn situation(state: Game, id: PlayerId, left: Duration?) -> Text {
   lines.join("\n")
 }
 
-pub fn choices_line(part: Part, choices: Choices) -> Text {
-  (verb, noun) = (blank(choices.verbs), blank(choices.nouns))
+// A part's sentence, with plain blanks for a reader who may not see its choices.
+pub fn choices_line(part: Part, choices: Choices?) -> Text {
+  (verb, noun) = (blank(choices?.verbs), blank(choices?.nouns))
   match part {
     :offense => "  I {verb} your {noun}."
     :remedy => "  I will {verb} you a {noun}."
   }
 }
 
-fn blank(words: [Word]) -> Text { "[{words.map(word => "{word}").join(" ")}]" }
+fn blank(choices: List<Word>?) -> Text {
+  words = choices else return "____"
+  "[{words.map(word => "{word}").join(" ")}]"
+}
 
 fn next_move(view: View, player: Player) -> Text {
   match view.phase {
@@ -114,7 +118,7 @@ pub fn lesson(teacher: Name, view: View) -> Text {
 // Tells one player of the parts that were just peeked at.
 pub fn peek(parts: [Part], view: View) -> Text {
   names = parts.map(part => "the {part.name}").join(" and ")
-  lines = parts.map(part => choices_line(part, view.board.choices(part)))
+  lines = parts.map(part => choices_line(part, view.choices(part)))
   "{view.guesser.name} peeks at {names}.\n{lines.join("\n")}"
 }
 

@@ -1,8 +1,8 @@
-// One message, from the deal to the guess. The card and the original are private to this module,
-// and get out only through `view`, and in the Reveal that ends the round.
+// One message, from the deal to the guess. The board, the card and the original are private to this
+// module, and get out only through `view`, and in the Reveal that ends the round.
 import random
 import ./autocorrect { Correction, is_corrected }
-import ./deck { Board, Card, Part }
+import ./deck { Board, Card, Choices, Part }
 import ./keyboard { Word }
 import ./memory { Memory, Pair }
 import ./players { Player, PlayerId }
@@ -35,9 +35,9 @@ pub type Refusal =
 pub type Round {
   pub readonly writer: Player,
   pub readonly guesser: Player,
-  pub readonly board: Board,
   pub readonly phase: Phase = :teaching,
   pub readonly peeked: List<Part> = [],
+  board: Board,
   card: Card,
   lessons: List<Pair> = [],
   lessons_in_time: Size = 0,  // how many of them came before the message
@@ -202,12 +202,20 @@ pub fn Round.peek(edit self, player: PlayerId, parts: [Part]) -> List<Part> {
 pub data View {
   writer: Player,
   guesser: Player,
-  board: Board,
   phase: Phase,
   lessons_left: Int,
   delivered: List<Word>,
+  offense: Choices?,     // for the writer's team, only after a peek
+  remedy: Choices?,      // the same
   card: Card?,           // only for the writer
   lessons: List<Pair>?,  // only for the opponents
+}
+
+pub fn View.choices(self, part: Part) -> Choices? {
+  match part {
+    :offense => @offense
+    :remedy => @remedy
+  }
 }
 
 pub fn Round.view(self, viewer: Player) -> View {
@@ -219,16 +227,23 @@ pub fn Round.view(self, viewer: Player) -> View {
   View {
     writer: @writer,
     guesser: @guesser,
-    board: @board,
     phase: @phase,
     lessons_left: max_lessons - @lessons.size,
     delivered: @message.map(word => word.chosen.word),
+    offense: @choices_for(viewer, :offense),
+    remedy: @choices_for(viewer, :remedy),
     card: if viewer.id == @writer.id { @card } else { none },
     lessons: if viewer.team != @writer.team { @lessons } else { none },
   }
 }
 
+fn Round.choices_for(self, viewer: Player, part: Part) -> Choices? {
+  if viewer.team != @writer.team or @peeked.has(part) { @board.choices(part) } else { none }
+}
+
 pub spec fn Round.delivered(self) -> [Word] { @message.map(word => word.chosen.word) }
+
+pub spec fn Round.has_board_of(self, other: Round) -> Bool { @board == other.board }
 
 // Whether two rounds differ in nothing but the card, and what was typed to get the same corrected
 // words. A field that isn't listed here counts as a secret.

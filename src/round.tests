@@ -91,6 +91,19 @@ test "only the guesser peeks, once there's a message, and only at something new"
   expect round.peek(cy.id, Part.all) fails :already_seen
 }
 
+test "the opponents see all of the choices, and the writer's team only those that were peeked at" {
+  var round = sent_round()
+  peeked = Part.all.filter(_ => each(false, true))
+  for part in peeked { _ = round.peek(cy.id, [part]) }
+  for part in Part.all {
+    choices = round.board.choices(part)
+    expect round.view(bo).choices(part) == choices
+    for viewer in [ann, cy, Player { ..cy, id: PlayerId(9) }] {
+      expect round.view(viewer).choices(part) == if peeked.has(part) { choices } else { none }
+    }
+  }
+}
+
 test "only the guesser guesses, once there's a message" {
   round = sent_round()
   expect new_round().guess(cy.id, round.card) fails :not_sent_yet

@@ -29,7 +29,7 @@ StoppedClock is Clock {
 // different words. Everyone is meant to see those.
 spec fn differ_in_public(command: Command, a: Game, b: Game) -> Bool {
   a.round() is some(one) and b.round() is some(other) and match command {
-    :start => one.board != other.board
+    :start => not one.has_board_of(other)
     :send(_) =>
       one.phase is :guessing and other.phase is :guessing and one.delivered() != other.delivered()
     else => false
