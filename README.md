@@ -18,16 +18,24 @@ friends, and nothing is saved.
 | `--turns N` | 4 | How many messages each team sends in a match |
 | `--clock TIME` | 90s | How long teaching, writing and guessing may each take |
 
-In each round, everyone sees the choices, and the writer is secretly dealt one for each blank:
+In each round, the writer is secretly dealt a card, with an offense and a remedy. The opponents see
+the choices for each blank, in a random order:
 
-    I [washed mashed smashed stashed] your [cat car hat rat].
-    I will [bake make fake take] you a [cake cape cave lake].
+    I [stashed washed smashed mashed] your [rat car cat hat].
+    I will [fake take make bake] you a [cave lake cake cape].
+
+The writer's team sees only the blanks, so the writer has to get the words themselves across:
+
+    I ____ your ____.
+    I will ____ you a ____.
 
 1. The opponents teach up to three pairs of words, as in `teach your hat`, or `pass`.
 2. The writer has ten words: `send Sorry I washed your cat. Will bake you a cake!`
-3. The partner reads the mangled result, and tries `guess washed hat bake cake`. The offense is
-   worth a point, and so is the remedy.
-4. Everyone sees the original, and why each word was replaced:
+3. The partner reads the mangled result. They may `peek offense`, `peek remedy`, or `peek` at both,
+   which shows their team those choices.
+4. The partner tries `guess washed hat bake cake`. A part is right if both of its words are the
+   card's. **That's worth 2 points if it was guessed blind, and 1 if it was peeked at.**
+5. Everyone sees the choices, the card, the original, and why each word was replaced:
 
        cat -> hat: force of habit.
            hat costs -7: keys 4 - habit 11 (bo taught "your hat")

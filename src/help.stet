@@ -1,7 +1,7 @@
 // The help, and the rules as they're published to players.
 import ./keyboard { far_cost, near_cost }
 import ./memory { Memory, memory_size, pull }
-import ./round { max_apology_size, max_lessons }
+import ./round { blind_points, max_apology_size, max_lessons, peeked_points }
 
 pub fn commands() -> Text {
   """
@@ -9,7 +9,10 @@ pub fn commands() -> Text {
     teach WORD WORD   teach the autocorrect that the second word follows the first
     pass              let the writer begin, without waiting for more lessons
     send APOLOGY      send your apology
-    guess A B C D     fill in the four blanks
+    guess A B C D     fill in the four blanks, for {blind_points} points a part if you guess it blind
+    peek offense      see the offense's choices, which makes it worth {peeked_points} point, not {blind_points}
+    peek remedy       do the same for the remedy
+    peek              do the same for both
     look              see the round again
     habits            see what the autocorrect remembers from earlier rounds
     lookup WORD       see whether it knows a word
@@ -25,9 +28,14 @@ pub fn rules() -> Text {
   """
     The teams take turns. One player is dealt a secret offense and remedy, and has
     {max_apology_size} words to get them across to a partner. But first, the other team
-    teaches the autocorrect up to {max_lessons} pairs of words, in secret. The partner scores
-    a point for guessing the offense, and a point for the remedy. Your opponents can
-    see the choices too, so a hint is often safer than the word on your card.
+    teaches the autocorrect up to {max_lessons} pairs of words, in secret.
+
+    The other team sees four choices for each blank, but the writer's team sees only
+    the blanks. Once the apology has come, the partner may peek at the choices for
+    the offense, the remedy or both, while the clock runs on. A part is right if both
+    of its words are exactly the card's. That's worth {blind_points} points if it was guessed
+    blind, and {peeked_points} point if it was peeked at. Any words will do for a blind guess, but
+    after a peek they must be among that part's choices.
 
     One word in three gets a slip to a neighboring key. Then, from left to right,
     each word is replaced by the one in the word list that costs the least:

@@ -1023,6 +1023,24 @@ test "the rules publish the mix, and the habits show what earlier rounds left" w
   })
 }
 
+test "the help, the rules and the guesser's prompt say what a peek costs" with scenarios {
+  with_server(() => {
+    seat(four)
+    expect say("cy", "help")
+      .contains("see the offense's choices, which makes it worth 1 point, not 2")
+    rules = say("cy", "rules").words().list().join(" ")
+    expect rules.contains("2 points if it was guessed blind, and 1 point if it was peeked at.")
+
+    send_example()
+    offer = "A right part is worth 2 points blind, or 1 if you see its choices first:"
+    prompt = "Fill in the blanks: guess WORD WORD WORD WORD ["
+    expect say("cy", "look").contains("{blanks}{offer} peek offense or peek remedy\n{prompt}")
+    expect not say("ann", "look").contains("peek")
+    expect say("cy", "peek offense\nlook").contains("\n{offer} peek remedy\n{prompt}")
+    expect say("cy", "peek remedy\nlook").contains("{choices}{prompt}")
+  })
+}
+
 test "every command in the help exists, and the last one hangs up" with scenarios {
   with_server(() => {
     seat(["ann", "bo"])

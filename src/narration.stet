@@ -3,7 +3,7 @@ import ./deck { Choices, Part }
 import ./game { Game }
 import ./keyboard { Word }
 import ./players { JoinRefusal, Name, Player, PlayerId, Roster, Team, max_name_size }
-import ./round { View, max_apology_size, max_lessons }
+import ./round { View, blind_points, max_apology_size, max_lessons, peeked_points }
 
 pub const greeting = "Welcome to What I Meant to Say. What's your name?"
 pub const first_steps = "Type rules to learn the game, or help for the commands."
@@ -100,9 +100,18 @@ fn next_move(view: View, player: Player) -> Text {
     :writing if player.id == view.writer.id =>
       "Apologize in up to {max_apology_size} words: send YOUR APOLOGY"
     :writing => "Waiting for {view.writer.name}."
-    :guessing if player.id == view.guesser.id => "Fill in the blanks: guess WORD WORD WORD WORD"
+    :guessing if player.id == view.guesser.id =>
+      "{peek_offer(view)}Fill in the blanks: guess WORD WORD WORD WORD"
     :guessing => "Waiting for {view.guesser.name} to guess."
   }
+}
+
+// A line on what the guesser can still peek at, if there's anything.
+fn peek_offer(view: View) -> Text {
+  blind = Part.all.filter(part => view.choices(part) is none)
+  if blind.is_empty() { return "" }
+  commands = blind.map(part => "peek {part.name}").join(" or ")
+  "A right part is worth {blind_points} points blind, or {peeked_points} if you see its choices first: {commands}\n"
 }
 
 // Tells one player of the lesson that was just taught.
