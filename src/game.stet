@@ -241,8 +241,23 @@ pub fn Game.send(edit self, edit rng: random.Rng, list: WordList, id: PlayerId, 
   current.send(edit rng, list, @memory, id, apology)
 }
 
+// Whether this is `was` after that player asked to peek, which changes nothing if the round doesn't
+// accept it from them.
+pub spec fn Game.is_after_peek(self, was: Game, id: PlayerId, parts: [Part]) -> Bool {
+  if was.current is some(before) and before.accepts_peek(id, parts) {
+    @current is some(after)
+      and after.is_after_peek(before, parts)
+      and self == Game { ..was, current: @current }
+  } else {
+    self == was
+  }
+}
+
 // Returns the parts that are newly shown.
 pub fn Game.peek(edit self, id: PlayerId, parts: [Part]) -> List<Part> {
+  claim @is_after_peek(old self, id, parts)
+  claim fails == (self == old self)
+
   edit current = @current else fail Refusal.no_round
   current.peek(id, parts)
 }

@@ -217,6 +217,13 @@ pub fn Hall.run(
     }
   }
 
+  // A peek leaves the clock running, and no other command counts as a peek.
+  claim if command is :peek(parts) {
+    @game.is_after_peek(old @game, id, parts) and @deadline == old @deadline
+  } else if (old @game).round() is some(was) and @game.round() is some(now) {
+    now.peeked == was.peeked
+  }
+
   // No command is a miss, for anyone.
   claim @misses == old @misses
 

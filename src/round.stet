@@ -187,8 +187,23 @@ pub fn Round.send(
   @phase = :guessing
 }
 
+pub spec fn Round.accepts_peek(self, player: PlayerId, parts: [Part]) -> Bool {
+  player == @guesser.id and @phase is :guessing and any part in parts { not @peeked.has(part) }
+}
+
+// Whether this is `was` with these parts peeked at too, and no other change.
+pub spec fn Round.is_after_peek(self, was: Round, parts: [Part]) -> Bool {
+  self == Round { ..was, peeked: @peeked } and every part: Part {
+    @peeked.has(part) == (was.peeked.has(part) or parts.has(part))
+  }
+}
+
 // Returns the parts that are newly shown.
 pub fn Round.peek(edit self, player: PlayerId, parts: [Part]) -> List<Part> {
+  claim succeeds == (old self).accepts_peek(player, parts)
+  claim if succeeds { @is_after_peek(old self, parts) }
+  claim if fails { self == old self }
+
   if player != @guesser.id { fail Refusal.not_the_guesser }
   if @phase is not :guessing { fail Refusal.not_sent_yet }
   unseen = parts.filter(part => not @peeked.has(part))
@@ -222,6 +237,20 @@ pub fn Round.view(self, viewer: Player) -> View {
   claim result.phase == @phase
   claim result.delivered == @message.map(word => word.chosen.word)
   claim result.card == if viewer.id == @writer.id { @card } else { none }
+  claim result.offense
+    == if viewer.team != @writer.team or @peeked.has(:offense) {
+      Choices { verbs: @board.deeds, nouns: @board.things }
+    } else {
+      none
+    }
+
+  claim result.remedy
+    == if viewer.team != @writer.team or @peeked.has(:remedy) {
+      Choices { verbs: @board.fixes, nouns: @board.gifts }
+    } else {
+      none
+    }
+
   claim (result.lessons is none) == (viewer.team == @writer.team)
 
   View {
