@@ -4,7 +4,7 @@ import ./deck { Card, Part }
 import ./keyboard { Word }
 import ./memory { Memory }
 import ./players { Name, Player, PlayerId, Roster, Team }
-import ./round { Apology, Ending, Phase, Reveal, Round, View }
+import ./round { Apology, Ending, Phase, Reveal, Role, Round, View }
 import ./word_list { WordList }
 
 // How many messages each team sends in a match.
@@ -102,15 +102,15 @@ pub fn Game.view(self, id: PlayerId) -> View? {
 
 pub spec fn Game.round(self) -> Round? { @current }
 
-// Whether two games differ in nothing but the secrets of the current round.
-pub spec fn Game.looks_like(self, other: Game) -> Bool {
+// Whether two games differ in nothing but what the current round keeps secret from this role.
+pub spec fn Game.looks_like(self, other: Game, role: Role) -> Bool {
   @turns == other.turns
     and @roster == other.roster
     and @score == other.score
     and @memory == other.memory
     and @last_writers == other.last_writers
     and match @current {
-      some(round) => other.current is some(twin) and round.looks_like(twin)
+      some(round) => other.current is some(twin) and round.looks_like(twin, role)
       none => other.current is none
     }
 }

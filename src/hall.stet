@@ -12,7 +12,7 @@ import ./game { Game, Turns }
 import ./help
 import ./narration
 import ./players { Name, Player, PlayerId }
-import ./round { Reveal }
+import ./round { Reveal, Role }
 import ./word_list { WordList }
 
 const max_outbox_size = 64 << 10  // A player who falls further behind than this is disconnected.

@@ -98,6 +98,7 @@ pub spec fn Round.is_after_lesson(
   second: Word,
 ) -> Bool {
   @continues(was)
+    and @peeked == was.peeked
     and @lessons == was.lessons + [Pair { first, second, source: :taught(teacher.name) }]
     and @phase == if was.phase is :teaching and @lessons.size == 3 { :writing } else { was.phase }
 }
@@ -148,6 +149,7 @@ pub spec fn Round.is_after_sending(
 ) -> Bool {
   @continues(was)
     and @phase is :guessing
+    and @peeked.is_empty()
     and @lessons == was.lessons
     and @lessons_in_time == was.lessons.size
     and @message.size == apology.size
@@ -272,25 +274,40 @@ fn Round.choices_for(self, viewer: Player, part: Part) -> Choices? {
 
 pub spec fn Round.delivered(self) -> [Word] { @message.map(word => word.chosen.word) }
 
-pub spec fn Round.has_board_of(self, other: Round) -> Bool { @board == other.board }
+// Who a proof of secrecy is about. A teammate is anyone else on the writer's team.
+pub type Role = writer | teammate | opponent
 
-// Whether two rounds differ in nothing but the card, and what was typed to get the same corrected
-// words. A field that isn't listed here counts as a secret.
-pub spec fn Round.looks_like(self, other: Round) -> Bool {
+// Whether two rounds agree on as much of the card and the board as this role may see.
+pub spec fn Round.is_dealt_like(self, other: Round, role: Role) -> Bool {
+  (one, two) = (@board, other.board)
+  (if role is :writer { @card == other.card })
+    and (if role is :opponent or @peeked.has(:offense) {
+      one.deeds == two.deeds and one.things == two.things
+    })
+    and (if role is :opponent or @peeked.has(:remedy) {
+      one.fixes == two.fixes and one.gifts == two.gifts
+    })
+}
+
+// Whether two rounds differ in nothing but what this role may not see of the card and the board,
+// and what was typed to get the same corrected words. A field that isn't listed here counts as a
+// secret.
+pub spec fn Round.looks_like(self, other: Round, role: Role) -> Bool {
   @writer == other.writer
     and @guesser == other.guesser
-    and @board == other.board
     and @phase == other.phase
     and @peeked == other.peeked
     and @lessons == other.lessons
     and @delivered() == other.delivered()
+    and @is_dealt_like(other, role)
 }
 
-// Whatever the card is, and whatever was typed to get the same result, it looks the same to
-// everyone but the writer.
-pub proof fn only_the_writer_sees_the_secret(a: Round, b: Round, viewer: Player) {
-  require viewer.id != a.writer.id
-  require a.looks_like(b)
+// Only the writer can tell one card from another, and only an opponent can tell choices apart that
+// haven't been peeked at. Nobody can tell what was typed to get the same result.
+pub proof fn a_view_keeps_the_secret(a: Round, b: Round, viewer: Player, role: Role) {
+  require if viewer.id == a.writer.id { role is :writer }
+  require if viewer.team != a.writer.team { role is :opponent }
+  require a.looks_like(b, role)
 
   claim a.view(viewer) == b.view(viewer)
 }

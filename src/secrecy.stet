@@ -1,12 +1,13 @@
-// Proves that what a player is sent depends on neither the card nor the original. Each public
-// function here does the same thing in two halls that hold different secrets, and finds that they
-// still look alike afterward. So they do after any number of steps. Nothing calls this code.
+// Proves that what a player is sent depends on nothing that their role may not see: the card, the
+// original, and choices that their team hasn't peeked at. Each public function here does the same
+// thing in two halls that hold different secrets, and finds that they still look alike afterward.
+// So they do after any number of steps. Nothing calls this code.
 part of hall
 
-// Whether two halls differ only in the round's secrets, and what players other than `viewer` are
-// sent.
-spec fn look_alike(a: Hall, b: Hall, viewer: PlayerId) -> Bool {
-  a.game.looks_like(b.game)
+// Whether two halls differ only in what the round keeps secret from this role, and what players
+// other than `viewer` are sent.
+spec fn look_alike(a: Hall, b: Hall, viewer: PlayerId, role: Role) -> Bool {
+  a.game.looks_like(b.game, role)
     and a.time_limit == b.time_limit
     and a.deadline == b.deadline
     and a.last_lesson_at == b.last_lesson_at
@@ -14,7 +15,15 @@ spec fn look_alike(a: Hall, b: Hall, viewer: PlayerId) -> Bool {
     and a.outboxes.get(viewer) == b.outboxes.get(viewer)
 }
 
-spec fn is_writer(state: Game, id: PlayerId) -> Bool { state.round()?.writer.id == id }
+// Whether this player is meant to see something that the role isn't: the card as the writer, or the
+// choices as an opponent.
+spec fn sees_more(state: Game, id: PlayerId, role: Role) -> Bool {
+  state.round() is some(current)
+    and ((role is not :writer and id == current.writer.id)
+      or (role is not :opponent and any player in state.roster.players {
+        player.id == id and player.team != current.writer.team
+      }))
+}
 
 // Gives both halls the same time.
 type StoppedClock { time: MonotonicTime }
@@ -25,11 +34,11 @@ StoppedClock is Clock {
   fn now(self) -> Moment { Moment.epoch() }
 }
 
-// Whether both halls dealt a round and got different boards, or both corrected a message and got
-// different words. Everyone is meant to see those.
-spec fn differ_in_public(command: Command, a: Game, b: Game) -> Bool {
+// Whether a deal, a peek or a correction has just come out differently in the two halls, in a way
+// that this role is meant to see.
+spec fn differ_openly(command: Command, a: Game, b: Game, role: Role) -> Bool {
   a.round() is some(one) and b.round() is some(other) and match command {
-    :start => not one.has_board_of(other)
+    :start | :peek(_) => not one.is_dealt_like(other, role)
     :send(_) =>
       one.phase is :guessing and other.phase is :guessing and one.delivered() != other.delivered()
     else => false
@@ -37,13 +46,14 @@ spec fn differ_in_public(command: Command, a: Game, b: Game) -> Bool {
 }
 
 // Covers each command and each refusal, apart from the guess that ends the round. The two halls may
-// deal different cards, and be sent different apologies.
+// deal different boards and cards, and be sent different apologies.
 pub fn a_command_keeps_the_secret(
   edit a: Hall,
   edit b: Hall,
   edit tx: Tx,
   list: WordList,
   viewer: PlayerId,
+  role: Role,
   id: PlayerId,
   command: Command,
   twin: Command,
@@ -52,7 +62,7 @@ pub fn a_command_keeps_the_secret(
   held_since: MonotonicTime?,
   time: MonotonicTime,
 ) -> ProofOnly<Bool> fails nothing {
-  proved require look_alike(a, b, viewer)
+  proved require look_alike(a, b, viewer, role)
   proved require twin == command or (command is :send(_) and twin is :send(_))
   proved require not (command is :guess(card) and a.game.accepts_guess(id, card))
   claim result
@@ -62,49 +72,56 @@ pub fn a_command_keeps_the_secret(
     is_overtaken = a.has_lesson_since(held_since)
     (game_a, news) = answered(a, list, id, command, seed, left, is_overtaken)
     (game_b, news_b) = answered(b, list, id, twin, twin_seed, left, is_overtaken)
-    proof same_answer(a, b, list, id, command, twin, seed, twin_seed, left, is_overtaken)
+    proof same_answer(a, b, role, list, id, command, twin, seed, twin_seed, left, is_overtaken)
     prove news == news_b
     prove a.game.phase() == b.game.phase()
 
     a.run(edit tx, list, id, command, seed, held_since)
     b.run(edit tx, list, id, twin, twin_seed, held_since)
     prove a.game == game_a and b.game == game_b
-    prove if not (is_writer(a.game, viewer) or differ_in_public(command, a.game, b.game)) {
-      look_alike(a, b, viewer)
+    prove if not (sees_more(a.game, viewer, role) or differ_openly(command, a.game, b.game, role)) {
+      look_alike(a, b, viewer, role)
     } by {
-      prove a.game.looks_like(b.game)
+      prove a.game.looks_like(b.game, role)
       prove a.deadline == b.deadline
-      same_tellings(a.game, b.game, viewer)
+      same_tellings(a.game, b.game, viewer, role)
       prove a.outboxes.get(viewer) == b.outboxes.get(viewer)
     }
   }
 
   proof_only(
-    look_alike(a, b, viewer)
-      or is_writer(a.game, viewer)
-      or differ_in_public(command, a.game, b.game)
+    look_alike(a, b, viewer, role)
+      or sees_more(a.game, viewer, role)
+      or differ_openly(command, a.game, b.game, role)
   )
 }
 
-// Covers what a newcomer is sent, and their refusal, as well as what the others are.
+// Covers what a newcomer is sent, and their refusal, as well as what the others are. A newcomer
+// sees more only if they're seated with the opponents.
 pub fn a_join_keeps_the_secret(
   edit a: Hall,
   edit b: Hall,
   edit tx: Tx,
   viewer: PlayerId,
+  role: Role,
   name: Name,
   time: MonotonicTime,
 ) -> ProofOnly<Bool> fails nothing {
-  proved require look_alike(a, b, viewer) and not is_writer(a.game, viewer)
+  proved require look_alike(a, b, viewer, role) and not sees_more(a.game, viewer, role)
   claim result
 
   with Clock = StoppedClock { time } {
     reply_a = a.try_join(edit tx, name)
     reply_b = b.try_join(edit tx, name)
     prove reply_a == reply_b
-    prove a.game.looks_like(b.game)
-    proof same_tellings(a.game, b.game, viewer)
-    proof_only(reply_a == reply_b and look_alike(a, b, viewer))
+    prove a.game.looks_like(b.game, role)
+    prove if not sees_more(a.game, viewer, role) { look_alike(a, b, viewer, role) } by {
+      same_tellings(a.game, b.game, viewer, role)
+    }
+
+    proof_only(
+      reply_a == reply_b and (look_alike(a, b, viewer, role) or sees_more(a.game, viewer, role))
+    )
   }
 }
 
@@ -120,17 +137,18 @@ pub fn a_departure_keeps_the_secret(
   edit b: Hall,
   edit tx: Tx,
   viewer: PlayerId,
+  role: Role,
   id: PlayerId,
 ) -> ProofOnly<Bool> fails nothing {
-  proved require look_alike(a, b, viewer) and not is_writer(a.game, viewer)
+  proved require look_alike(a, b, viewer, role) and not sees_more(a.game, viewer, role)
   proved require not a.game.needs(id)
   claim result
 
   a.leave(edit tx, id)
   b.leave(edit tx, id)
-  prove a.game.looks_like(b.game)
-  proof same_tellings(a.game, b.game, viewer)
-  proof_only(look_alike(a, b, viewer))
+  prove a.game.looks_like(b.game, role)
+  proof same_tellings(a.game, b.game, viewer, role)
+  proof_only(look_alike(a, b, viewer, role))
 }
 
 // Covers the clock, until the writer's or the guesser's time is really up.
@@ -139,9 +157,10 @@ pub fn the_clock_keeps_the_secret(
   edit b: Hall,
   edit tx: Tx,
   viewer: PlayerId,
+  role: Role,
   time: MonotonicTime,
 ) -> ProofOnly<Bool> fails nothing {
-  proved require look_alike(a, b, viewer) and not is_writer(a.game, viewer)
+  proved require look_alike(a, b, viewer, role) and not sees_more(a.game, viewer, role)
   proved require if a.game.phase() is some(:writing | :guessing) and a.deadline is some(deadline) {
     time < deadline
   }
@@ -153,8 +172,8 @@ pub fn the_clock_keeps_the_secret(
     b.check_deadline(edit tx)
   }
 
-  proof same_tellings(a.game, b.game, viewer)
-  proof_only(look_alike(a, b, viewer))
+  proof same_tellings(a.game, b.game, viewer, role)
+  proof_only(look_alike(a, b, viewer, role))
 }
 
 // Covers hearing that anyone has typed something.
@@ -162,14 +181,15 @@ pub fn hearing_keeps_the_secret(
   edit a: Hall,
   edit b: Hall,
   viewer: PlayerId,
+  role: Role,
   id: PlayerId,
 ) -> ProofOnly<Bool> fails nothing {
-  proved require look_alike(a, b, viewer)
+  proved require look_alike(a, b, viewer, role)
   claim result
 
   a.hear_from(id)
   b.hear_from(id)
-  proof_only(look_alike(a, b, viewer))
+  proof_only(look_alike(a, b, viewer, role))
 }
 
 // Covers saying goodbye to anyone who is away.
@@ -178,15 +198,16 @@ pub fn a_dismissal_keeps_the_secret(
   edit b: Hall,
   edit tx: Tx,
   viewer: PlayerId,
+  role: Role,
   id: PlayerId,
 ) -> ProofOnly<Bool> fails nothing {
-  proved require look_alike(a, b, viewer) and not is_writer(a.game, viewer)
+  proved require look_alike(a, b, viewer, role) and not sees_more(a.game, viewer, role)
   claim result
 
   a.dismiss_if_away(edit tx, id)
   b.dismiss_if_away(edit tx, id)
-  proof same_tellings(a.game, b.game, viewer)
-  proof_only(look_alike(a, b, viewer))
+  proof same_tellings(a.game, b.game, viewer, role)
+  proof_only(look_alike(a, b, viewer, role))
 }
 
 // Covers taking anyone's output to send it, which is all that leaves a hall.
@@ -194,14 +215,15 @@ pub fn sending_keeps_the_secret(
   edit a: Hall,
   edit b: Hall,
   viewer: PlayerId,
+  role: Role,
   id: PlayerId,
 ) -> ProofOnly<Bool> fails nothing {
-  proved require look_alike(a, b, viewer)
+  proved require look_alike(a, b, viewer, role)
   claim result
 
   sent_a = a.take_outbox(id)
   sent_b = b.take_outbox(id)
-  proof_only(look_alike(a, b, viewer) and if id == viewer { sent_a == sent_b })
+  proof_only(look_alike(a, b, viewer, role) and if id == viewer { sent_a == sent_b })
 }
 
 // The game and the news that `Hall.run` would work out, so that a proof can name them.
@@ -222,6 +244,7 @@ fn answered(
 proof fn same_answer(
   a: Hall,
   b: Hall,
+  role: Role,
   list: WordList,
   id: PlayerId,
   command: Command,
@@ -231,12 +254,14 @@ proof fn same_answer(
   left: Duration?,
   is_overtaken: Bool,
 ) {
-  require a.game.looks_like(b.game)
+  require a.game.looks_like(b.game, role)
   require twin == command or (command is :send(_) and twin is :send(_))
   require not (command is :guess(card) and a.game.accepts_guess(id, card))
   claim if answered(a, list, id, command, seed, left, is_overtaken) returns x
       and answered(b, list, id, twin, twin_seed, left, is_overtaken) returns y {
-    x.1 == y.1 and (x.0.looks_like(y.0) or differ_in_public(command, x.0, y.0))
+    x.1 == y.1 and (x.0.looks_like(y.0, role) or differ_openly(command, x.0, y.0, role))
+  } by {
+    cases command
   }
 }
 
@@ -251,12 +276,14 @@ spec fn tells_alike(news: News, a: Game, b: Game, viewer: PlayerId) -> Bool {
   }
 }
 
-proof fn same_tellings(a: Game, b: Game, viewer: PlayerId) {
-  require a.looks_like(b) and not is_writer(a, viewer)
-  claim every news: News { tells_alike(news, a, b, viewer) } by { same_wording(news, a, b, viewer) }
+proof fn same_tellings(a: Game, b: Game, viewer: PlayerId, role: Role) {
+  require a.looks_like(b, role) and not sees_more(a, viewer, role)
+  claim every news: News { tells_alike(news, a, b, viewer) } by {
+    same_wording(news, a, b, viewer, role)
+  }
 }
 
-proof fn same_wording(news: News, a: Game, b: Game, viewer: PlayerId) {
-  require a.looks_like(b) and not is_writer(a, viewer)
+proof fn same_wording(news: News, a: Game, b: Game, viewer: PlayerId, role: Role) {
+  require a.looks_like(b, role) and not sees_more(a, viewer, role)
   claim if news.wording(a, viewer) returns x and news.wording(b, viewer) returns y { x == y }
 }
