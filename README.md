@@ -83,9 +83,18 @@ stop short of the sockets.
   same corrected words. Everyone but the writer is sent the same bytes at both, whatever anyone does:
   replies, refusals, notices, `look` and `habits` alike. src/secrecy.stet proves that for one step of
   each kind, and that the tables still differ only in that way afterward.
-- **When the secret comes out.** That holds until the guesser makes a guess from the board, the
-  guesser leaves, the writer leaves before sending, or the time for writing or guessing is up. The
-  game never hands out the original without closing the round.
+- **Hidden choices.** In the same way, the writer's team is sent the same bytes at two tables whose
+  choices differ too, for any part that hasn't been peeked at. That includes whoever joins the team,
+  and the writer, if the card is the same at both.
+- **When the secrets come out.** Both of those hold until a guess is accepted, the guesser leaves,
+  the writer leaves before sending, or the time for writing or guessing is up. The game never hands
+  out the original without closing the round.
+- **Peeking.** A peek is accepted exactly when it's from the guesser, after the message, and names a
+  part that hasn't been peeked at. It marks just the parts that it names, and leaves the deadline as
+  it was. A refused one leaves the game as it was, and no other command counts as a peek. Each round
+  starts with nothing peeked at.
+- **Guessing.** Once the message has come, the guesser's guess is refused exactly when a word for a
+  part that was peeked at isn't among its blank's choices.
 - **Who may do what.** A round takes lessons only from opponents, and at most three. It takes one
   message, from its writer, and one guess, from the writer's teammate. Neither of them can change
   sides during it. A lesson, message or guess that the rules allow is always accepted, except for
@@ -93,9 +102,10 @@ stop short of the sockets.
 - **Misses.** When time runs out, that's one miss for whoever should have written or guessed, and
   none for anyone else. No command is a miss. Nobody is dismissed as away with fewer than two.
   Noticing that a player has typed, which clears them, is only tested.
-- **Scoring.** The offense and the remedy are a point each, for the writer's team alone, and each
-  needs both of its words. There are no points without a guess, and the score stands until a new
-  match begins or the table empties. The line that ends a match names the team with more points.
+- **Scoring.** A part with both of its words right is worth 2 points, or 1 if it was peeked at, for
+  the writer's team alone. There are no points for a wrong part or without a guess, and the score
+  stands until a new match begins or the table empties. The line that ends a match names the team
+  with more points.
 - **The memory** changes only when a round ends, or when the table empties. A round adds its lessons,
   even late ones, and then each two words in a row of the corrected message. The last 40 pairs stay.
 - **The explanation** has a line for each replaced word, and the reason that it gives in words is
@@ -111,14 +121,15 @@ These are only tested:
 
 - That each connection acts as its own player, and is sent its own queue. One test plays a round over
   the simulated network twice, with different cards and originals, and compares each byte that the
-  other players get.
+  other players get. Others do that for the writer's team, with different choices.
 - That the writer's team can't tell which pairs were taught, which is tested in the same way.
 - That no later move overtakes the lesson, message or guess of a player who reads normally.
 - Knowing how long a message has waited and when the last lesson came, and so that a lesson never
   changes a message that had already arrived.
 - That a player who is away is told goodbye and leaves, and that one who has typed doesn't.
 - The table of which keys touch, and the dealing of boards and cards, each time from a fresh seed,
-  with every card equally likely.
+  with every card equally likely, and every order of a blank's choices too, whatever the card is.
+- Printing the choices for those who may see them, a peek's notice, and the verdict's words.
 - Joining the explanation's lines, and announcing a lesson or a round that ends without a guess.
 - The rest of the wording, including how the corrected words, the costs and the score are printed.
 - Reading commands and word lists, taking turns, setting each phase's deadline, and players who race,
