@@ -1,7 +1,12 @@
 # Notes
 
 ## Open questions about the spec
-None.
+- **Is it right to refuse `unteach` for a lesson that came before the message, once that's sent?** The
+  ticket allows `unteach` all through a round, but by then the lesson has been used. Correcting the
+  message again would change what the guesser has read, and hint at the original (SPEC.md, and rules 2
+  and 3). Only hiding the lesson would leave a word with no true reason (rules 6 and 11). So it's
+  refused, whether or not the lesson changed a word, since the answer would otherwise tell the
+  opponents about the original, or the writer's team about the pair (rules 3 and 12).
 
 ## Rules that must always hold
 1. Each word that my partner gets is the best one in the host's list, by the published mix of key
@@ -20,6 +25,8 @@ None.
    too.
 10. A part earns 2 points only if my partner got both of its words without peeking at it, and 1 only
     if they got both after peeking.
+11. A lesson that has been taken back has no effect on any apology, in that round or a later one.
+12. Only my team can take back our lessons, and the writer's team can't tell which pair it was.
 
 ## Other rules
 - This is a game for friends, so it doesn't police second connections or names.
@@ -34,7 +41,19 @@ None.
 - Any player can deal the next round, and any opponent can use the team's lessons or pass for it.
 - A pair is two words in a row, as in "your hat". It isn't an order to swap one word for another.
 - Both words of a lesson must be in the word list. The writer's team sees only that one was taught.
-- A lesson that comes before the message counts, even after a pass.
+- A lesson that comes before the message counts, even after a pass, unless it's taken back first.
+- Any opponent can take back any of the round's lessons, whoever taught it. Of a pair that was taught
+  more than once, only the latest goes. The others keep their order, and the team can spend it again.
+- A team can take back three lessons in a round. That never restarts the clock, or makes a writer who
+  has been told to begin wait again.
+- The teaching team is told which pair was taken back. The writer's team is told only who did it, and
+  how many lessons are left.
+- An `unteach` is refused, in this order, if it isn't two words, no round is on, it's from the writer's
+  team, the pair isn't among the round's lessons, the team has taken back three, or the lesson came
+  before a message that's been sent. A lesson that was too late for the message can still be taken back.
+- An apology that was waiting to be read when a lesson was taken back is refused, and can be sent
+  again, just as when one was taught. That goes even if the lesson was also taught during the wait,
+  since the apology may have arrived between the two.
 - Words that the autocorrect left alone reach the guesser unmarked.
 - The time that a correction takes isn't hidden, though it's longer for words far from the list.
 - Only the guesser can peek, and only once the apology has come. Everyone is told of the parts that
@@ -70,5 +89,5 @@ None.
   During a round, nobody's are held back.
 - The table takes 30 requests to join in any 10 s, and the rest wait their turn.
 - A player who stops reading is disconnected, once 64 KB behind or after a write has waited 60 s.
-  While a write to them is waiting, their own lines aren't read, so their lesson or guess may come
-  too late.
+  While a write to them is waiting, their own lines aren't read, so their lesson, take-back or guess
+  may come too late.
