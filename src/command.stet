@@ -6,6 +6,7 @@ import ./round { Apology, max_apology_size }
 pub type Command =
   | start
   | teach(Word, Word)
+  | unteach(Word, Word)
   | pass
   | send(Apology)
   | peek(List<Part>)
@@ -31,6 +32,11 @@ pub fn parse(line: Str) -> Command {
       [first, second] = parse_words(rest)
         else fail BadCommand { advice: "Give two words: teach your hat" }
       :teach(first, second)
+    }
+    "unteach" => {
+      [first, second] = parse_words(rest)
+        else fail BadCommand { advice: "Give two words: unteach your hat" }
+      :unteach(first, second)
     }
     "pass" => :pass
     "send" => :send(Apology.of(parse_words(rest)) else fail BadCommand {

@@ -8,6 +8,7 @@ test "a line that isn't a command is refused" {
 }
 
 expect parse("teach your HAT") == :teach("your", "hat")
+expect parse("Unteach Your, HAT!") == :unteach("your", "hat")
 expect parse("send Sorry, I'll fix it.") is :send(words) and words == ["sorry", "ill", "fix", "it"]
 expect parse("send{" a".repeat(10)}") is :send(_)
 
@@ -27,6 +28,11 @@ test "a move with the wrong number of words is refused" {
   line =
     each("teach a", "teach a b c", "send", "send !", "send a a a a a a a a a a a", "guess a b c")
   expect parse(line) fails BadCommand { .. }
+}
+
+test "anything but two words after unteach gets the same advice" {
+  line = each("unteach", "unteach hat", "unteach your-hat", "unteach a,b,c")
+  expect parse(line) fails BadCommand { advice: "Give two words: unteach your hat" }
 }
 
 test "no line makes the parser panic" (verb: Bool, rest: Text) {
@@ -62,7 +68,7 @@ test "in every command, a mark either separates words as a space does, or is dro
     plain.add("abcdefgh")
   }
 
-  for verb in ["send", "teach", "peek", "guess", "lookup"] {
+  for verb in ["send", "teach", "unteach", "peek", "guess", "lookup"] {
     expect outcome_of("{verb} {marked}") == outcome_of("{verb} {plain}")
   }
 }

@@ -203,6 +203,11 @@ pub fn Game.teach(edit self, list: WordList, id: PlayerId, first: Word, second: 
   current.teach(list, @roster.at(id), first, second)
 }
 
+pub fn Game.unteach(edit self, id: PlayerId, first: Word, second: Word) {
+  edit current = @current else fail Refusal.no_round
+  current.unteach(@roster.at(id), first, second)
+}
+
 pub fn Game.pass(edit self, id: PlayerId) {
   claim every player in old @roster.players {
     if player.id == id {

@@ -10,6 +10,7 @@ import ./deck { Part }
 import ./explanation
 import ./game { Game, Turns }
 import ./help
+import ./keyboard { Word }
 import ./narration
 import ./players { Name, Player, PlayerId }
 import ./round { Reveal, Role }
@@ -113,6 +114,7 @@ type News =
   | private(PlayerId, Text)
   | situation(PlayerId, Duration?)
   | lesson(Name)
+  | take_back(Name, Word, Word)
   | peek(List<Part>)
   | new_phase(Duration)
 
@@ -127,6 +129,8 @@ fn News.wording(self, state: Game, reader: PlayerId) -> Text? {
       none
     }
     :lesson(teacher) => narration.lesson(teacher, state.view(reader) else panic("a round is on"))
+    :take_back(name, first, second) =>
+      narration.take_back(name, first, second, state.view(reader) else panic("a round is on"))
     :peek(parts) => narration.peek(parts, state.view(reader) else panic("a round is on"))
     :new_phase(left) => "\n{narration.situation(state, reader, left)}"
   }
@@ -300,6 +304,10 @@ fn obey(
     :teach(first, second) => {
       state.teach(list, player.id, first, second)
       :lesson(player.name)
+    }
+    :unteach(first, second) => {
+      state.unteach(player.id, first, second)
+      :take_back(player.name, first, second)
     }
     :pass => {
       state.pass(player.id)

@@ -3,7 +3,7 @@ import ./deck { Choices, Part }
 import ./game { Game }
 import ./keyboard { Word }
 import ./players { JoinRefusal, Name, Player, PlayerId, Roster, Team, max_name_size }
-import ./round { View, blind_points, max_apology_size, max_lessons, peeked_points }
+import ./round { View, blind_points, max_apology_size, max_lessons, max_take_backs, peeked_points }
 
 pub const greeting = "Welcome to What I Meant to Say. What's your name?"
 pub const first_steps = "Type rules to learn the game, or help for the commands."
@@ -45,6 +45,9 @@ pub fn round_refusal(refusal: round.Refusal) -> Text {
     :not_the_guesser => "You aren't the guesser this round."
     :no_lessons_left => "Your team has taught its {max_lessons} pairs for this round."
     :unknown_word(word) => lookup(word, false)
+    :not_a_lesson => "That isn't one of this round's lessons."
+    :no_take_backs_left => "Your team has taken back its {max_take_backs} lessons for this round."
+    :lesson_was_used => "The apology has been sent, so it's too late to take that lesson back."
     :still_teaching => "Your opponents are still teaching."
     :done_teaching => "The writer isn't waiting for you any more."
     :already_sent => "You've sent it, and there's no taking it back."
@@ -122,6 +125,12 @@ pub fn lesson(teacher: Name, view: View) -> Text {
   what = view.lessons?.last()?.quoted() else "it something"
   timing = if view.phase is :guessing { ", too late for this message" } else { "" }
   "{teacher} teaches {what}{timing} ({view.lessons_left} left)."
+}
+
+// Tells one player of the lesson that was just taken back. It's named only if they see the lessons.
+pub fn take_back(name: Name, first: Word, second: Word, view: View) -> Text {
+  what = if view.lessons is none { "something back" } else { "back \"{first} {second}\"" }
+  "{name} takes {what} ({view.lessons_left} left)."
 }
 
 // Tells one player of the parts that were just peeked at.

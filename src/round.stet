@@ -10,6 +10,7 @@ import ./slips
 import ./word_list { WordList }
 
 pub const max_lessons = 3
+pub const max_take_backs = 3
 pub const max_apology_size = 10
 
 // What a right part is worth.
@@ -25,6 +26,9 @@ pub type Refusal =
   | not_the_guesser
   | no_lessons_left
   | unknown_word(Word)
+  | not_a_lesson
+  | no_take_backs_left
+  | lesson_was_used
   | still_teaching
   | done_teaching
   | already_sent
@@ -37,6 +41,7 @@ pub type Round {
   pub readonly guesser: Player,
   pub readonly phase: Phase = :teaching,
   pub readonly peeked: List<Part> = [],
+  pub readonly take_backs: Size = 0,
   board: Board,
   card: Card,
   lessons: List<Pair> = [],
@@ -54,18 +59,23 @@ pub type Round {
   // The right answer is always one that may be guessed.
   claim @board.offers(@card)
 
-// Whether this is still the round that `was`. Nothing changes its players or its card, or takes
-// back a lesson or a peek. Nothing changes a message that's been sent, or which lessons came before
-// it.
+// Whether this is still the round that `was`. Nothing changes its players or its card, takes
+// back a peek, or makes the writer wait again. No lesson goes without a take-back being counted.
+// Nothing changes a message that's been sent, or which lessons came before it.
 pub spec fn Round.continues(self, was: Round) -> Bool {
   @writer == was.writer
     and @guesser == was.guesser
     and @board == was.board
     and @card == was.card
-    and was.lessons.is_prefix_of(@lessons)
+    and @take_backs >= was.take_backs
+    and (if @take_backs == was.take_backs { was.lessons.is_prefix_of(@lessons) })
+    and (if @phase is :teaching { was.phase is :teaching })
     and was.peeked.is_prefix_of(@peeked)
     and if was.phase is :guessing {
-      @phase is :guessing and @message == was.message and @lessons_in_time == was.lessons_in_time
+      @phase is :guessing
+        and @message == was.message
+        and @lessons_in_time == was.lessons_in_time
+        and was.lessons[..was.lessons_in_time].is_prefix_of(@lessons)
     }
 }
 
@@ -99,6 +109,7 @@ pub spec fn Round.is_after_lesson(
 ) -> Bool {
   @continues(was)
     and @peeked == was.peeked
+    and @take_backs == was.take_backs
     and @lessons == was.lessons + [Pair { first, second, source: :taught(teacher.name) }]
     and @phase == if was.phase is :teaching and @lessons.size == 3 { :writing } else { was.phase }
 }
@@ -117,6 +128,21 @@ pub fn Round.teach(edit self, list: WordList, teacher: Player, first: Word, seco
 
   @lessons.push(Pair { first, second, source: :taught(teacher.name) })
   if @lessons.size == max_lessons { @end_teaching() }
+}
+
+// Takes back the latest lesson of this pair, whoever taught it.
+pub fn Round.unteach(edit self, player: Player, first: Word, second: Word) {
+  if player.team == @writer.team { fail Refusal.not_an_opponent }
+  at = @lessons.find_last_where(pair => pair.first == first and pair.second == second)
+    else fail Refusal.not_a_lesson
+  if @take_backs == max_take_backs { fail Refusal.no_take_backs_left }
+
+  // The message is final, so the lessons that it was corrected by have to stay and explain it.
+  // Whether this one changed a word isn't asked, since the answer would tell of the original.
+  if @phase is :guessing and at < @lessons_in_time { fail Refusal.lesson_was_used }
+
+  _ = @lessons.remove(at)
+  @take_backs += 1
 }
 
 pub fn Round.pass(edit self, player: Player) {
@@ -150,6 +176,7 @@ pub spec fn Round.is_after_sending(
   @continues(was)
     and @phase is :guessing
     and @peeked.is_empty()
+    and @take_backs == was.take_backs
     and @lessons == was.lessons
     and @lessons_in_time == was.lessons.size
     and @message.size == apology.size
@@ -297,6 +324,7 @@ pub spec fn Round.looks_like(self, other: Round, role: Role) -> Bool {
     and @guesser == other.guesser
     and @phase == other.phase
     and @peeked == other.peeked
+    and @take_backs == other.take_backs
     and @lessons == other.lessons
     and @delivered() == other.delivered()
     and @is_dealt_like(other, role)
