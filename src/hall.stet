@@ -11,7 +11,7 @@ import ./explanation
 import ./game { Game, Turns }
 import ./help
 import ./keyboard { Word }
-import ./narration
+import ./narration { LessonChange }
 import ./players { Name, Player, PlayerId }
 import ./round { Reveal, Role }
 import ./word_list { WordList }
@@ -55,6 +55,7 @@ pub type Hall {
   time_limit: TimeLimit,
   deadline: MonotonicTime? = none,  // when the current phase ends, if a round is on
   last_lesson_at: MonotonicTime? = none,
+  last_take_back_at: MonotonicTime? = none,
   misses: Map<PlayerId, Int> = Map(),  // how often each player's time ran out since they last typed
   outboxes: Table<PlayerId, Outbox> = Table(),
 }
@@ -212,9 +213,11 @@ pub fn Hall.run(
     @game.is_after_teach(old @game, list, (old @game).roster.at(id), first, second)
   }
 
-  // But an apology is never taken if a lesson may have been taught since it arrived.
+  // But an apology is never taken if a lesson may have been taught or taken back since it arrived.
   claim if command is :send(apology) {
-    if held_since is some(arrival) and old @last_lesson_at is some(taught) and taught > arrival {
+    if held_since is some(arrival)
+        and ((old @last_lesson_at is some(taught) and taught > arrival)
+          or (old @last_take_back_at is some(taken) and taken > arrival)) {
       @game == old @game
     } else {
       @game.is_after_send(old @game, list, id, apology)
@@ -250,16 +253,19 @@ pub fn Hall.run(
 
   phase_before = @game.phase()
   left = @time_left()
-  is_overtaken = @has_lesson_since(held_since)
-  news = answer(edit @game, seed, list, id, command, left, is_overtaken)
+  overtaker = @change_since(held_since)
+  news = answer(edit @game, seed, list, id, command, left, overtaker)
   if news is :lesson(_) { @last_lesson_at = Clock.monotonic() }
+  if news is :take_back(_, _, _) { @last_take_back_at = Clock.monotonic() }
   @announce(edit tx, news)
   if command is :quit { @outboxes.at_to_edit(id).is_last = true }
   if @game.phase() != phase_before { @begin_phase(edit tx) }
 }
 
-fn Hall.has_lesson_since(self, time: MonotonicTime?) -> Bool {
-  time is some(since) and @last_lesson_at is some(taught) and taught > since
+fn Hall.change_since(self, time: MonotonicTime?) -> LessonChange? {
+  since = try time
+  if @last_lesson_at is some(taught) and taught > since { return :taught }
+  if @last_take_back_at is some(taken) and taken > since { :taken_back } else { none }
 }
 
 // Changes the game as a command asks, and returns what's to be said of that or of its refusal.
@@ -270,13 +276,13 @@ fn answer(
   id: PlayerId,
   command: Command,
   left: Duration?,
-  is_overtaken: Bool,
+  overtaker: LessonChange?,
 ) -> News {
-  if is_overtaken
+  if overtaker is some(change)
       and command is :send(_)
       and state.phase() == :writing
       and state.player_to_move() == id {
-    return :private(id, narration.overtaken)
+    return :private(id, narration.overtaken(change))
   }
 
   var rng = random.new(seed)

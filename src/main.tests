@@ -965,6 +965,41 @@ test "once the message is sent, only a lesson that was too late for it can be ta
   })
 }
 
+test "a take-back can't overtake the message of a writer who has stopped reading" with scenarios {
+  is_behind = each(false, true)
+  with_server(words: hat_words, scenario: () => {
+    seat(four)
+    play([("ann", "start"), ("bo", "teach your hat\npass")])
+    _ = write_bytes("ann", "{"rules\n".repeat(if is_behind { 3000 } else { 0 })}send cat\n", 0s)
+    wait(2s)
+    reply = say("bo", "unteach your hat")
+    replies = receive("ann")
+    seen = receive("cy")
+    if is_behind {
+      expect seen == "bo takes something back (3 left).\n"
+      expect replies.ends_with(
+        "A lesson was taken back while your apology was waiting to be read. Send it again.\n"
+      )
+      expect say("ann", "send cat").contains("ann says: \"cat\"")
+    } else {
+      expect seen.contains("ann says: \"hat\"") and reply.ends_with("{lesson_was_used}\n")
+    }
+  })
+}
+
+test "a writer who falls behind isn't refused for an earlier take-back, or one that was refused"
+    with scenarios {
+  with_server(words: hat_words, scenario: () => {
+    seat(four)
+    play([("ann", "start"), ("bo", "teach your hat\nunteach your hat\npass")])
+    _ = write_bytes("ann", "{"rules\n".repeat(200)}send cat\n", 0s)
+    wait(2s)
+    expect say("bo", "unteach your hat") == "{not_a_lesson}\n"
+    _ = receive("ann")
+    expect receive("cy").contains("ann says: \"cat\"")
+  })
+}
+
 test "each phase gets its own ninety seconds" with scenarios {
   with_server(() => {
     seat(four)

@@ -9,8 +9,14 @@ pub const greeting = "Welcome to What I Meant to Say. What's your name?"
 pub const first_steps = "Type rules to learn the game, or help for the commands."
 pub const bad_name = "A name is 1 to {max_name_size} letters, from a to z. What's your name?"
 
-pub const overtaken = "A lesson came while your apology was waiting to be read. Send it again."
 pub const away_too_long = "You've been away too long. Goodbye."
+
+pub type LessonChange = taught | taken_back
+
+pub table overtaken(change: LessonChange) -> Str {
+  :taught     => "A lesson came while your apology was waiting to be read. Send it again."
+  :taken_back => "A lesson was taken back while your apology was waiting to be read. Send it again."
+}
 
 pub table join_refusal(refusal: JoinRefusal) -> Str {
   :name_taken => "That name is taken. What's your name?"

@@ -11,6 +11,7 @@ spec fn look_alike(a: Hall, b: Hall, viewer: PlayerId, role: Role) -> Bool {
     and a.time_limit == b.time_limit
     and a.deadline == b.deadline
     and a.last_lesson_at == b.last_lesson_at
+    and a.last_take_back_at == b.last_take_back_at
     and a.misses == b.misses
     and a.outboxes.get(viewer) == b.outboxes.get(viewer)
 }
@@ -69,10 +70,10 @@ pub fn a_command_keeps_the_secret(
 
   with Clock = StoppedClock { time } {
     left = a.time_left()
-    is_overtaken = a.has_lesson_since(held_since)
-    (game_a, news) = answered(a, list, id, command, seed, left, is_overtaken)
-    (game_b, news_b) = answered(b, list, id, twin, twin_seed, left, is_overtaken)
-    proof same_answer(a, b, role, list, id, command, twin, seed, twin_seed, left, is_overtaken)
+    overtaker = a.change_since(held_since)
+    (game_a, news) = answered(a, list, id, command, seed, left, overtaker)
+    (game_b, news_b) = answered(b, list, id, twin, twin_seed, left, overtaker)
+    proof same_answer(a, b, role, list, id, command, twin, seed, twin_seed, left, overtaker)
     prove news == news_b
     prove a.game.phase() == b.game.phase()
 
@@ -234,10 +235,10 @@ fn answered(
   command: Command,
   seed: Int,
   left: Duration?,
-  is_overtaken: Bool,
+  overtaker: LessonChange?,
 ) -> (Game, News) {
   var state = copy hall.game
-  news = answer(edit state, seed, list, id, command, left, is_overtaken)
+  news = answer(edit state, seed, list, id, command, left, overtaker)
   (state, news)
 }
 
@@ -252,13 +253,13 @@ proof fn same_answer(
   seed: Int,
   twin_seed: Int,
   left: Duration?,
-  is_overtaken: Bool,
+  overtaker: LessonChange?,
 ) {
   require a.game.looks_like(b.game, role)
   require twin == command or (command is :send(_) and twin is :send(_))
   require not (command is :guess(card) and a.game.accepts_guess(id, card))
-  claim if answered(a, list, id, command, seed, left, is_overtaken) returns x
-      and answered(b, list, id, twin, twin_seed, left, is_overtaken) returns y {
+  claim if answered(a, list, id, command, seed, left, overtaker) returns x
+      and answered(b, list, id, twin, twin_seed, left, overtaker) returns y {
     x.1 == y.1 and (x.0.looks_like(y.0, role) or differ_openly(command, x.0, y.0, role))
   } by {
     cases command
