@@ -30,6 +30,7 @@ The writer's team sees only the blanks, so the writer has to get the words thems
     I will ____ you a ____.
 
 1. The opponents teach up to three pairs of words, as in `teach your hat`, or `pass`.
+   `unteach your hat` takes one back.
 2. The writer has ten words: `send Sorry I washed your cat. Will bake you a cake!`
 3. The partner reads the mangled result. They may `peek offense`, `peek remedy`, or `peek` at both,
    which shows their team those choices.
@@ -40,6 +41,11 @@ The writer's team sees only the blanks, so the writer has to get the words thems
        cat -> hat: force of habit.
            hat costs -7: keys 4 - habit 11 (bo taught "your hat")
            cat costs 0: keys 0 - habit 0
+
+Anyone on the teaching team can `unteach` one of the round's lessons, whoever taught it, and the team
+can do that three times a round. It's then as if that lesson had never been taught, and they have it
+to spend again. The clock runs on, and the writer's team isn't told which pair it was. **Once the
+apology is sent, the lessons that came before it have to stay,** since it's been corrected by them.
 
 Running out of time to write or to guess is a miss. A player who misses twice, and types nothing in
 between, loses their seat. They may join again as a newcomer.
@@ -64,10 +70,10 @@ tie goes to the earlier word in the list.
 Both teams share the memory, which holds the last 40 pairs, so your lessons lie in wait for you too.
 A lesson that's taught after the message was sent only affects later rounds.
 
-**If a lesson is taught while the server is behind in reading the writer's lines, an apology among
-those lines is refused,** and the writer can send it again. That happens to someone who sends a flood
-of commands, or stops reading the replies. A wait of up to 50 ms is a near tie, which goes to
-whichever line is read first.
+**If a lesson is taught or taken back while the server is behind in reading the writer's lines, an
+apology among those lines is refused,** and the writer can send it again. That happens to someone who
+sends a flood of commands, or stops reading the replies. A wait of up to 50 ms is a near tie, which
+goes to whichever line is read first.
 
 ## What's proved
 

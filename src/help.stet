@@ -1,12 +1,13 @@
 // The help, and the rules as they're published to players.
 import ./keyboard { far_cost, near_cost }
 import ./memory { Memory, memory_size, pull }
-import ./round { blind_points, max_apology_size, max_lessons, peeked_points }
+import ./round { blind_points, max_apology_size, max_lessons, max_take_backs, peeked_points }
 
 pub fn commands() -> Text {
   """
     start             deal the next round
     teach WORD WORD   teach the autocorrect that the second word follows the first
+    unteach WORD WORD take back a pair that your team taught this round
     pass              let the writer begin, without waiting for more lessons
     send APOLOGY      send your apology
     guess A B C D     fill in the four blanks, for {blind_points} points a part if you guess it blind
@@ -29,6 +30,10 @@ pub fn rules() -> Text {
     The teams take turns. One player is dealt a secret offense and remedy, and has
     {max_apology_size} words to get them across to a partner. But first, the other team
     teaches the autocorrect up to {max_lessons} pairs of words, in secret.
+
+    Anyone on that team can unteach one of the round's lessons, up to {max_take_backs} times a round.
+    It's then as if it had never been taught, and the team has it to spend again.
+    But once the apology is sent, the lessons that came before it have to stay.
 
     The other team sees four choices for each blank, but the writer's team sees only
     the blanks. Once the apology has come, the partner may peek at the choices for

@@ -1238,11 +1238,22 @@ test "the help, the rules and the guesser's prompt say what a peek costs" with s
   })
 }
 
+test "the help and the rules say how to take back a lesson" with scenarios {
+  with_server(() => {
+    seat(["ann"])
+    expect say("ann", "help").contains("\nunteach WORD WORD take back a pair")
+    expect say("ann", "rules")
+      .contains("unteach one of the round's lessons, up to 3 times a round.")
+  })
+}
+
 test "every command in the help exists, and the last one hangs up" with scenarios {
   with_server(() => {
     seat(["ann", "bo"])
     verbs = say("ann", "help").trim().lines().map(line => "{line.cut(' ').0}\n")
-    reply = write_bytes("ann", verbs.join(""), 1s)
+
+    // The last few wait for the pace between rounds, so read on through any pause.
+    reply = write_bytes_until("ann", verbs.join(""), 1s, so_far => so_far.is_closed())
     expect not reply.bytes().contains("isn't a command")
     expect reply.bytes().ends_with("Goodbye.\n") and reply.is_closed()
     expect receive("bo").ends_with("ann has left.\n")
