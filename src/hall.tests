@@ -6,6 +6,7 @@ type Seat = Int where 0 <= it < 5
 type Move =
   | start
   | teach
+  | unteach
   | pass
   | send
   | peek(Part)
@@ -27,6 +28,7 @@ fn command_for(move: Move, view: round.View?) -> Command? {
   match move {
     :start => :start
     :teach => :teach("sorry", "bitten")
+    :unteach => :unteach("sorry", "bitten")
     :pass => :pass
     :send => :send(words_of("sorry {original}"))
     :peek(part) => :peek([part])
@@ -90,6 +92,7 @@ test "whatever players do, a live round keeps its secrets and its message" (
         expect not told.contains(original) and not told.contains("The card was")
         expect id == now.writer.id or not told.contains("Your secret")
         if hall.game.roster.at(id).team == now.writer.team {
+          expect not told.contains("takes back")
           expect peeked.has(:offense) or not told.contains("I [")
           expect peeked.has(:remedy) or not told.contains("I will [")
         }

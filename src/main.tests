@@ -1000,6 +1000,78 @@ test "a writer who falls behind isn't refused for an earlier take-back, or one t
   })
 }
 
+test "a take-back that races the message counts only if it came first" with scenarios {
+  with_server(words: hat_words, scenario: () => {
+    seat(four)
+    play([("ann", "start"), ("bo", "teach your hat\npass")])
+    moves = [("ann", "send cat"), ("bo", "unteach your hat")]
+    replies = simulate(only: [], () => tasks.map(moves, ((name, line)) => say(name, line)))
+
+    was_late = replies[1].contains(lesson_was_used)
+    seen = receive("cy")
+    expect seen.contains("takes something back") == not was_late
+    expect seen.contains(if was_late { "says: \"hat\"" } else { "says: \"cat\"" })
+    expect say("cy", "guess a b c d\nhabits").contains("taught") == was_late
+  })
+}
+
+test "of two who take back a lesson at once, one does" with scenarios {
+  with_server(words: hat_words, scenario: () => {
+    seat(four)
+    play([("ann", "start"), ("bo", "teach your hat\nteach cat your")])
+    replies =
+      simulate(only: [], () => tasks.map(["bo", "di"], name => say(name, "unteach your hat")))
+    expect replies.count(reply => reply.contains(not_a_lesson)) == 1
+    expect receive("cy").count("takes something back") == 1
+    expect say("bo", "look").contains("Your team has taught \"cat your\".\n")
+  })
+}
+
+// All that each of the four is sent in a round, and in the next, if this pair is taught and taken
+// back both before the message and after it. Meanwhile, the writer's team tries to find it out.
+fn take_back_transcripts(pair: Str) -> List<Text> {
+  var seen: List<Text> = ["", "", "", ""]
+  probes = "look\nhabits\nunteach your hat\nunteach cat cat"
+  moves: List<(Text, Text)> = [
+    ("ann", "start"),
+    ("bo", "teach hat your\nteach {pair}"),
+    ("di", "unteach {pair}\npass"),
+    ("ann", "send cat"),
+    ("di", "teach {pair}"),
+    ("bo", "unteach {pair}"),
+    ("cy", "guess a b c d"),
+    ("bo", "start"),
+    ("ann", "pass"),
+    ("bo", "send cat"),
+    ("di", "guess a b c d"),
+  ]
+
+  with_server(words: hat_words, scenario: () => {
+    seat(four)
+    began = checkpoint().at
+    for at, (mover, lines) in moves {
+      // A scene drifts by a few milliseconds, so keep each prompt's clock away from a whole second.
+      wait(Duration.from_ms(began + 1050 * (at + 1) - checkpoint().at))
+      Random.below.answer_next(example_seed)
+      reply = say(mover, lines)
+      for place, name in four {
+        if name == mover { seen[place].add(reply) }
+        seen[place].add(if place % 2 == 0 { say(name, probes) } else { receive(name) })
+      }
+    }
+  })
+
+  seen
+}
+
+test "the writer's team is never sent a byte that depends on a pair that was taken back"
+    with scenarios {
+  one = take_back_transcripts("your hat")
+  other = take_back_transcripts(each("cat cat", "hat your"))
+  expect one[0].count("takes something back") == 2 and one[0].count("The card was") == 2
+  for place in 0..four.size { expect (one[place] == other[place]) == (place % 2 == 0) }
+}
+
 test "each phase gets its own ninety seconds" with scenarios {
   with_server(() => {
     seat(four)

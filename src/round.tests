@@ -164,3 +164,57 @@ test "a round needs its guesser, and its writer until the message is sent" {
   expect [ann, bo, cy].map(gone => new_round().lose_player(gone.id) is none) == [false, true, false]
   expect [ann, bo, cy].map(gone => sent_round().lose_player(gone.id) is none) == [true, true, false]
 }
+
+// Few words and teachers, so that pairs are often taught twice.
+type Pick = Int where 0 <= it < 2
+type Step = teach(Pick, Pick, Pick) | unteach(Pick, Pick, Pick) | send
+
+const teachers = [bo, Player { id: PlayerId(3), name: "di", team: :blue }]
+const picks = words_of("sorry bitten")
+
+// Takes a step, and returns whether the round accepted it. A message doesn't wait for a pass.
+fn Round.play(edit self, step: Step, before: Memory) -> Bool {
+  {
+    match step {
+      :teach(who, first, second) =>
+        @teach(sturdy_list(), teachers[who], picks[first], picks[second])
+      :unteach(who, first, second) => @unteach(teachers[who], picks[first], picks[second])
+      :send => {
+        @end_teaching()
+        @write(ann, "sorry kitten", before)
+      }
+    }
+  } catch _ {
+    return false
+  }
+
+  true
+}
+
+test "a round ends just as if the lessons that were taken back had never been taught" (
+  steps: [Step; 16],
+) {
+  // The memory is full, so a lesson that left any trace would push out this pull toward "bitten".
+  before = memory_of([lesson("sorry bitten")] + List.filled(39, lesson("about flowers")))
+  var round = new_round(), standing = List<Step>(), take_backs = 0
+  for step in steps[..] + [Step.send] {
+    was_accepted = round.play(step, before)
+    if step is not :unteach(_, first, second) {
+      if was_accepted { standing.push(step) }
+      continue
+    }
+
+    latest =
+      standing.find_last_where(other => other is :teach(_, a, b) and (a, b) == (first, second))
+    expect was_accepted == (latest is some(at) and take_backs < 3 and not standing[at..].has(:send))
+    if was_accepted and latest is some(at) {
+      _ = standing.remove(at)
+      take_backs += 1
+    }
+  }
+
+  var replay = new_round()
+  for step in standing { expect replay.play(step, before) }
+  expect round.view(bo) == replay.view(bo)
+  expect round.time_out() == replay.time_out()
+}

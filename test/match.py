@@ -74,15 +74,24 @@ def table(words):
         assert server.wait(10) == 0
 
 
-def play_round(players, number, early, meant, late):
-    """Returns what the guesser was told before the guess, and what everyone was told after it."""
+def teach_and_take_back(player, pair):
+    words = " ".join(pair)
+    player.say(f"teach {words}", f'teaches "{words}"')
+    player.say(f"unteach {words}".ljust(512, "!"), f'takes back "{words}"')
+
+
+def play_round(players, number, early, meant, late, mistake):
+    """Returns what the guesser was told before the guess, and what everyone was told after it.
+    The `mistake` is a pair that's taught and taken back, both before the message and after it."""
     writer, opponent, guesser = (players[(number + seat) % 4] for seat in range(3))
     dealt = writer.say("start", "is teaching the autocorrect")
     card = re.search(r"secret: I (\w+) your (\w+)\. I will (\w+) you a (\w+)", dealt).groups()
     for first, second in early:
         opponent.say(f"teach {first} {second}", f'teaches "{first} {second}"')
     opponent.say("pass", "is typing")
+    teach_and_take_back(opponent, mistake)
     writer.say("send " + " ".join(meant), " says: ")
+    teach_and_take_back(opponent, mistake)
     for first, second in late:
         opponent.say(f"teach {first} {second}", "too late")
     before = guesser.say("who", "Blue: ")
@@ -104,7 +113,8 @@ def check_a_match():
         for number in range(12):
             early, late = ([rng.sample(words[:12], 2) for _ in range(n)] for n in (2, 1))
             meant = [rng.choice([make_up(), rng.choice(words)]) for _ in range(rng.randint(1, 10))]
-            before, ending = play_round(players, number, early, meant, late)
+            mistake = rng.sample(words[:12], 2)
+            before, ending = play_round(players, number, early, meant, late, mistake)
             shown, typed, sent = (
                 re.search(f"  {label}: (.*)", ending)[1].split()
                 for label in ["meant", "slipped", "corrected"]
@@ -141,9 +151,10 @@ def time_the_largest_list():
     def make_up():
         return "".join(rng.choices(string.ascii_lowercase, k=24))
 
-    with table([make_up() for _ in range((4 << 20) // 25)]) as players:
+    words = [make_up() for _ in range((4 << 20) // 25)]
+    with table(words) as players:
         began = time.monotonic()
-        play_round(players, 0, [], [make_up() for _ in range(10)], [])
+        play_round(players, 0, [], [make_up() for _ in range(10)], [], words[-2:])
         print(f"the slowest kind of message took {time.monotonic() - began:.1f} s")
 
 
