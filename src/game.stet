@@ -203,7 +203,31 @@ pub fn Game.teach(edit self, list: WordList, id: PlayerId, first: Word, second: 
   current.teach(list, @roster.at(id), first, second)
 }
 
+// Whether this is `was` after that player asked to take back a pair, which changes nothing if the
+// round doesn't accept it from them.
+pub spec fn Game.is_after_unteach(
+  self,
+  was: Game,
+  player: Player,
+  first: Word,
+  second: Word,
+) -> Bool {
+  if was.current is some(before) and before.accepts_take_back(player, first, second) {
+    @current is some(after)
+      and after.is_after_take_back(before, first, second)
+      and self == Game { ..was, current: @current }
+  } else {
+    self == was
+  }
+}
+
 pub fn Game.unteach(edit self, id: PlayerId, first: Word, second: Word) {
+  claim every player in old @roster.players {
+    if player.id == id { @is_after_unteach(old self, player, first, second) }
+  }
+
+  claim fails == (self == old self)
+
   edit current = @current else fail Refusal.no_round
   current.unteach(@roster.at(id), first, second)
 }

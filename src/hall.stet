@@ -231,6 +231,14 @@ pub fn Hall.run(
     now.peeked == was.peeked
   }
 
+  // A take-back leaves the clock running too, and no other command takes a lesson away.
+  claim if command is :unteach(first, second) {
+    @game.is_after_unteach(old @game, (old @game).roster.at(id), first, second)
+      and @deadline == old @deadline
+  } else if (old @game).round() is some(was) and @game.round() is some(now) {
+    now.take_backs == was.take_backs
+  }
+
   // No command is a miss, for anyone.
   claim @misses == old @misses
 

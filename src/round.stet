@@ -51,9 +51,10 @@ pub type Round {
   // The guesser is the writer's partner, and never the writer.
   claim @guesser.team == @writer.team and @guesser.id != @writer.id
   claim @lessons.size <= 3
+  claim @take_backs <= 3
   claim @lessons_in_time <= @lessons.size
   claim @message.is_empty() == (@phase is not :guessing)
-  claim if @phase is not :guessing { @peeked.is_empty() }
+  claim if @phase is not :guessing { @peeked.is_empty() and @lessons_in_time == 0 }
   claim every method { @continues(old self) }
 
   // The right answer is always one that may be guessed.
@@ -130,8 +131,43 @@ pub fn Round.teach(edit self, list: WordList, teacher: Player, first: Word, seco
   if @lessons.size == max_lessons { @end_teaching() }
 }
 
+// Where the latest lesson of this pair is, if it has been taught.
+spec fn latest_lesson(lessons: [Pair], first: Word, second: Word) -> Int? {
+  claim (result is none) == every pair in lessons { (pair.first, pair.second) != (first, second) }
+  claim if result is some(at) {
+    0 <= at < lessons.size and every i in at..lessons.size {
+      ((lessons[i].first, lessons[i].second) == (first, second)) == (i == at)
+    }
+  }
+
+  lessons.find_last_where(pair => pair.first == first and pair.second == second)
+}
+
+pub spec fn Round.accepts_take_back(self, player: Player, first: Word, second: Word) -> Bool {
+  player.team != @writer.team
+    and @take_backs < 3
+    and latest_lesson(@lessons, first, second) is some(at)
+    and (@message.is_empty() or at >= @lessons_in_time)
+}
+
+// Whether this is `was` without its latest lesson of this pair. Nothing is left of that lesson, and
+// nothing else changes but the count of take-backs.
+pub spec fn Round.is_after_take_back(self, was: Round, first: Word, second: Word) -> Bool {
+  self == Round { ..was, lessons: @lessons, take_backs: @take_backs }
+    and @take_backs == was.take_backs + 1
+    and latest_lesson(was.lessons, first, second) is some(at)
+    and @lessons == was.lessons[..at] + was.lessons[at + 1..]
+}
+
 // Takes back the latest lesson of this pair, whoever taught it.
 pub fn Round.unteach(edit self, player: Player, first: Word, second: Word) {
+  claim succeeds == (old self).accepts_take_back(player, first, second)
+  claim if succeeds { @is_after_take_back(old self, first, second) }
+  claim if fails { self == old self }
+
+  // The writer's team can't find a pair out by trying to take it back.
+  claim if player.team == @writer.team { fails Refusal.not_an_opponent }
+
   if player.team == @writer.team { fail Refusal.not_an_opponent }
   at = @lessons.find_last_where(pair => pair.first == first and pair.second == second)
     else fail Refusal.not_a_lesson
@@ -326,6 +362,7 @@ pub spec fn Round.looks_like(self, other: Round, role: Role) -> Bool {
     and @peeked == other.peeked
     and @take_backs == other.take_backs
     and @lessons == other.lessons
+    and @lessons_in_time == other.lessons_in_time
     and @delivered() == other.delivered()
     and @is_dealt_like(other, role)
 }

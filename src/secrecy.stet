@@ -78,15 +78,24 @@ pub fn a_command_keeps_the_secret(
     prove a.game.phase() == b.game.phase()
 
     a.run(edit tx, list, id, command, seed, held_since)
+    prove a.game == game_a
+    prove a.deadline == deadline_after(old a, a.game, time)
     b.run(edit tx, list, id, twin, twin_seed, held_since)
-    prove a.game == game_a and b.game == game_b
+    prove b.game == game_b
+    prove b.deadline == deadline_after(old b, b.game, time)
+    prove a.game.phase() == b.game.phase()
     prove if not (sees_more(a.game, viewer, role) or differ_openly(command, a.game, b.game, role)) {
       look_alike(a, b, viewer, role)
     } by {
       prove a.game.looks_like(b.game, role)
-      prove a.deadline == b.deadline
+      prove a.deadline == b.deadline by { cases a.game.phase() == (old a.game).phase() }
       same_tellings(a.game, b.game, viewer, role)
-      prove a.outboxes.get(viewer) == b.outboxes.get(viewer)
+      prove tells_alike(news, a.game, b.game, viewer)
+      prove tells_alike(:new_phase(a.time_limit), a.game, b.game, viewer)
+      prove a.outboxes.get(viewer) == b.outboxes.get(viewer) by {
+        cases command is :quit
+        cases a.game.phase() == (old a.game).phase()
+      }
     }
   }
 
@@ -227,6 +236,12 @@ pub fn sending_keeps_the_secret(
   proof_only(look_alike(a, b, viewer, role) and if id == viewer { sent_a == sent_b })
 }
 
+// The deadline once a command at this time has left the game in this state.
+fn deadline_after(was: Hall, state: Game, time: MonotonicTime) -> MonotonicTime? {
+  if state.phase() == was.game.phase() { return was.deadline }
+  if state.phase() is none { none } else { time + was.time_limit }
+}
+
 // The game and the news that `Hall.run` would work out, so that a proof can name them.
 fn answered(
   hall: Hall,
@@ -262,7 +277,31 @@ proof fn same_answer(
       and answered(b, list, id, twin, twin_seed, left, overtaker) returns y {
     x.1 == y.1 and (x.0.looks_like(y.0, role) or differ_openly(command, x.0, y.0, role))
   } by {
+    if command is :unteach(first, second) {
+      same_take_back(a, b, role, list, id, first, second, seed, twin_seed, left, overtaker)
+    }
+
     cases command
+  }
+}
+
+proof fn same_take_back(
+  a: Hall,
+  b: Hall,
+  role: Role,
+  list: WordList,
+  id: PlayerId,
+  first: Word,
+  second: Word,
+  seed: Int,
+  twin_seed: Int,
+  left: Duration?,
+  overtaker: LessonChange?,
+) {
+  require a.game.looks_like(b.game, role)
+  claim if answered(a, list, id, :unteach(first, second), seed, left, overtaker) returns x
+      and answered(b, list, id, :unteach(first, second), twin_seed, left, overtaker) returns y {
+    x.1 == y.1 and x.0.looks_like(y.0, role)
   }
 }
 
