@@ -153,7 +153,7 @@ pub fn Game.start(edit self, edit rng: random.Rng) {
     == (old @current is none
       and @roster.players.count(player => player.team == :red) >= 2
       and @roster.players.count(player => player.team == :blue) >= 2)
-  claim if succeeds { @phase() == :teaching }
+  claim if succeeds { @phase() == :teaching and @current?.take_backs == 0 }
   claim if old @current is not none { fails and identical(self, old self) }
 
   if @current is not none { fail Refusal.round_in_progress }

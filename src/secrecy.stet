@@ -106,6 +106,57 @@ pub fn a_command_keeps_the_secret(
   )
 }
 
+// Whichever pair is taken back, the writer's team is sent the same. Here the two halls are alike in
+// everything, and it's the commands that differ.
+pub fn a_take_back_keeps_its_pair(
+  edit a: Hall,
+  edit b: Hall,
+  edit tx: Tx,
+  list: WordList,
+  viewer: Player,
+  player: Player,
+  one: (Word, Word),
+  other: (Word, Word),
+  seed: Int,
+) -> ProofOnly<Bool> fails nothing {
+  proved require identical(a, b)
+  proved require a.game.roster.players.has(viewer) and a.game.roster.players.has(player)
+  proved require a.game.round() is some(current)
+    and viewer.team == current.writer.team
+    and current.accepts_take_back(player, one.0, one.1)
+    and current.accepts_take_back(player, other.0, other.1)
+  claim result
+
+  a.run(edit tx, list, player.id, :unteach(one.0, one.1), seed)
+  b.run(edit tx, list, player.id, :unteach(other.0, other.1), seed)
+  prove (old a.game).roster.at(player.id) == player
+  prove a.game.roster == b.game.roster
+  prove a.game.roster.at(viewer.id) == viewer
+  prove a.game.view(viewer.id) == b.game.view(viewer.id)
+  spec news_a: News = :take_back(player.name, one.0, one.1)
+  spec news_b: News = :take_back(player.name, other.0, other.1)
+  prove is_told(
+    (old a.outboxes).get(viewer.id),
+    a.outboxes.get(viewer.id),
+    news_a,
+    a.game,
+    viewer.id,
+  )
+  prove is_told(
+    (old a.outboxes).get(viewer.id),
+    b.outboxes.get(viewer.id),
+    news_b,
+    b.game,
+    viewer.id,
+  )
+  prove news_a.wording(a.game, viewer.id) == news_b.wording(b.game, viewer.id)
+  prove a.outboxes.get(viewer.id) == b.outboxes.get(viewer.id)
+  proof_only(
+    a.outboxes.get(viewer.id) == b.outboxes.get(viewer.id)
+      and a.game.view(viewer.id) == b.game.view(viewer.id)
+  )
+}
+
 // Covers what a newcomer is sent, and their refusal, as well as what the others are. A newcomer
 // sees more only if they're seated with the opponents.
 pub fn a_join_keeps_the_secret(
