@@ -87,15 +87,11 @@ pub fn a_command_keeps_the_secret(
     prove if not (sees_more(a.game, viewer, role) or differ_openly(command, a.game, b.game, role)) {
       look_alike(a, b, viewer, role)
     } by {
-      prove a.game.looks_like(b.game, role)
-      prove a.deadline == b.deadline by { cases a.game.phase() == (old a.game).phase() }
+      prove a.deadline == b.deadline
       same_tellings(a.game, b.game, viewer, role)
       prove tells_alike(news, a.game, b.game, viewer)
       prove tells_alike(:new_phase(a.time_limit), a.game, b.game, viewer)
-      prove a.outboxes.get(viewer) == b.outboxes.get(viewer) by {
-        cases command is :quit
-        cases a.game.phase() == (old a.game).phase()
-      }
+      prove a.outboxes.get(viewer) == b.outboxes.get(viewer)
     }
   }
 
@@ -133,24 +129,13 @@ pub fn a_take_back_keeps_its_pair(
   prove a.game.roster == b.game.roster
   prove a.game.roster.at(viewer.id) == viewer
   prove a.game.view(viewer.id) == b.game.view(viewer.id)
+
+  // Each hall tells the viewer of its own pair, and words that from the same view.
+  spec before = (old a.outboxes).get(viewer.id)
   spec news_a: News = :take_back(player.name, one.0, one.1)
   spec news_b: News = :take_back(player.name, other.0, other.1)
-  prove is_told(
-    (old a.outboxes).get(viewer.id),
-    a.outboxes.get(viewer.id),
-    news_a,
-    a.game,
-    viewer.id,
-  )
-  prove is_told(
-    (old a.outboxes).get(viewer.id),
-    b.outboxes.get(viewer.id),
-    news_b,
-    b.game,
-    viewer.id,
-  )
-  prove news_a.wording(a.game, viewer.id) == news_b.wording(b.game, viewer.id)
-  prove a.outboxes.get(viewer.id) == b.outboxes.get(viewer.id)
+  prove is_told(before, a.outboxes.get(viewer.id), news_a, a.game, viewer.id)
+  prove is_told(before, b.outboxes.get(viewer.id), news_b, b.game, viewer.id)
   proof_only(
     a.outboxes.get(viewer.id) == b.outboxes.get(viewer.id)
       and a.game.view(viewer.id) == b.game.view(viewer.id)
