@@ -101,10 +101,17 @@ stop short of the sockets.
   starts with nothing peeked at.
 - **Guessing.** Once the message has come, the guesser's guess is refused exactly when a word for a
   part that was peeked at isn't among its blank's choices.
-- **Who may do what.** A round takes lessons only from opponents, and at most three. It takes one
-  message, from its writer, and one guess, from the writer's teammate. Neither of them can change
+- **Who may do what.** A round takes lessons only from opponents, and holds at most three. It takes
+  one message, from its writer, and one guess, from the writer's teammate. Neither of them can change
   sides during it. A lesson, message or guess that the rules allow is always accepted, except for
-  a message that may have been waiting since before the last lesson, which never is.
+  a message that may have been waiting since before the last lesson or take-back, which never is.
+- **Taking back a lesson.** An `unteach` is accepted exactly when it's from an opponent, the team has
+  taken back fewer than three in this round, and the pair is among the round's lessons, with its
+  latest not before a message that's been sent. It removes just that latest one, keeps the others in
+  order, and leaves the phase and the deadline as they were. The game keeps nothing of that lesson, so
+  no correction, explanation or memory can use it. A refused one leaves the game as it was, and no
+  other command takes a lesson away. The writer's team is sent the same notice whichever pair is
+  taken back, and has the same view of the round afterward.
 - **Misses.** When time runs out, that's one miss for whoever should have written or guessed, and
   none for anyone else. No command is a miss. Nobody is dismissed as away with fewer than two.
   Noticing that a player has typed, which clears them, is only tested.
@@ -112,8 +119,9 @@ stop short of the sockets.
   the writer's team alone. There are no points for a wrong part or without a guess, and the score
   stands until a new match begins or the table empties. The line that ends a match names the team
   with more points.
-- **The memory** changes only when a round ends, or when the table empties. A round adds its lessons,
-  even late ones, and then each two words in a row of the corrected message. The last 40 pairs stay.
+- **The memory** changes only when a round ends, or when the table empties. A round adds the lessons
+  that weren't taken back, even late ones, and then each two words in a row of the corrected message.
+  The last 40 pairs stay.
 - **The explanation** has a line for each replaced word, and the reason that it gives in words is
   true. So are the costs and the pair that are recorded for it. For a word that's in the list, the
   reason names habit exactly when habit favored the word that replaced it. "Too late for this
@@ -128,10 +136,13 @@ These are only tested:
 - That each connection acts as its own player, and is sent its own queue. One test plays a round over
   the simulated network twice, with different cards and originals, and compares each byte that the
   other players get. Others do that for the writer's team, with different choices.
-- That the writer's team can't tell which pairs were taught, which is tested in the same way.
+- That the writer's team can't tell which pairs were taught, or work out from the rest of a round
+  which were taken back. That's tested in the same way.
+- The words and the order of `unteach`'s refusals, that nobody else hears of them, and the wording of
+  a take-back's notice.
 - That no later move overtakes the lesson, message or guess of a player who reads normally.
-- Knowing how long a message has waited and when the last lesson came, and so that a lesson never
-  changes a message that had already arrived.
+- Knowing how long a message has waited and when the last lesson or take-back came, and so that
+  neither ever changes a message that had already arrived.
 - That a player who is away is told goodbye and leaves, and that one who has typed doesn't.
 - The table of which keys touch, and the dealing of boards and cards, each time from a fresh seed,
   with every card equally likely, and every order of a blank's choices too, whatever the card is.
