@@ -77,44 +77,38 @@ goes to whichever line is read first.
 
 ## What's proved
 
-These are proved for every call that returns. The proofs begin once a command has been parsed, and
-stop short of the sockets.
+The proofs cover the game's rules, from when a command has been read to when its replies are queued
+for each player. They don't cover the network, how long a reply takes, or what a crash does.
 
-- **Corrections.** Each word of a sent message is the best in the host's list by the mix above, given
-  the memory from before the round and the lessons so far. Before that, exactly a third of the words,
-  rounded up, slip by one letter to a neighboring key.
-- **A sent message is final.** Once the game has taken it, and while its round lasts, nothing changes
-  it, or which lessons count as having come before it.
-- **Secrecy.** Take two tables that differ only in the card, and in what the writer typed to get the
-  same corrected words. Everyone but the writer is sent the same bytes at both, whatever anyone does:
-  replies, refusals, notices, `look` and `habits` alike. src/secrecy.stet proves that for one step of
-  each kind, and that the tables still differ only in that way afterward.
-- **Hidden choices.** In the same way, the writer's team is sent the same bytes at two tables whose
-  choices differ too, for any part that hasn't been peeked at. That includes whoever joins the team,
-  and the writer, if the card is the same at both.
-- **When the secrets come out.** Both of those hold until a guess is accepted, the guesser leaves,
-  the writer leaves before sending, or the time for writing or guessing is up. The game never hands
-  out the original without closing the round.
-- **Peeking.** A peek is accepted exactly when it's from the guesser, after the message, and names a
-  part that hasn't been peeked at. It marks just the parts that it names, and leaves the deadline as
-  it was. A refused one leaves the game as it was, and no other command counts as a peek. Each round
-  starts with nothing peeked at.
-- **Guessing.** Once the message has come, the guesser's guess is refused exactly when a word for a
-  part that was peeked at isn't among its blank's choices.
-- **Who may do what.** A round takes lessons only from opponents, and holds at most three. It takes
-  one message, from its writer, and one guess, from the writer's teammate. Neither of them can change
-  sides during it. A lesson, message or guess that the rules allow is always accepted, except for
-  a message that may have been waiting since before the last lesson or take-back, which never is.
-- **Taking back a lesson.** An `unteach` is accepted exactly when it's from an opponent, the team has
-  taken back fewer than three in this round, and the pair is among the round's lessons, with its
-  latest not before a message that's been sent. It removes just that latest one, keeps the others in
-  order, and leaves the phase and the deadline as they were. The game keeps nothing of that lesson, so
-  no correction, explanation or memory can use it. A refused one leaves the game as it was, and no
-  other command takes a lesson away. The writer's team is sent the same notice whichever pair is
-  taken back, and has the same view of the round afterward.
-- **Misses.** When time runs out, that's one miss for whoever should have written or guessed, and
-  none for anyone else. No command is a miss. Nobody is dismissed as away with fewer than two.
-  Noticing that a player has typed, which clears them, is only tested.
+- **Corrections.** Exactly a third of a message's words, rounded up, slip by one letter to a
+  neighboring key. Each word then becomes the best in the host's list by the mix above, using the
+  memory from before the round and the lessons so far.
+- **A sent message is final.** Once the game has taken it, nothing changes it, or which lessons count
+  as having come before it.
+- **The card and the original are secret.** Nothing that's sent to anyone but the writer depends on
+  them, apart from the corrected words. That goes for refusals, notices, `look` and `habits` too.
+- **The choices are hidden.** Nothing that's sent to the writer's team depends on a part's choices
+  until it's peeked at, apart from the writer's card and the corrected words. That includes whoever
+  joins the team.
+- **Secrets come out only as the round ends.** That's when a guess is accepted, the guesser leaves,
+  the writer leaves before sending, or the time for writing or guessing is up.
+- **Who may do what.** Only opponents can teach, and a round holds at most three lessons. It takes one
+  message, from its writer, and one guess, from the writer's partner. Neither of them can change sides
+  during it. A lesson or message that the rules allow is always accepted, except for an apology that's
+  found to have waited while a lesson was taught or taken back. That one is always refused.
+- **Taking back a lesson.** Any opponent can take back one of the round's lessons, unless the team has
+  already done so three times, or the message was sent after that lesson. Nobody else can, and no
+  other command takes a lesson away. Only the latest lesson of that pair goes, and no correction,
+  explanation or memory can then use it. The other lessons keep their order, and the clock runs on.
+  The writer's team gets the same notice and the same `look`, whichever pair it was.
+- **Peeking.** The guesser can peek at any part that's still blind, once the message has come. Nobody
+  else can, and no other command counts as a peek. Only the parts that are named count as peeked at,
+  and the clock runs on. Each round starts with both parts blind.
+- **Guessing.** Once the message has come, the guesser's guess is always accepted, unless a word for a
+  part that was peeked at isn't among its blank's choices. Then it's always refused.
+- **Refusals.** A refused `teach`, `unteach`, `send`, `peek` or `guess` leaves the game as it was.
+- **Misses.** A round that ends by the clock is one miss for whoever should have written or guessed,
+  and none for anyone else. No command is a miss. Nobody is dismissed as away with fewer than two.
 - **Scoring.** A part with both of its words right is worth 2 points, or 1 if it was peeked at, for
   the writer's team alone. There are no points for a wrong part or without a guess, and the score
   stands until a new match begins or the table empties. The line that ends a match names the team
@@ -122,35 +116,33 @@ stop short of the sockets.
 - **The memory** changes only when a round ends, or when the table empties. A round adds the lessons
   that weren't taken back, even late ones, and then each two words in a row of the corrected message.
   The last 40 pairs stay.
-- **The explanation** has a line for each replaced word, and the reason that it gives in words is
-  true. So are the costs and the pair that are recorded for it. For a word that's in the list, the
-  reason names habit exactly when habit favored the word that replaced it. "Too late for this
-  message" marks exactly the lessons that came after the message, both in a lesson's notice and in
-  the explanation.
+- **The explanation** gives a true reason for each replaced word, and the costs and the pair behind
+  that reason are right. If the word that was meant is in the list, the reason names habit exactly
+  when habit favored the word that replaced it. "Too late for this message" marks exactly the lessons
+  that came after the message, both in a lesson's notice and in the explanation.
 
-The secrecy proof says nothing about how long a reply takes, about panics, or about predicting the
-deal. It stops at each player's queue.
+**The proofs of secrecy don't cover a secret that a player types into another command,** as when the
+writer looks up a word on their card, or an opponent teaches one of the choices. A `lookup` is
+answered only to whoever asked, but that's neither proved nor tested.
 
 These are only tested:
 
-- That each connection acts as its own player, and is sent its own queue. One test plays a round over
-  the simulated network twice, with different cards and originals, and compares each byte that the
-  other players get. Others do that for the writer's team, with different choices.
-- That the writer's team can't tell which pairs were taught, or work out from the rest of a round
-  which were taken back. That's tested in the same way.
-- The words and the order of `unteach`'s refusals, that nobody else hears of them, and the wording of
-  a take-back's notice.
-- That no later move overtakes the lesson, message or guess of a player who reads normally.
-- Knowing how long a message has waited and when the last lesson or take-back came, and so that
-  neither ever changes a message that had already arrived.
-- That a player who is away is told goodbye and leaves, and that one who has typed doesn't.
-- The table of which keys touch, and the dealing of boards and cards, each time from a fresh seed,
-  with every card equally likely, and every order of a blank's choices too, whatever the card is.
-- Printing the choices for those who may see them, a peek's notice, and the verdict's words.
-- Joining the explanation's lines, and announcing a lesson or a round that ends without a guess.
-- The rest of the wording, including how the corrected words, the costs and the score are printed.
-- Reading commands and word lists, taking turns, setting each phase's deadline, and players who race,
-  flood or stop reading.
+- **Connections.** That each one acts as its own player, and gets only that player's replies. Also
+  reading commands and word lists, and players who race, flood or stop reading.
+- **The secrecy of lessons.** That the writer's team can't tell which pairs were taught, or work out
+  from the rest of a round which were taken back, and that nobody else hears of a refused `unteach`.
+- **Which move came first.** That no later move overtakes the lesson, message or guess of a player who
+  reads normally, near ties aside. Also noticing that an apology has waited while a lesson was taught
+  or taken back.
+- **The clock and the turns.** That each phase gets its time and ends when that's up, whose turn it
+  is, and when a match is over.
+- **Being away.** That typing clears a player's misses, and that one who is away is told goodbye and
+  leaves.
+- **The deal.** That it can't be predicted from earlier deals, that every card is equally likely, and
+  that the order of a blank's choices says nothing about the card.
+- **The keyboard.** The table of which keys touch.
+- **The wording.** How the corrected words, choices, notices, costs, verdict and score are printed,
+  the words and order of refusals, and putting the explanation together and announcing it.
 
 The limits on a word, a name, an apology and the options are checked at run time, as they're read.
 
