@@ -35,3 +35,12 @@ Each of these can be seen, and is as README.md or NOTES.md describes it.
   took 1 ms and 3 ms.
 - **A second connection gets around the secrets.** One that's seated with the opponents sees the
   choices, and can teach and pass for them. A name can carry the card, as in "washedcat joins Red."
+
+### What's called proved
+
+Two edits, each made in a scratch copy, left every claim proved. README.md now names both gaps.
+
+- **Sending a `lookup`'s answer to the whole table.** `stet test` passed too, though a writer who
+  looked up a word on their card would give it away. The program does keep lookups private today,
+  but this needs a claim or a test.
+- **Ending each phase a day late.** The clock is only tested.
