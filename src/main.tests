@@ -473,6 +473,20 @@ test "commas separate the words of a lesson and a guess, but dots don't split a 
   })
 }
 
+test "a tab ends a command's name, and a comma doesn't" with scenarios {
+  with_server(words: hat_words, scenario: () => {
+    seat(four)
+    play([("ann", "start")])
+    expect say("bo", "teach\tyour hat") == "bo teaches \"your hat\" (2 left).\n"
+    play([("bo", "pass")])
+    expect_refusal("ann", "send,cat", "That isn't a command. Type help to see them.")
+    _ = say("ann", "send\tcat")
+    expect receive("cy").contains("ann says: \"hat\"\n")
+    expect say("cy", "peek\toffense").starts_with("cy peeks at the offense.\n")
+    for name in ["ann", "bo", "di"] { expect receive(name).contains("cy peeks at the offense.\n") }
+  })
+}
+
 test "before the guess, nobody else is sent the original or the card" with scenarios {
   with_server(() => {
     seat(four)
