@@ -1,3 +1,5 @@
+import ./help
+
 expect parse(" Lookup  Kitten! ") == :lookup("kitten")
 expect parse("lookup - kitten ...") == :lookup("kitten")
 
@@ -70,6 +72,27 @@ test "in every command, a mark either separates words as a space does, or is dro
 
   for verb in ["send", "teach", "unteach", "peek", "guess", "lookup"] {
     expect outcome_of("{verb} {marked}") == outcome_of("{verb} {plain}")
+  }
+}
+
+table Blank | text: Str {
+  space     | " "
+  tab       | "\t"
+}
+
+test "any run of spaces and tabs is as good as one space, anywhere in any command" (
+  runs: [(Blank, List<Blank>); 6],
+) {
+  for usage in help.commands().lines() {
+    for count in 0..=4 {
+      words = [usage.cut(' ').0, "offense", "cat", "bake", "cake"][..count + 1]
+      var line = ""
+      for at, (first, more) in runs[..words.size + 1] {
+        line.add("{first.text}{more.map(blank => "{blank.text}").join("")}{words.get(at) else ""}")
+      }
+
+      expect outcome_of(line) == outcome_of(words.join(" "))
+    }
   }
 }
 
