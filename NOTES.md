@@ -75,8 +75,8 @@
   lines of theirs are still waiting to be read, those are read first, and may clear their misses.
 - The team with more points wins, and a match can be a draw.
 - The memory carries into the next match, until the table is empty.
-- A command's name ends at the first space, so `send,sorry` isn't a command. In what follows, the
-  marks . , ! ? ; : ( ) " “ ” … — – separate words as a space does. Case, apostrophes and hyphens
+- A command's name ends at the first space or tab, so `send,sorry` isn't a command. In what follows,
+  the marks . , ! ? ; : ( ) " “ ” … — – separate words as a space does. Case, apostrophes and hyphens
   are dropped, so "I'll" is "ill". The limits on words and letters apply after that.
 - A command is refused if a word has over 24 letters, or anything else that isn't a to z, such as
   "é" or "/".

@@ -24,7 +24,8 @@ pub type Command =
 pub data BadCommand { advice: Text }
 
 pub fn parse(line: Str) -> Command {
-  (verb, after_verb) = line.trim().cut(' ')
+  spaced = line.trim().replace("\t", " ")
+  (verb, after_verb) = spaced.cut(' ')
   rest = after_verb else ""
   match verb.lower_ascii() {
     "start" => :start
