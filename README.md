@@ -90,6 +90,8 @@ for each player. They don't cover the network, how long a reply takes, or what a
 - **The choices are hidden.** Nothing that's sent to the writer's team depends on a part's choices
   until it's peeked at, apart from the writer's card and the corrected words. That includes whoever
   joins the team.
+- **Questions are private.** A `lookup`, `look`, `who`, `habits`, `rules` or `help` leaves the game as
+  it was, and nobody but whoever asked is sent anything for it.
 - **Secrets come out only as the round ends.** That's when a guess is accepted, the guesser leaves,
   the writer leaves before sending, or the time for writing or guessing is up.
 - **Who may do what.** Only opponents can teach, and a round holds at most three lessons. It takes one
@@ -121,9 +123,8 @@ for each player. They don't cover the network, how long a reply takes, or what a
   when habit favored the word that replaced it. "Too late for this message" marks exactly the lessons
   that came after the message, both in a lesson's notice and in the explanation.
 
-**The proofs of secrecy don't cover a secret that a player types into another command,** as when the
-writer looks up a word on their card, or an opponent teaches one of the choices. A `lookup` is
-answered only to whoever asked, but that's neither proved nor tested.
+**The proofs of secrecy don't cover a secret that a player types into another move,** as when an
+opponent teaches one of the choices.
 
 These are only tested:
 
@@ -142,7 +143,8 @@ These are only tested:
   that the order of a blank's choices says nothing about the card.
 - **The keyboard.** The table of which keys touch.
 - **The wording.** How the corrected words, choices, notices, costs, verdict and score are printed,
-  the words and order of refusals, and putting the explanation together and announcing it.
+  the answers to questions, the words and order of refusals, and putting the explanation together and
+  announcing it.
 
 The limits on a word, a name, an apology and the options are checked at run time, as they're read.
 

@@ -239,6 +239,13 @@ pub fn Hall.run(
     now.take_backs == was.take_backs
   }
 
+  // A question changes nothing, and nobody else is sent anything for it.
+  claim if command is :lookup(_) | :look | :who | :habits | :rules | :help {
+    identical(self, Hall { ..old self, outboxes: @outboxes }) and every other: PlayerId {
+      if other != id { @outboxes.get(other) == (old @outboxes).get(other) }
+    }
+  }
+
   // No command is a miss, for anyone.
   claim @misses == old @misses
 

@@ -507,6 +507,38 @@ test "before the guess, nobody else is sent the original or the card" with scena
   })
 }
 
+test "a question is answered to whoever asked, and nobody else is sent anything" with scenarios {
+  // Each move, and what `look` says after it.
+  stages = [
+    ("ann", "", "Type start once"),
+    ("ann", "start", "ann owes cy"),
+    ("bo", "pass", "ann is typing"),
+    ("ann", "send cat", "ann says"),
+    ("cy", "guess a b c d", "Type start for round 2"),
+  ]
+
+  with_server(words: hat_words, scenario: () => {
+    seat(four)
+    for (mover, move, situation) in stages {
+      play([(mover, move)])
+      questions = [
+        ("lookup cat", "The autocorrect knows \"cat\".\n"),
+        ("lookup dog", "The autocorrect doesn't know \"dog\".\n"),
+        ("look", situation),
+        ("who", "Red: ann, cy\nBlue: bo, di\n"),
+        ("habits", no_habits),
+        ("rules", "The teams take turns."),
+        ("help", "deal the next round"),
+      ]
+
+      for asker in four {
+        for (question, answer) in questions { expect say(asker, question).contains(answer) }
+        for name in four { expect receive(name) == "" }
+      }
+    }
+  })
+}
+
 // What a round is dealt if `seed` is the server's next random number.
 data Deal { seed: Int, board: Board, card: Card }
 
