@@ -1,18 +1,13 @@
 # Notes
 
 ## Open questions about the spec
-- **Is it right to refuse `unteach` for a lesson that came before the message, once that's sent?** The
-  ticket allows `unteach` all through a round, but by then the lesson has been used. Correcting the
-  message again would change what the guesser has read, and hint at the original (SPEC.md, and rules 2
-  and 3). Only hiding the lesson would leave a word with no true reason (rules 6 and 11). So it's
-  refused, whether or not the lesson changed a word, since the answer would otherwise tell the
-  opponents about the original, or the writer's team about the pair (rules 3 and 12).
+None.
 
 ## Rules that must always hold
 1. Each word that my partner gets is the best one in the host's list, by the published mix of key
    distance and habit. The mix is the same for every word and every player.
 2. A lesson taught after my apology reached the server never changes what my partner reads, however
-   far behind I am in reading.
+   far behind I am in reading. A wait of up to 50 ms is a near tie, which may go either way.
 3. Until the guess is in, nobody but me sees my card or what I really typed.
 4. The server only slips a few of my letters, and each one to a key that touches it.
 5. Only my opponents can teach against me, and only a few pairs for each message.
@@ -52,6 +47,8 @@
 - An `unteach` is refused, in this order, if it isn't two words, no round is on, it's from the writer's
   team, the pair isn't among the round's lessons, the team has taken back three, or the lesson came
   before a message that's been sent. A lesson that was too late for the message can still be taken back.
+- Once the apology is sent, a lesson that came before it stays whether or not it changed a word, since
+  the answer would otherwise tell of the original.
 - An apology that was waiting to be read when a lesson was taken back is refused, and can be sent
   again, just as when one was taught. That goes even if the lesson was also taught during the wait,
   since the apology may have arrived between the two.
