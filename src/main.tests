@@ -1150,6 +1150,63 @@ test "a writer who never sends loses the round" with scenarios {
   })
 }
 
+// Seats the four at a table whose clock is 2 s, and plays the example until ann may write.
+fn with_short_clock(scenario: fn()) {
+  settings = "--listen 127.0.0.1:8090 --words words.txt --clock 2s".words().list()
+  scenarios.run(main, settings: settings, files: [("words.txt", hat_words)], () => {
+    seat(four)
+    _ = deal_example()
+    _ = say("bo", "pass")
+    scenario()
+  })
+}
+
+// Freezes the server for this long. Meanwhile each player types their lines, `gap` after the last.
+fn in_a_pause(length: Duration, moves: [(Str, Str)], gap: Duration = 500ms) {
+  ends_at = checkpoint().at + length.ms()
+  scenarios.main_host().pause(length)
+  for at, (name, lines) in moves {
+    if at > 0 { wait(gap) }
+    _ = write_bytes(name, "{lines}\n", 0s)
+  }
+
+  wait(Duration.from_ms(ends_at - checkpoint().at))
+}
+
+const example_guess = "guess washed cat bake cake"
+
+test "a guess that came in time counts, though a pause outlasts the clock" with scenarios {
+  with_short_clock(() => {
+    _ = say("ann", "send cat")
+    in_a_pause(3s, [("cy", "look\n\nwho\n{example_guess}")])
+    for name in four {
+      seen = receive(name)
+      expect seen.contains("4 points for Red.") and not seen.contains("Time's up.")
+    }
+  })
+}
+
+test "if no guess is waiting when a pause ends, time is up at once" with scenarios {
+  with_short_clock(() => {
+    _ = say("ann", "send cat")
+    _ = receive("di")
+    in_a_pause(3s, [("cy", "look")])
+    seen = write_bytes("di", "", 10ms).bytes()
+    expect seen.starts_with("\nTime's up.") and seen.contains("0 points for Red.")
+  })
+}
+
+test "an apology that came in time counts, though a pause outlasts the clock" with scenarios {
+  with_short_clock(() => {
+    in_a_pause(3s, [("ann", "look\nsend cat")])
+    resumed = checkpoint()
+    seen = receive("cy")
+    expect seen.contains("ann says: \"cat\"\n") and seen.ends_with("[2s left]\n")
+    _ = write_bytes_until("cy", "", 1m, so_far => so_far.bytes().contains("Time's up."))
+    expect (checkpoint().at - resumed.at - 2000).abs() <= 10
+  })
+}
+
 const away_goodbye = "You've been away too long. Goodbye.\n"
 
 // Deals a round, and plays it up to the guess. Returns the right guess.

@@ -1,0 +1,98 @@
+#!/usr/bin/env python3
+"""Holds up the built server, by SIGSTOP and by floods, and checks which moves still count."""
+import contextlib
+import os
+import signal
+import socket
+import subprocess
+import threading
+import time
+
+PROGRAM, PORT = os.environ["PROGRAM"], int(os.environ["PORT"])
+
+
+class Player:
+    def __init__(self, name):
+        self.socket = socket.create_connection(("127.0.0.1", PORT), timeout=30)
+        self.socket.setsockopt(socket.IPPROTO_TCP, socket.TCP_NODELAY, 1)
+        self.input = self.socket.makefile()
+        self.type(name)
+        self.read_until("Type start")
+
+    def type(self, *lines):
+        self.socket.sendall("".join(f"{line}\n" for line in lines).encode())
+
+    def read_until(self, *markers):
+        lines = []
+        while not lines or not any(marker in lines[-1] for marker in markers):
+            lines.append(self.input.readline())
+            assert lines[-1], f"the server hung up after: {''.join(lines)}"
+        return "".join(lines)
+
+
+@contextlib.contextmanager
+def writing(clock):
+    """Yields the server and its four players, once bo has passed and ann may write to cy."""
+    with open("words.txt", "w") as file:
+        file.write("cat\nhat\nyour\n")
+    command = [PROGRAM, "--listen", f"127.0.0.1:{PORT}", "--words", "words.txt", "--clock", clock]
+    server = subprocess.Popen(command, stdout=subprocess.PIPE)
+    try:
+        assert server.stdout.readline().startswith(b"listening")
+        players = ann, bo, _, _ = [Player(name) for name in ["ann", "bo", "cy", "di"]]
+        ann.type("start")
+        bo.read_until("or pass.")
+        bo.type("pass")
+        for player in players:
+            player.read_until("ann is typing")
+        yield server, players
+    finally:
+        server.kill()
+        server.wait()
+
+
+@contextlib.contextmanager
+def paused(server):
+    server.send_signal(signal.SIGSTOP)
+    os.waitpid(server.pid, os.WUNTRACED)
+    yield
+    server.send_signal(signal.SIGCONT)
+
+
+def check_pauses_that_outlast_the_clock():
+    with writing("2s") as (server, (ann, _, cy, di)):
+        card = ann.read_until("Your secret: ").split("Your secret: ")[1].replace(".", "").split()
+        with paused(server):
+            ann.type("look", "send cat")
+            time.sleep(3)
+        cy.read_until("Waiting for ann")
+        seen = cy.read_until("s left]", "Time's up.")
+        assert 'ann says: "cat"' in seen and seen.endswith("[2s left]\n"), seen
+
+        with paused(server):
+            cy.type("look", "", "who", f"guess {card[1]} {card[3]} {card[6]} {card[9]}")
+            time.sleep(3)
+        ending = di.read_until("Type start")
+        assert "4 points for Red." in ending and "Time's up." not in ending, ending
+
+
+def check_a_guesser_who_never_stops_typing():
+    def flood():
+        with contextlib.suppress(OSError):
+            while time.monotonic() < sent_at + 6:
+                cy.socket.sendall(b"\n" * 4096)
+
+    with writing("2s") as (_, (ann, bo, cy, di)):
+        ann.type("send cat")
+        cy.read_until("ann says")
+        sent_at = time.monotonic()
+        flooder = threading.Thread(target=flood)
+        flooder.start()
+        for player in [ann, bo, di]:
+            player.read_until("Time's up.")
+        assert time.monotonic() - sent_at <= 3
+    flooder.join()
+
+
+check_a_guesser_who_never_stops_typing()
+check_pauses_that_outlast_the_clock()
