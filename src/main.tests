@@ -1207,6 +1207,62 @@ test "an apology that came in time counts, though a pause outlasts the clock" wi
   })
 }
 
+// Lines that are no move, whoever sends them.
+table Aside | line: Text {
+  blank     | ""
+  nonsense  | "dance"
+  too_long  | "x".repeat(600)
+  lookup    | "lookup cat"
+  look      | "look"
+  rules     | "rules"
+  start     | "start"
+  lesson    | "teach your dog"
+}
+
+// Few enough that a move after them is within the limit in README.md.
+type AsideCount = Int where 0 <= it < 100
+data Asides { aside: Aside, count: AsideCount }
+
+fn Asides.then(self, move: Str) -> Text { "{"{@aside.line}\n".repeat(@count)}{move}" }
+
+// Has each of the four read whatever comes for a second, and returns what each one got.
+fn read_along() -> List<Text> {
+  tasks.map(four, name => write_bytes_until(name, "", 1s, _ => false).bytes().utf8_lossy())
+}
+
+type PauseLength = Duration where 1s <= it <= 1m
+
+test "a move that's sent in time counts, whatever came before it and however long the pause" (
+  asides: Asides,
+  length: PauseLength,
+  is_guess: Bool,
+  has_moved: Bool,
+) with scenarios {
+  (mover, move, answer) = if is_guess {
+    ("cy", example_guess, "4 points for Red.")
+  } else {
+    ("ann", "send cat", "ann says: \"cat\"")
+  }
+
+  with_short_clock(() => {
+    if is_guess { _ = say("ann", "send cat") }
+    in_a_pause(length, [(mover, asides.then(if has_moved { move } else { "" }))])
+    for seen in read_along() {
+      expect seen.contains(answer) == has_moved
+      if has_moved or length >= 2s { expect seen.contains("Time's up.") == not has_moved }
+    }
+  })
+}
+
+test "a player who has stopped reading doesn't hold up the clock" with scenarios {
+  with_short_clock(() => {
+    _ = write_bytes("ann", "{"rules\n".repeat(each(100, 3000))}send cat\n", 0s)
+    began = checkpoint()
+    _ = write_bytes_until("cy", "", 1m, so_far => so_far.bytes().contains("Time's up."))
+    expect checkpoint().at - began.at <= 2500
+  })
+}
+
 const away_goodbye = "You've been away too long. Goodbye.\n"
 
 // Deals a round, and plays it up to the guess. Returns the right guess.
