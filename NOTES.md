@@ -23,6 +23,8 @@ None.
 11. A lesson that has been taken back has no effect on any apology, in that round or a later one.
 12. Only my team can take back our lessons, and the writer's team can't tell which pair it was.
 13. Nobody else learns what I looked up, or hears of my `look`, `who`, `habits`, `rules` or `help`.
+14. If I read normally, an apology or guess that I sent in time isn't lost to the clock, within the
+    limit in README.md.
 
 ## Other rules
 - This is a game for friends, so it doesn't police second connections or names.

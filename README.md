@@ -75,6 +75,15 @@ apology among those lines is refused,** and the writer can send it again. That h
 sends a flood of commands, or stops reading the replies. A wait of up to 50 ms is a near tie, which
 goes to whichever line is read first.
 
+## When the server is held up
+
+The host's machine may stall, or the server may be busy, and it can't tell when a line that's waiting
+arrived. So **before time is called, the lines that the writer or guesser has waiting are run,** and a
+move among them counts. So that nobody can hold up the table, there's a limit:
+
+- It's 200 lines, or as many as can be read in 50 ms, if that's more.
+- A player who has stopped reading the replies is waited for only a quarter of a second.
+
 ## What's proved
 
 The proofs cover the game's rules, from when a command has been read to when its replies are queued

@@ -5,6 +5,7 @@ part secrecy
 import random
 import shared_state { SharedState, Table, Tx, Visitor }
 import tasks
+import ./backlog
 import ./command { Command }
 import ./deck { Part }
 import ./explanation
@@ -377,7 +378,12 @@ fn Hall.begin_phase(edit self, edit tx: Tx) {
   @announce(edit tx, :new_phase(@time_limit))
 }
 
-fn Hall.check_deadline(edit self, edit tx: Tx) {
+fn Hall.is_due(self, time: MonotonicTime) -> Bool {
+  @deadline is some(deadline) and deadline <= time
+}
+
+// Ends the phase if its time had run out by `time`.
+fn Hall.check_deadline(edit self, edit tx: Tx, time: MonotonicTime) {
   // A round that runs out of time is a miss for whoever should have written or guessed, and for
   // nobody else. Nothing else is a miss.
   claim every id: PlayerId {
@@ -392,8 +398,7 @@ fn Hall.check_deadline(edit self, edit tx: Tx) {
             }
   }
 
-  deadline = @deadline else return
-  if Clock.monotonic() < deadline { return }
+  if not @is_due(time) { return }
   if @game.player_to_move() is some(id) { @misses[id] = @misses_of(id) + 1 }
   if @game.time_out() is some(outcome) { @announce(edit tx, ending(@game, outcome)) }
   @begin_phase(edit tx)
@@ -407,6 +412,15 @@ pub fn keep_time() {
       deadline.map(at => at - Clock.monotonic()) else forever,
       () => shared_state.read(Shared, state => state.deadline != deadline),
     )
-    shared_state.change(Shared, (state, tx) => state.check_deadline(edit tx))
+
+    // The lines that are waiting may begin a new phase. Even if a stall then outlasts that one too,
+    // it isn't due by this time, so it gets a wait of its own.
+    time = Clock.monotonic()
+    if shared_state.read(Shared, state => state.is_due(time))
+        and shared_state.read(Shared, state => state.game.player_to_move()) is some(id) {
+      backlog.wait_for(id)
+    }
+
+    shared_state.change(Shared, (state, tx) => state.check_deadline(edit tx, time))
   }
 }

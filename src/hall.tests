@@ -69,7 +69,7 @@ test "whatever players do, a live round keeps its secrets and its message" (
       ids[seat] = hall.join(edit tx, name_at(seat))
     } else if move is :time_out {
       _ = tasks.sleep(90s)
-      hall.check_deadline(edit tx)
+      hall.check_deadline(edit tx, Clock.monotonic())
     }
 
     after = hall.game.view(ids[seat])

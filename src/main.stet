@@ -7,6 +7,7 @@ import rate_limit { Limiter }
 import tasks
 import server/config
 import server/listener
+import ./backlog { Backlogs }
 import ./deck
 import ./game { Turns }
 import ./hall { Shared, TimeLimit }
@@ -28,7 +29,9 @@ data Options is cli.Cli {
 fn main() {
   Options { listen: address, words, turns, clock } = cli.read<Options>("meant")
   list = load_words(words)
-  with Shared = hall.new(turns, clock), JoinQueue = Limiter.new(talk.join_pace) {
+  with Shared = hall.new(turns, clock),
+      Backlogs = backlog.new(),
+      JoinQueue = Limiter.new(talk.join_pace) {
     has_listened = listener.serve(
       address.host,
       address.port,

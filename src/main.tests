@@ -1163,14 +1163,14 @@ fn with_short_clock(scenario: fn()) {
 
 // Freezes the server for this long. Meanwhile each player types their lines, `gap` after the last.
 fn in_a_pause(length: Duration, moves: [(Str, Str)], gap: Duration = 500ms) {
-  ends_at = checkpoint().at + length.ms()
   scenarios.main_host().pause(length)
+  ends_at = Clock.monotonic() + length
   for at, (name, lines) in moves {
     if at > 0 { wait(gap) }
     _ = write_bytes(name, "{lines}\n", 0s)
   }
 
-  wait(Duration.from_ms(ends_at - checkpoint().at))
+  wait(ends_at - Clock.monotonic())
 }
 
 const example_guess = "guess washed cat bake cake"
@@ -1199,11 +1199,11 @@ test "if no guess is waiting when a pause ends, time is up at once" with scenari
 test "an apology that came in time counts, though a pause outlasts the clock" with scenarios {
   with_short_clock(() => {
     in_a_pause(3s, [("ann", "look\nsend cat")])
-    resumed = checkpoint()
     seen = receive("cy")
+    told_at = Clock.monotonic()
     expect seen.contains("ann says: \"cat\"\n") and seen.ends_with("[2s left]\n")
     _ = write_bytes_until("cy", "", 1m, so_far => so_far.bytes().contains("Time's up."))
-    expect (checkpoint().at - resumed.at - 2000).abs() <= 10
+    expect (Clock.monotonic() - told_at - 2s).ms().abs() <= 10
   })
 }
 

@@ -214,8 +214,8 @@ pub fn the_clock_keeps_the_secret(
   claim result
 
   with Clock = StoppedClock { time } {
-    a.check_deadline(edit tx)
-    b.check_deadline(edit tx)
+    a.check_deadline(edit tx, time)
+    b.check_deadline(edit tx, time)
   }
 
   proof same_tellings(a.game, b.game, viewer, role)

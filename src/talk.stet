@@ -4,6 +4,7 @@ import rate_limit { Bucket, BucketLimit, Limiter, WindowLimit }
 import shared_state
 import tasks
 import server/listener
+import ./backlog { Backlogs, near_tie }
 import ./command
 import ./hall { Shared }
 import ./narration
@@ -12,9 +13,6 @@ import ./word_list { WordList }
 
 const max_line_size = 512
 const time_for_name = 60s
-
-// A line that has waited no longer than this to be read counts from when it's read.
-const near_tie = 50ms
 
 // Faster than anyone types. Without it, one client could fill the others' outboxes with notices.
 const pace = BucketLimit { n: 10, per: 1s, burst: 30 }
@@ -36,6 +34,7 @@ unique type Seat { id: PlayerId } cleanup leave(id)
 
 fn leave(id: PlayerId) {
   shared_state.change(Shared, (state, tx) => state.leave(edit tx, id))
+  Backlogs.release(id)
 }
 
 // How far a player's lines have been read. They pile up while a write to that player is waiting,
@@ -53,6 +52,7 @@ pub fn handle_connection(edit connection: listener.Connection, list: WordList) {
   loop {
     if is_caught_up(connection) {
       input.caught_up_at = Clock.monotonic()
+      Backlogs.release(seat.id)
       shared_state.change(Shared, (state, tx) => state.dismiss_if_away(edit tx, seat.id))
     }
 
@@ -137,19 +137,22 @@ fn line_by(edit connection: listener.Connection, deadline: MonotonicTime) -> Tex
   line.utf8_lossy()
 }
 
-// Returns none if there's output to send first, or if the line was too long. Such a line is dropped
-// a piece at a time, since `skip_line` would hold up the player's output until its end came.
+// Returns none if there's output to send first, if someone is waiting to hear that no line has
+// come, or if the line was too long. Such a line is dropped a piece at a time, since `skip_line`
+// would hold up the player's output until its end came.
 fn next_line(edit connection: listener.Connection, id: PlayerId, edit input: Input) -> Text? {
   // If the read has to wait, then what it gets has only just arrived. That holds only if it has no
   // output to flush first.
   if not connection.buffered().has('\n') { connection.flush() }
   is_listening = is_caught_up(connection)
+  socket = connection.socket
   line = connection.read_line_or(
     max_line_size,
     hall.output_for(id),
-    () => shared_state.read(Shared, state => state.has_output(id)),
+    () => shared_state.read(Shared, state => state.has_output(id))
+      or (Backlogs.is_waiting_for(id) and Net.peek(socket) is :quiet),
   ) catch :too_long {
-    note_presence(id, connection.buffered()[..max_line_size].utf8_lossy())
+    note_line(id, connection.buffered()[..max_line_size].utf8_lossy())
     if not input.is_dropping { connection.send("That line is too long.\n") }
     input.is_dropping = true
     connection.skip(max_line_size)
@@ -158,11 +161,12 @@ fn next_line(edit connection: listener.Connection, id: PlayerId, edit input: Inp
 
   if is_listening { input.caught_up_at = Clock.monotonic() }
   text = (try line).utf8_lossy()
-  note_presence(id, text)
+  note_line(id, text)
   if replace(edit input.is_dropping, false) { none } else { text }
 }
 
-fn note_presence(id: PlayerId, typed: Str) {
+fn note_line(id: PlayerId, typed: Str) {
+  Backlogs.count_line(id)
   if not typed.is_blank() {
     shared_state.change(Shared, (state, _) => state.hear_from(id))
   }
