@@ -1170,7 +1170,7 @@ fn in_a_pause(length: Duration, moves: [(Str, Str)], gap: Duration = 500ms) {
     _ = write_bytes(name, "{lines}\n", 0s)
   }
 
-  wait(ends_at - Clock.monotonic())
+  wait(max(ends_at - Clock.monotonic(), 0s))
 }
 
 const example_guess = "guess washed cat bake cake"
@@ -1260,6 +1260,50 @@ test "a player who has stopped reading doesn't hold up the clock" with scenarios
     began = checkpoint()
     _ = write_bytes_until("cy", "", 1m, so_far => so_far.bytes().contains("Time's up."))
     expect checkpoint().at - began.at <= 2500
+  })
+}
+
+const too_late = "too late for this message"
+
+// The ticket also allows the apology to be refused, but this server has no need to.
+test "a lesson that's typed later in a pause is too late for the apology" with scenarios {
+  (typist, lines) = each(
+    ("ann", "lookup cat"),
+    ("ann", ""),
+    ("ann", "look\nlook\nlook\nlook\nlook"),
+    ("bo", "look"),
+    ("ann", "send cat"),
+  )
+
+  with_server(words: hat_words, scenario: () => {
+    seat(four)
+    play([("ann", "start"), ("bo", "pass")])
+    in_a_pause(4s, [(typist, lines), ("ann", "send cat"), ("bo", "teach your hat")], gap: 1s)
+    expect receive("cy").contains("ann says: \"cat\"\n") and receive("bo").contains(too_late)
+  })
+}
+
+test "a take-back that's typed later in a pause is too late for the apology" with scenarios {
+  with_server(words: hat_words, scenario: () => {
+    seat(four)
+    play([("ann", "start"), ("bo", "teach your hat\npass")])
+    in_a_pause(1s, [("ann", "\nsend cat"), ("bo", "unteach your hat")])
+    expect receive("cy").contains("ann says: \"hat\"\n")
+    expect receive("bo").ends_with("{lesson_was_used}\n")
+  })
+}
+
+test "an earlier lesson is too late only if it waited together with the apology" with scenarios {
+  is_paused = each(false, true)
+  with_server(words: hat_words, scenario: () => {
+    seat(four)
+    play([("ann", "start"), ("bo", "pass")])
+    in_a_pause(if is_paused { 1s } else { 0s }, [
+      ("bo", "look\nteach your hat"),
+      ("ann", "send cat"),
+    ])
+    expect receive("cy").contains(if is_paused { "says: \"cat\"" } else { "says: \"hat\"" })
+    expect receive("bo").contains(too_late) == is_paused
   })
 }
 

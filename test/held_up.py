@@ -94,5 +94,30 @@ def check_a_guesser_who_never_stops_typing():
     flooder.join()
 
 
+def check_a_later_lesson(first_lines):
+    with writing("90s") as (server, (ann, bo, cy, _)):
+        with paused(server):
+            ann.type(*first_lines, "send cat")
+            time.sleep(0.2)
+            bo.type("teach your hat")
+        assert 'ann says: "cat"' in cy.read_until("ann says")
+        assert "too late for this message" in bo.read_until("bo teaches")
+
+
+def check_a_later_take_back():
+    with writing("90s") as (server, (ann, bo, cy, _)):
+        bo.type("teach your hat")
+        ann.read_until("bo teaches")
+        with paused(server):
+            ann.type("", "send cat")
+            time.sleep(0.2)
+            bo.type("unteach your hat")
+        assert 'ann says: "hat"' in cy.read_until("ann says")
+        assert "too late to take that lesson back" in bo.read_until("back")
+
+
+for lines in [[], [""], ["lookup cat"], ["look"] * 5, ["look"] * 199]:
+    check_a_later_lesson(lines)
+check_a_later_take_back()
 check_a_guesser_who_never_stops_typing()
 check_pauses_that_outlast_the_clock()
