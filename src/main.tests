@@ -1,5 +1,6 @@
 // These tests run the real main on a simulated network and clock.
 import random
+import sim
 import tasks
 import server/scenarios { checkpoint, close, send_sigterm, wait, write_bytes, write_bytes_until }
 import ./deck { Board, Card, Part }
@@ -1304,6 +1305,86 @@ test "an earlier lesson is too late only if it waited together with the apology"
     ])
     expect receive("cy").contains(if is_paused { "says: \"cat\"" } else { "says: \"hat\"" })
     expect receive("bo").contains(too_late) == is_paused
+  })
+}
+
+// What bo has done before the apology, what he does after it, and what cy should read.
+table Meddling | before: Str                      | after: Str             | heard: Str {
+  lesson       | "pass"                           | "teach your hat"       | "cat"
+  take_back    | "teach your hat\npass"           | "unteach your hat"     | "hat"
+  pass_first   | ""                               | "pass\nteach your hat" | "cat"
+  last_lesson  | "teach cat your\nteach hat your" | "teach your hat"       | "cat"
+}
+
+type Padding = Int where 0 <= it <= 1000
+
+test "whatever anyone typed and however long the pause, a later move never changes an apology" (
+  meddling: Meddling,
+  writer_asides: Asides,
+  opponent_asides: Asides,
+  padding: Padding,
+  length: PauseLength,
+) with scenarios {
+  with_server(words: hat_words, scenario: () => {
+    seat(four)
+    play([("ann", "start"), ("bo", meddling.before)])
+    apology = "{"\n".repeat(padding)}{writer_asides.then("send cat")}"
+    in_a_pause(length, [("ann", apology), ("bo", opponent_asides.then(meddling.after))])
+    [writer, _, guesser, _] = read_along() else panic("four read")
+    if guesser.contains("ann says") {
+      expect guesser.contains("ann says: \"{meddling.heard}\"\n")
+    } else {
+      expect writer.contains("Send it again.\n") or writer.contains("are still teaching.\n")
+    }
+  })
+}
+
+// Refusing the apology would be no answer here, since there's no time left to send it again.
+test "a later move doesn't cost the writer an apology that's sent in time" (
+  is_take_back: Bool,
+  writer_asides: Asides,
+  opponent_asides: Asides,
+  length: PauseLength,
+) with scenarios {
+  meddling: Meddling = if is_take_back { :take_back } else { :lesson }
+  with_short_clock(() => {
+    if is_take_back { _ = say("bo", "teach your hat") }
+    in_a_pause(length, [
+      ("ann", writer_asides.then("send cat")),
+      ("bo", opponent_asides.then(meddling.after)),
+    ])
+    for seen in read_along() {
+      expect seen.contains("ann says: \"{meddling.heard}\"\n") and not seen.contains("Time's up.")
+    }
+  })
+}
+
+test "when nothing is held up, an apology that races a lesson is never refused" with scenarios {
+  sim.set_max_delay(0ms)  // A simulation's own delays would hold the server up.
+  padding = each(0, 5, 300)
+  with_server(words: hat_words, scenario: () => {
+    seat(four)
+    play([("ann", "start"), ("bo", "pass")])
+    moves = [("ann", "{"\n".repeat(padding)}send cat"), ("bo", "teach your hat")]
+    _ = simulate(only: [], () => tasks.map(moves, ((name, lines)) => say(name, lines)))
+    expect receive("cy").contains("ann says")
+  })
+}
+
+test "lessons keep their order while the writer is behind" with scenarios {
+  reads_after = each(0ms, 30ms, 120ms, 1s)
+  (first, second) = each(("bo", "di"), ("di", "bo"))
+  with_server(words: hat_words, scenario: () => {
+    seat(four)
+    play([("ann", "start"), ("bo", "teach cat your\nteach hat your\npass")])
+    _ = write_bytes("ann", "{"rules\n".repeat(100)}send cat\n", 0s)
+    for name in [first, second] {
+      wait(70ms)
+      _ = write_bytes(name, "teach your hat\n", 0s)
+    }
+
+    wait(reads_after)
+    expect read_along()[2].contains("{first} teaches it something")
   })
 }
 
