@@ -6,8 +6,9 @@ None.
 ## Rules that must always hold
 1. Each word that my partner gets is the best one in the host's list, by the published mix of key
    distance and habit. The mix is the same for every word and every player.
-2. A lesson taught after my apology reached the server never changes what my partner reads, however
-   far behind I am in reading. A wait of up to 50 ms is a near tie, which may go either way.
+2. A lesson taught or taken back after my apology reached the server never changes what my partner
+   reads, whatever I typed before it, however far behind I am in reading, and however long the server
+   stalls. A wait of up to 50 ms is a near tie, which may go either way.
 3. Until the guess is in, nobody but me sees my card or what I really typed.
 4. The server only slips a few of my letters, and each one to a key that touches it.
 5. Only my opponents can teach against me, and only a few pairs for each message.
@@ -39,7 +40,8 @@ None.
 - Any player can deal the next round, and any opponent can use the team's lessons or pass for it.
 - A pair is two words in a row, as in "your hat". It isn't an order to swap one word for another.
 - Both words of a lesson must be in the word list. The writer's team sees only that one was taught.
-- A lesson that comes before the message counts, even after a pass, unless it's taken back first.
+- A lesson that comes before the message counts, even after a pass, unless it's taken back first, or
+  the two were waiting to be read together.
 - Any opponent can take back any of the round's lessons, whoever taught it. Of a pair that was taught
   more than once, only the latest goes. The others keep their order, and the team can spend it again.
 - A team can take back three lessons in a round. That never restarts the clock, or makes a writer who
@@ -51,9 +53,15 @@ None.
   before a message that's been sent. A lesson that was too late for the message can still be taken back.
 - Once the apology is sent, a lesson that came before it stays whether or not it changed a word, since
   the answer would otherwise tell of the original.
-- An apology that was waiting to be read when a lesson was taken back is refused, and can be sent
-  again, just as when one was taught. That goes even if the lesson was also taught during the wait,
-  since the apology may have arrived between the two.
+- An apology that's left waiting behind a lesson is refused even if that lesson was also taken back
+  during the wait, since the apology may have arrived between the two.
+- The writer's waiting lines go before a lesson during the teaching too, so an apology that's among
+  them is told that the opponents are still teaching.
+- While an opponent's `teach` or `unteach` waits for the writer's lines, so do that opponent's later
+  commands. Lessons and take-backs keep the order in which they were read, but a teammate's `pass` may
+  go ahead of one.
+- Blank lines count toward the limit on waiting lines, and one that's too long counts once for each
+  512 bytes or part of that. The lines that count may include some that came just after the deadline.
 - Words that the autocorrect left alone reach the guesser unmarked.
 - The time that a correction takes isn't hidden, though it's longer for words far from the list.
 - Only the guesser can peek, and only once the apology has come. Everyone is told of the parts that

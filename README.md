@@ -70,19 +70,23 @@ tie goes to the earlier word in the list.
 Both teams share the memory, which holds the last 40 pairs, so your lessons lie in wait for you too.
 A lesson that's taught after the message was sent only affects later rounds.
 
-**If a lesson is taught or taken back while the server is behind in reading the writer's lines, an
-apology among those lines is refused,** and the writer can send it again. That happens to someone who
-sends a flood of commands, or stops reading the replies. A wait of up to 50 ms is a near tie, which
-goes to whichever line is read first.
-
 ## When the server is held up
 
 The host's machine may stall, or the server may be busy, and it can't tell when a line that's waiting
-arrived. So **before time is called, the lines that the writer or guesser has waiting are run,** and a
-move among them counts. So that nobody can hold up the table, there's a limit:
+arrived. **Moves that were waiting together count in the order that it reads them,** which may not be
+the order in which they were typed. There are two exceptions:
 
-- It's 200 lines, or as many as can be read in 50 ms, if that's more.
-- A player who has stopped reading the replies is waited for only a quarter of a second.
+- **Before time is called,** the lines that the writer or guesser has waiting are run, and a move among
+  them counts.
+- **Before a lesson is taught or taken back,** the lines that the writer has waiting are run. If the
+  apology is among them, the lesson or take-back is too late for it, even if it was typed first.
+
+So that nobody can hold up the table, **the limit is 200 lines,** counting the move itself, or as many
+as can be read in 50 ms if that's more. And a player who has stopped reading the replies is waited for
+only a quarter of a second. After that, time is called, or the lesson or take-back goes ahead. An
+apology that may have been waiting by then is refused, and the writer can send it again.
+
+A wait of up to 50 ms is a near tie, which may go either way.
 
 ## What's proved
 
@@ -105,8 +109,8 @@ for each player. They don't cover the network, how long a reply takes, or what a
   the writer leaves before sending, or the time for writing or guessing is up.
 - **Who may do what.** Only opponents can teach, and a round holds at most three lessons. It takes one
   message, from its writer, and one guess, from the writer's partner. Neither of them can change sides
-  during it. A lesson or message that the rules allow is always accepted, except for an apology that's
-  found to have waited while a lesson was taught or taken back. That one is always refused.
+  during it. A lesson or message that the rules allow is always accepted, except for an apology that
+  may have arrived before a lesson or take-back that has been accepted. That one is always refused.
 - **Taking back a lesson.** Any opponent can take back one of the round's lessons, unless the team has
   already done so three times, or the message was sent after that lesson. Nobody else can, and no
   other command takes a lesson away. Only the latest lesson of that pair goes, and no correction,
@@ -141,9 +145,8 @@ These are only tested:
   reading commands and word lists, and players who race, flood or stop reading.
 - **The secrecy of lessons.** That the writer's team can't tell which pairs were taught, or work out
   from the rest of a round which were taken back, and that nobody else hears of a refused `unteach`.
-- **Which move came first.** That no later move overtakes the lesson, message or guess of a player who
-  reads normally, near ties aside. Also noticing that an apology has waited while a lesson was taught
-  or taken back.
+- **Which move came first.** That waiting lines are run before a lesson, a take-back or the end of the
+  time, and the limits on that. Also working out the times between which a command can have arrived.
 - **The clock and the turns.** That each phase gets its time and ends when that's up, whose turn it
   is, and when a match is over.
 - **Being away.** That typing clears a player's misses, and that one who is away is told goodbye and
@@ -159,3 +162,4 @@ The limits on a word, a name, an apology and the options are checked at run time
 
 test/match.py also plays the built server, and checks its corrections against a separate model. On
 the largest and slowest kinds of word list, a message takes 2 to 3 s, and the table waits for it.
+test/held_up.py pauses and floods the built server, and checks which moves still count.

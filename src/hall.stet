@@ -51,12 +51,15 @@ fn Outbox.add(edit self, text: Str) {
   @text.add(if @is_last { fell_behind } else { "{text}\n" })
 }
 
+// The times between which a command reached the server.
+pub data Arrival { earliest: MonotonicTime, latest: MonotonicTime }
+
 pub type Hall {
   game: Game,
   time_limit: TimeLimit,
   deadline: MonotonicTime? = none,  // when the current phase ends, if a round is on
-  last_lesson_at: MonotonicTime? = none,
-  last_take_back_at: MonotonicTime? = none,
+  last_lesson_at: MonotonicTime? = none,  // every lesson so far had arrived by this time
+  last_take_back_at: MonotonicTime? = none,  // and every take-back by this one
   misses: Map<PlayerId, Int> = Map(),  // how often each player's time ran out since they last typed
   outboxes: Table<PlayerId, Outbox> = Table(),
 }
@@ -198,8 +201,7 @@ pub fn Hall.leave(edit self, edit tx: Tx, id: PlayerId) {
 }
 
 // Carries out a player's command, or tells them why it can't be. Each command needs a fresh `seed`
-// from the system, or the boards and slips that players have seen would predict later cards. If
-// the command was kept waiting, `held_since` is the earliest that it can have arrived.
+// from the system, or the boards and slips that players have seen would predict later cards.
 pub fn Hall.run(
   edit self,
   edit tx: Tx,
@@ -207,7 +209,7 @@ pub fn Hall.run(
   id: PlayerId,
   command: Command,
   seed: Int,
-  held_since: MonotonicTime? = none,
+  arrival: Arrival,
 ) {
   // A move is made as the player who asked for it, with their words and the host's list.
   claim if command is :teach(first, second) {
@@ -216,14 +218,28 @@ pub fn Hall.run(
 
   // But an apology is never taken if a lesson may have been taught or taken back since it arrived.
   claim if command is :send(apology) {
-    if held_since is some(arrival)
-        and ((old @last_lesson_at is some(taught) and taught > arrival)
-          or (old @last_take_back_at is some(taken) and taken > arrival)) {
+    if (old @last_lesson_at is some(taught) and taught > arrival.earliest)
+        or (old @last_take_back_at is some(taken) and taken > arrival.earliest) {
       @game == old @game
     } else {
       @game.is_after_send(old @game, list, id, apology)
     }
   }
+
+  // Those two times cover each lesson and take-back that's accepted, and nothing else moves them.
+  claim @last_lesson_at
+    == if command is :teach(_, _) and @game != old @game {
+      max(old @last_lesson_at else arrival.latest, arrival.latest)
+    } else {
+      old @last_lesson_at
+    }
+
+  claim @last_take_back_at
+    == if command is :unteach(_, _) and @game != old @game {
+      max(old @last_take_back_at else arrival.latest, arrival.latest)
+    } else {
+      old @last_take_back_at
+    }
 
   // A peek leaves the clock running, and no other command counts as a peek.
   claim if command is :peek(parts) {
@@ -269,17 +285,30 @@ pub fn Hall.run(
 
   phase_before = @game.phase()
   left = @time_left()
-  overtaker = @change_since(held_since)
+  overtaker = @change_since(arrival.earliest)
   news = answer(edit @game, seed, list, id, command, left, overtaker)
-  if news is :lesson(_) { @last_lesson_at = Clock.monotonic() }
-  if news is :take_back(_, _, _) { @last_take_back_at = Clock.monotonic() }
+  if news is :lesson(_) { advance(edit @last_lesson_at, arrival.latest) }
+  if news is :take_back(_, _, _) { advance(edit @last_take_back_at, arrival.latest) }
   @announce(edit tx, news)
   if command is :quit { @outboxes.at_to_edit(id).is_last = true }
   if @game.phase() != phase_before { @begin_phase(edit tx) }
 }
 
-fn Hall.change_since(self, time: MonotonicTime?) -> LessonChange? {
-  since = try time
+fn advance(edit latest: MonotonicTime?, time: MonotonicTime) {
+  latest = max(latest else time, time)
+}
+
+// Call this before running a player's lesson or take-back, so that an apology that's waiting goes
+// first. One that's left waiting is refused by `run`, which may cost its writer the round.
+pub fn give_way_to_writer(id: PlayerId) {
+  view = shared_state.read(Shared, state => state.game.view(id)) else return
+
+  // The writer's team can't teach, and may be waited for itself.
+  if view.lessons is none { return }
+  backlog.wait_for(if view.phase is :guessing { none } else { view.writer.id })
+}
+
+fn Hall.change_since(self, since: MonotonicTime) -> LessonChange? {
   if @last_lesson_at is some(taught) and taught > since { return :taught }
   if @last_take_back_at is some(taken) and taken > since { :taken_back } else { none }
 }

@@ -63,7 +63,8 @@ test "whatever players do, a live round keeps its secrets and its message" (
   for (seat, move) in first_moves[..opening] + moves {
     before = hall.game.view(ids[seat])
     if command_for(move, before) is some(command) {
-      hall.run(edit tx, sturdy_list(), ids[seat], command, seed)
+      arrival = Arrival { earliest: Clock.monotonic(), latest: Clock.monotonic() }
+      hall.run(edit tx, sturdy_list(), ids[seat], command, seed, arrival)
     } else if move is :rejoin {
       hall.leave(edit tx, ids[seat])
       ids[seat] = hall.join(edit tx, name_at(seat))

@@ -832,6 +832,7 @@ test "however long an apology waits to be read, a later lesson never changes it"
 
     // Whatever has to come before the lesson comes at once, so that the writer can't catch up.
     _ = say("bo", "start\npass\nteach your hat")
+    wait(lag)  // The lesson may have given up waiting for her by now.
     _ = receive("ann")
     seen = receive("cy")
     expect seen.contains("bo teaches it something") or seen.contains("ann moves to Blue")
@@ -1261,6 +1262,19 @@ test "a player who has stopped reading doesn't hold up the clock" with scenarios
     began = checkpoint()
     _ = write_bytes_until("cy", "", 1m, so_far => so_far.bytes().contains("Time's up."))
     expect checkpoint().at - began.at <= 2500
+  })
+}
+
+test "a line that's only half typed doesn't hold up the clock" with scenarios {
+  (before, during) =
+    each(("send c", ""), ("", "send c"), ("look\nse", "nd c"), ("", "look\nsend c"))
+  with_short_clock(() => {
+    _ = write_bytes("ann", before, 0s)
+    _ = receive("cy")
+    scenarios.main_host().pause(3s)
+    _ = write_bytes("ann", during, 0s)
+    wait(3s)
+    expect write_bytes("cy", "", 10ms).bytes().starts_with("\nTime's up.")
   })
 }
 

@@ -60,7 +60,7 @@ pub fn a_command_keeps_the_secret(
   twin: Command,
   seed: Int,
   twin_seed: Int,
-  held_since: MonotonicTime?,
+  arrival: Arrival,
   time: MonotonicTime,
 ) -> ProofOnly<Bool> fails nothing {
   proved require look_alike(a, b, viewer, role)
@@ -70,17 +70,17 @@ pub fn a_command_keeps_the_secret(
 
   with Clock = StoppedClock { time } {
     left = a.time_left()
-    overtaker = a.change_since(held_since)
+    overtaker = a.change_since(arrival.earliest)
     (game_a, news) = answered(a, list, id, command, seed, left, overtaker)
     (game_b, news_b) = answered(b, list, id, twin, twin_seed, left, overtaker)
     proof same_answer(a, b, role, list, id, command, twin, seed, twin_seed, left, overtaker)
     prove news == news_b
     prove a.game.phase() == b.game.phase()
 
-    a.run(edit tx, list, id, command, seed, held_since)
+    a.run(edit tx, list, id, command, seed, arrival)
     prove a.game == game_a
     prove a.deadline == deadline_after(old a, a.game, time)
-    b.run(edit tx, list, id, twin, twin_seed, held_since)
+    b.run(edit tx, list, id, twin, twin_seed, arrival)
     prove b.game == game_b
     prove b.deadline == deadline_after(old b, b.game, time)
     prove a.game.phase() == b.game.phase()
@@ -114,6 +114,7 @@ pub fn a_take_back_keeps_its_pair(
   one: (Word, Word),
   other: (Word, Word),
   seed: Int,
+  arrival: Arrival,
 ) -> ProofOnly<Bool> fails nothing {
   proved require identical(a, b)
   proved require a.game.roster.players.has(viewer) and a.game.roster.players.has(player)
@@ -123,8 +124,8 @@ pub fn a_take_back_keeps_its_pair(
     and current.accepts_take_back(player, other.0, other.1)
   claim result
 
-  a.run(edit tx, list, player.id, :unteach(one.0, one.1), seed)
-  b.run(edit tx, list, player.id, :unteach(other.0, other.1), seed)
+  a.run(edit tx, list, player.id, :unteach(one.0, one.1), seed, arrival)
+  b.run(edit tx, list, player.id, :unteach(other.0, other.1), seed, arrival)
   prove (old a.game).roster.at(player.id) == player
   prove a.game.roster == b.game.roster
   prove a.game.roster.at(viewer.id) == viewer

@@ -4,9 +4,9 @@ import rate_limit { Bucket, BucketLimit, Limiter, WindowLimit }
 import shared_state
 import tasks
 import server/listener
-import ./backlog { Backlogs, near_tie }
+import ./backlog { Backlogs }
 import ./command
-import ./hall { Shared }
+import ./hall { Arrival, Shared }
 import ./narration
 import ./players { Name, PlayerId }
 import ./word_list { WordList }
@@ -38,7 +38,7 @@ fn leave(id: PlayerId) {
 }
 
 // How far a player's lines have been read. They pile up while a write to that player is waiting,
-// and while the player is being slowed down.
+// while the player is being slowed down, and while the whole server is held up.
 type Input {
   caught_up_at: MonotonicTime,  // no line that's still to be run arrived before this
   is_dropping: Bool = false,    // whether the rest of a line that's too long is still to come
@@ -50,9 +50,7 @@ pub fn handle_connection(edit connection: listener.Connection, list: WordList) {
   connection.idle_timeout = forever  // Players mostly listen. TCP keepalive drops a dead one.
   var allowance = empty_allowance()
   loop {
-    if is_caught_up(connection) {
-      input.caught_up_at = Clock.monotonic()
-      Backlogs.release(seat.id)
+    if check_caught_up(connection, seat.id, edit input) {
       shared_state.change(Shared, (state, tx) => state.dismiss_if_away(edit tx, seat.id))
     }
 
@@ -69,19 +67,23 @@ pub fn handle_connection(edit connection: listener.Connection, list: WordList) {
       continue
     }
 
+    arrival = Arrival { earliest: input.caught_up_at, latest: Clock.monotonic() }
+    if parsed is :teach(_, _) | :unteach(_, _) { hall.give_way_to_writer(seat.id) }
     seed = Random.below(Int.max_value())
-    is_prompt = Clock.monotonic() - input.caught_up_at <= near_tie
-    held_since = if is_prompt { none } else { input.caught_up_at }
     shared_state.change(
       Shared,
-      (state, tx) => state.run(edit tx, list, seat.id, parsed, seed, held_since),
+      (state, tx) => state.run(edit tx, list, seat.id, parsed, seed, arrival),
     )
   }
 }
 
-// Whether every line that has arrived has been read.
-fn is_caught_up(connection: listener.Connection) -> Bool {
-  not connection.buffered().has('\n') and Net.peek(connection.socket) is :quiet
+// Returns whether every line that has arrived has been read, and if so records that.
+fn check_caught_up(connection: listener.Connection, id: PlayerId, edit input: Input) -> Bool {
+  now = Clock.monotonic()  // This comes first, since the server may stall just after it has looked.
+  if connection.buffered().has('\n') or Net.peek(connection.socket) is not :quiet { return false }
+  input.caught_up_at = now
+  Backlogs.release(id)
+  true
 }
 
 // A newcomer has no burst saved up, or reconnecting would be a way to get another.
@@ -141,17 +143,10 @@ fn line_by(edit connection: listener.Connection, deadline: MonotonicTime) -> Tex
 // come, or if the line was too long. Such a line is dropped a piece at a time, since `skip_line`
 // would hold up the player's output until its end came.
 fn next_line(edit connection: listener.Connection, id: PlayerId, edit input: Input) -> Text? {
-  // If the read has to wait, then what it gets has only just arrived. That holds only if it has no
-  // output to flush first.
+  // Writing may have taken a while, so look again once it's done.
   if not connection.buffered().has('\n') { connection.flush() }
-  is_listening = is_caught_up(connection)
-  socket = connection.socket
-  line = connection.read_line_or(
-    max_line_size,
-    hall.output_for(id),
-    () => shared_state.read(Shared, state => state.has_output(id))
-      or (Backlogs.is_waiting_for(id) and Net.peek(socket) is :quiet),
-  ) catch :too_long {
+  _ = check_caught_up(connection, id, edit input)
+  line = read_line(edit connection, id) catch :too_long {
     note_line(id, connection.buffered()[..max_line_size].utf8_lossy())
     if not input.is_dropping { connection.send("That line is too long.\n") }
     input.is_dropping = true
@@ -159,10 +154,20 @@ fn next_line(edit connection: listener.Connection, id: PlayerId, edit input: Inp
     return none
   }
 
-  if is_listening { input.caught_up_at = Clock.monotonic() }
   text = (try line).utf8_lossy()
   note_line(id, text)
   if replace(edit input.is_dropping, false) { none } else { text }
+}
+
+fn read_line(edit connection: listener.Connection, id: PlayerId) -> List<u8>? {
+  _reading = Backlogs.begin_read(id)
+  socket = connection.socket
+  connection.read_line_or(
+    max_line_size,
+    hall.output_for(id),
+    () => shared_state.read(Shared, state => state.has_output(id))
+      or (Backlogs.is_waiting_for(id) and Net.peek(socket) is :quiet),
+  )
 }
 
 fn note_line(id: PlayerId, typed: Str) {

@@ -1,9 +1,11 @@
 #!/usr/bin/env python3
 """Holds up the built server, by SIGSTOP and by floods, and checks which moves still count."""
 import contextlib
+import itertools
 import os
 import signal
 import socket
+import string
 import subprocess
 import threading
 import time
@@ -12,12 +14,12 @@ PROGRAM, PORT = os.environ["PROGRAM"], int(os.environ["PORT"])
 
 
 class Player:
-    def __init__(self, name):
+    def __init__(self, name, until="Type start"):
         self.socket = socket.create_connection(("127.0.0.1", PORT), timeout=30)
         self.socket.setsockopt(socket.IPPROTO_TCP, socket.TCP_NODELAY, 1)
         self.input = self.socket.makefile()
         self.type(name)
-        self.read_until("Type start")
+        self.read_until(until)
 
     def type(self, *lines):
         self.socket.sendall("".join(f"{line}\n" for line in lines).encode())
@@ -31,10 +33,10 @@ class Player:
 
 
 @contextlib.contextmanager
-def writing(clock):
+def writing(clock, more_words=""):
     """Yields the server and its four players, once bo has passed and ann may write to cy."""
     with open("words.txt", "w") as file:
-        file.write("cat\nhat\nyour\n")
+        file.write(f"cat\nhat\nyour\n{more_words}")
     command = [PROGRAM, "--listen", f"127.0.0.1:{PORT}", "--words", "words.txt", "--clock", clock]
     server = subprocess.Popen(command, stdout=subprocess.PIPE)
     try:
@@ -94,6 +96,22 @@ def check_a_guesser_who_never_stops_typing():
     flooder.join()
 
 
+def check_a_guess_among_floods():
+    # These lookups are slow enough that the guesser's connection has to wait long for its turn.
+    words = "\n".join(map("".join, itertools.product(string.ascii_lowercase, repeat=4)))
+    with writing("2s", words) as (server, (ann, _, cy, di)):
+        flooders = [Player(name, until="s left]") for name in "efghijkl"]
+        ann.type("send cat")
+        cy.read_until("ann says")
+        for flooder in flooders:
+            flooder.type(*["lookup zzzz"] * 5000)
+        time.sleep(0.005)
+        with paused(server):
+            cy.type(*["lookup zzzz"] * 199, "guess a b c d")
+            time.sleep(2.1)
+        assert "cy guesses" in di.read_until("cy guesses", "Time's up.")
+
+
 def check_a_later_lesson(first_lines):
     with writing("90s") as (server, (ann, bo, cy, _)):
         with paused(server):
@@ -120,4 +138,5 @@ for lines in [[], [""], ["lookup cat"], ["look"] * 5, ["look"] * 199]:
     check_a_later_lesson(lines)
 check_a_later_take_back()
 check_a_guesser_who_never_stops_typing()
+check_a_guess_among_floods()
 check_pauses_that_outlast_the_clock()
