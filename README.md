@@ -8,7 +8,7 @@ teaching bad habits. It's a TCP server, which players reach with a line-by-line 
     stet build
     tmp/main --listen 127.0.0.1:9000
 
-Then 4 to 12 players each run `nc 127.0.0.1 9000`, give a name, and one types `start`. To let other
+Then 4 to 12 players each run `nc 127.0.0.1 9000`, give a name, and anyone types `start`. To let other
 machines in, listen on `0.0.0.0:9000`. There's one table and no sign-in, so it's for a network of
 friends, and nothing is saved.
 
@@ -29,11 +29,11 @@ The writer's team sees only the blanks, so the writer has to get the words thems
     I ____ your ____.
     I will ____ you a ____.
 
-1. The opponents teach up to three pairs of words, as in `teach your hat`, or `pass`.
-   `unteach your hat` takes one back.
+1. The opponents teach up to three pairs of words, as in `teach your hat`, or `pass`. A pair is two
+   words in a row, and not an order to swap one for the other. `unteach your hat` takes one back.
 2. The writer has ten words: `send Sorry I washed your cat. Will bake you a cake!`
-3. The partner reads the mangled result. They may `peek offense`, `peek remedy`, or `peek` at both,
-   which shows their team those choices.
+3. The partner reads the mangled result, with nothing to mark which words were changed. They may
+   `peek offense`, `peek remedy`, or `peek` at both, which shows their team those choices.
 4. The partner tries `guess washed hat bake cake`. A part is right if both of its words are the
    card's. **That's worth 2 points if it was guessed blind, and 1 if it was peeked at.**
 5. Everyone sees the choices, the card, the original, and why each word was replaced:
@@ -137,7 +137,8 @@ for each player. They don't cover the network, how long a reply takes, or what a
   that came after the message, both in a lesson's notice and in the explanation.
 
 **The proofs of secrecy don't cover a secret that a player types into another move,** as when an
-opponent teaches one of the choices.
+opponent teaches one of the choices. Nor does the server police names or second connections, or hide
+the time that a correction takes, which is longer for words that are far from the list.
 
 These are only tested:
 
