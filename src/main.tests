@@ -8,11 +8,16 @@ import ./deck { Board, Card, Part }
 // These words are long and far apart, so every slip is repaired, and a lesson's effect is certain.
 const host_words = "sorry\nabout\nkitten\nbitten\nflowers\ntomorrow\n"
 
-fn with_server(scenario: fn(), words: Str = host_words, turns: Str = "1") {
+// Runs a scenario against a new server. An option that's none is left to the server's default.
+fn with_server(scenario: fn(), words: Str? = host_words, turns: Str? = "1", clock: Str? = none) {
+  var settings = "--listen 127.0.0.1:8090"
+  if words is not none { settings.add(" --words words.txt") }
+  if turns is some(count) { settings.add(" --turns {count}") }
+  if clock is some(limit) { settings.add(" --clock {limit}") }
   scenarios.run(
     main,
-    settings: ["--listen", "127.0.0.1:8090", "--words", "words.txt", "--turns", turns],
-    files: [("words.txt", words)],
+    settings: settings.words().list(),
+    files: [("words.txt", words else "")],
     scenario,
   )
 }
@@ -177,7 +182,7 @@ test "the host's list takes the place of the built-in one" with scenarios {
 }
 
 test "without a list of the host's, the built-in one is used" with scenarios {
-  scenarios.run(main, settings: ["--listen", "127.0.0.1:8090"], () => {
+  with_server(words: none, turns: none, scenario: () => {
     seat(["ann"])
     expect say("ann", "lookup cat") == "The autocorrect knows \"cat\".\n"
   })
@@ -409,7 +414,7 @@ test "whoever joins the writer's team after a peek sees just that part's choices
 }
 
 test "a peek doesn't restart the clock, or last into the next round" with scenarios {
-  scenarios.run(main, settings: ["--listen", "127.0.0.1:8090", "--clock", "4s"], () => {
+  with_server(words: none, turns: none, clock: "4s", scenario: () => {
     seat(four)
     _ = deal_example()
     _ = say("bo", "pass")
@@ -908,8 +913,7 @@ test "of a pair that was taught twice, only the latest is taken back" with scena
 }
 
 test "a take-back doesn't restart the clock, or make the writer wait again" with scenarios {
-  settings = "--listen 127.0.0.1:8090 --words words.txt --clock 4s".words().list()
-  scenarios.run(main, settings: settings, files: [("words.txt", hat_words)], () => {
+  with_server(words: hat_words, turns: none, clock: "4s", scenario: () => {
     seat(four)
     play([("ann", "start")])
     _ = write_bytes("bo", "teach hat your\nteach cat your\nteach your cat\n", 0s)
@@ -1154,8 +1158,7 @@ test "a writer who never sends loses the round" with scenarios {
 
 // Seats the four at a table whose clock is 2 s, and plays the example until ann may write.
 fn with_short_clock(scenario: fn()) {
-  settings = "--listen 127.0.0.1:8090 --words words.txt --clock 2s".words().list()
-  scenarios.run(main, settings: settings, files: [("words.txt", hat_words)], () => {
+  with_server(words: hat_words, turns: none, clock: "2s", scenario: () => {
     seat(four)
     _ = deal_example()
     _ = say("bo", "pass")
@@ -1280,7 +1283,7 @@ test "a line that's only half typed doesn't hold up the clock" with scenarios {
 
 const too_late = "too late for this message"
 
-// The ticket also allows the apology to be refused, but this server has no need to.
+// Refusing the apology would also keep it from being changed, but there's no need to here.
 test "a lesson that's typed later in a pause is too late for the apology" with scenarios {
   (typist, lines) = each(
     ("ann", "lookup cat"),
@@ -1550,7 +1553,7 @@ test "a seat is lost exactly when its player's time has run out twice with nothi
 }
 
 test "a player isn't taken to be away while a line of theirs is waiting to be read" with scenarios {
-  scenarios.run(main, settings: ["--listen", "127.0.0.1:8090", "--clock", "5s"], () => {
+  with_server(words: none, turns: none, clock: "5s", scenario: () => {
     seat(four)
     _ = say("ann", "start")
     _ = say("bo", "pass")
