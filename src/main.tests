@@ -4,6 +4,7 @@ import sim
 import tasks
 import server/scenarios { checkpoint, close, send_sigterm, wait, write_bytes, write_bytes_until }
 import ./deck { Board, Card, Part }
+import ./helpers { words_of }
 
 // These words are long and far apart, so every slip is repaired, and a lesson's effect is certain.
 const host_words = "sorry\nabout\nkitten\nbitten\nflowers\ntomorrow\n"
@@ -191,26 +192,30 @@ test "without a list of the host's, the built-in one is used" with scenarios {
 // Red is ann, who writes first, and cy. Blue is bo and di.
 const four = ["ann", "bo", "cy", "di"]
 
-// Deals a round, and returns the guess that matches the writer's card.
-fn deal(writer: Str) -> Text {
+// Deals a round, and returns the card that the writer is shown.
+fn deal(writer: Str) -> Card {
   secret = say(writer, "start").cut_text("Your secret: ").1 else panic("no card")
-  words = secret.words().list()
-  "guess {words[1]} {words[3]} {words[6]} {words[9]}"
+  words = words_of(secret.cut('\n').0.replace(".", "").lower_ascii())
+  Card { deed: words[1], thing: words[3], fix: words[6], gift: words[9] }
 }
+
+// The command that guesses this card.
+fn guess_of(card: Card) -> Text { "guess {card.deed} {card.thing} {card.fix} {card.gift}" }
 
 // This seed deals the card and the choices below.
 const example_seed = 14_511_496
-const example_card = "I washed your cat. I will bake you a cake."
+const example_card = Card { deed: "washed", thing: "cat", fix: "bake", gift: "cake" }
+const example_sentence = "I washed your cat. I will bake you a cake."
 const offense_choices = "  I [stashed washed smashed mashed] your [rat car cat hat].\n"
 const remedy_choices = "  I will [fake take make bake] you a [cave lake cake cape].\n"
 const choices = offense_choices + remedy_choices
 const offense_blanks = "  I ____ your ____.\n"
 const blanks = offense_blanks + "  I will ____ you a ____.\n"
 
-// Has ann deal the example, and returns the right guess.
-fn deal_example() -> Text {
+// Has ann deal the example.
+fn deal_example() {
   Random.below.answer_next(example_seed)
-  deal("ann")
+  expect deal("ann") == example_card
 }
 
 // The lines of choices or blanks in what a player was sent.
@@ -231,7 +236,7 @@ test "in each phase, the opponents see the choices and the writer's team sees bl
         told = if newcomers.has(name) { say(name, name) } else { receive(name) }
         for text in [told, say(name, "look")] {
           expect board_in(text) == if place % 2 == 0 { blanks } else { choices }
-          expect text.contains("Your secret: {example_card}\n") == (name == "ann")
+          expect text.contains("Your secret: {example_sentence}\n") == (name == "ann")
         }
       }
     }
@@ -250,18 +255,18 @@ test "however a round ends, everyone is shown its choices just before the card" 
   way = each(WayOut.all)
   with_server(() => {
     seat(["ann", "bo", "cy", "di", "eve"])
-    right_guess = deal_example()
+    deal_example()
     _ = say("bo", "pass")
     _ = say("ann", way.writer_types)
     match way {
-      :guessed => _ = say("cy", right_guess)
+      :guessed => _ = say("cy", guess_of(example_card))
       :never_sent | :never_guessed => wait(90s)
       :writer_left => close("ann")
       :guesser_left => close("cy")
     }
 
     for name in ["bo", "di", "eve"] {
-      expect receive(name).contains("\n{way.heading}\n{choices}The card was: {example_card}\n")
+      expect receive(name).contains("\n{way.heading}\n{choices}The card was: {example_sentence}\n")
     }
   })
 }
@@ -269,7 +274,7 @@ test "however a round ends, everyone is shown its choices just before the card" 
 test "a match is played from the deal to the winner" with scenarios {
   with_server(() => {
     seat(four)
-    right_guess = deal("ann")
+    card = deal("ann")
     expect receive("bo").ends_with("Teach it up to 3 pairs: teach WORD WORD, or pass. [90s left]\n")
     expect say("ann", "send sorry") == "Your opponents are still teaching.\n"
     expect say("bo", "teach about bitten") == "bo teaches \"about bitten\" (2 left).\n"
@@ -278,7 +283,7 @@ test "a match is played from the deal to the winner" with scenarios {
     _ = say("ann", "send Sorry about kitten. Flowers tomorrow!")
     expect receive("cy").contains("ann says: \"sorry about bitten flowers tomorrow\"\n")
 
-    ending = say("cy", right_guess)
+    ending = say("cy", guess_of(card))
     expect ending.contains("meant:     sorry about kitten flowers tomorrow\n")
     expect ending.contains("habit 11 (bo taught \"about bitten\")\n")
     expect ending.ends_with("4 points for Red.\nRed 4, Blue 0. Type start for round 2 of 2.\n")
@@ -293,7 +298,7 @@ test "a match is played from the deal to the winner" with scenarios {
 
 // Plays the example up to the guess, and drops what the four have been sent so far.
 fn send_example() {
-  _ = deal_example()
+  deal_example()
   _ = say("bo", "pass")
   _ = say("ann", "send sorry")
   for name in four { _ = receive(name) }
@@ -358,7 +363,7 @@ test "the verdict says which parts were right, and which were blind" with scenar
     seat(four)
     send_example()
     ending = say("cy", lines)
-    expect ending.contains("\n{choices}The card was: {example_card}\n")
+    expect ending.contains("\n{choices}The card was: {example_sentence}\n")
     expect ending.ends_with(
       "\n{verdict} for Red.\nRed {points}, Blue 0. Type start for round 2 of 2.\n"
     )
@@ -387,7 +392,7 @@ test "a peek that's refused changes nothing, and is told to nobody else" with sc
   with_server(() => {
     seat(four)
     expect_refusal("cy", "peek", "No round is on. Type start to deal one.")
-    right_guess = deal_example()
+    deal_example()
     expect_refusal("cy", "peek", "The apology hasn't come yet.")
     _ = say("bo", "pass")
     expect_refusal("cy", "peek", "The apology hasn't come yet.")
@@ -400,7 +405,7 @@ test "a peek that's refused changes nothing, and is told to nobody else" with sc
       expect_refusal("cy", line, "Type peek, peek offense or peek remedy.")
     }
 
-    expect say("cy", right_guess).contains("4 points for Red.")
+    expect say("cy", guess_of(example_card)).contains("4 points for Red.")
   })
 }
 
@@ -416,7 +421,7 @@ test "whoever joins the writer's team after a peek sees just that part's choices
 test "a peek doesn't restart the clock, or last into the next round" with scenarios {
   with_server(words: none, turns: none, clock: "4s", scenario: () => {
     seat(four)
-    _ = deal_example()
+    deal_example()
     _ = say("bo", "pass")
     _ = write_bytes_until("ann", "send sorry\n", 1s, so_far => so_far.bytes().contains("ann says"))
     sent = checkpoint()
@@ -427,7 +432,7 @@ test "a peek doesn't restart the clock, or last into the next round" with scenar
     reply = write_bytes_until("cy", "", 1m, so_far => so_far.bytes().contains("Type start"))
     ending = reply.bytes().utf8_lossy()
     expect (checkpoint().at - sent.at - 4000).abs() <= 10
-    expect ending.starts_with("\nTime's up.\n{choices}The card was: {example_card}\n")
+    expect ending.starts_with("\nTime's up.\n{choices}The card was: {example_sentence}\n")
     expect ending.contains("\n0 points for Red.\n")
     for name in ["ann", "bo", "di"] { expect receive(name) == ending }
 
@@ -456,13 +461,13 @@ test "punctuation separates the words of an apology, and a refused one can be se
 
   with_server(() => {
     seat(four)
-    right_guess = deal("ann")
+    card = deal("ann")
     _ = say("bo", "pass")
     _ = receive("ann")
     expect say("ann", "send a,b,c,d,e,f,g,h,i,j,k").starts_with("An apology is 1 to 10 words")
     expect say("ann", "send and/or").ends_with("with no digits or symbols.\n")
     _ = say("ann", "send {typed}")
-    expect meant_in(say("cy", right_guess)) == meant
+    expect meant_in(say("cy", guess_of(card))) == meant
   })
 }
 
@@ -471,11 +476,11 @@ test "commas separate the words of a lesson and a guess, but dots don't split a 
   with_server(words: "your\nhat\na.m.\n", scenario: () => {
     seat(four)
     expect say("di", "lookup am") == "The autocorrect knows \"am\".\n"
-    words = deal("ann").words().list()[1..].map(word => word.trim_suffix(".")).join(",")
+    words = guess_of(deal("ann")).words().list()[1..].join(",")
     expect say("bo", "teach your,hat").ends_with("bo teaches \"your hat\" (2 left).\n")
     _ = say("bo", "pass")
     _ = say("ann", "send hat")
-    expect say("cy", "guess {words}").contains("4 points for Red.")
+    expect say("cy", "guess {words}.").contains("4 points for Red.")
   })
 }
 
@@ -565,8 +570,8 @@ test "the twins have the same board, and cards with no word in common" {
 }
 
 // The cards of the rounds after the first, on a server whose first random number is known.
-fn later_cards(first_number: Int) -> List<Text> {
-  var cards = List<Text>()
+fn later_cards(first_number: Int) -> List<Card> {
+  var cards = List<Card>()
   Random.below.answer_next(first_number)
   with_server(() => {
     seat(four)
@@ -587,8 +592,6 @@ test "someone who works out one deal's random number can't tell the later cards"
 
 // What may differ between two runs of a round.
 data Secrets { deal: Deal, original: Text = "sorry kitten", lesson: Text = "about flowers" }
-
-fn guess_of(card: Card) -> Text { "guess {card.deed} {card.thing} {card.fix} {card.gift}" }
 
 // Plays a round in which everyone tries everything in each phase. Returns all that each of the four
 // and a newcomer were sent before the guess. The probes are the same whatever the secrets are.
@@ -699,7 +702,7 @@ test "a peek at one part tells the writer's team nothing of the other" with scen
 test "a lesson that races the message counts only if it came first" with scenarios {
   with_server(() => {
     seat(four)
-    right_guess = deal("ann")
+    card = deal("ann")
     _ = say("bo", "pass")
     moves = [("ann", "send sorry kitten"), ("bo", "teach sorry bitten")]
     _ = simulate(only: [], () => tasks.map(moves, ((name, line)) => say(name, line)))
@@ -707,7 +710,7 @@ test "a lesson that races the message counts only if it came first" with scenari
     seen = receive("cy")
     was_late = seen.contains("too late")
     expect seen.contains(if was_late { "\"sorry kitten\"" } else { "\"sorry bitten\"" })
-    expect say("cy", right_guess).contains("too late") == was_late
+    expect say("cy", guess_of(card)).contains("too late") == was_late
   })
 }
 
@@ -795,7 +798,7 @@ test "each move counts from when it arrives, whatever its player sent just befor
   burst = "{filler.line}\n".repeat(count)
   with_server(() => {
     seat(four)
-    right_guess = deal("ann")
+    card = deal("ann")
     _ = say("di", "pass")
 
     // Each move arrives a little ahead of what would spoil it: the message, a lesson, the clock.
@@ -804,7 +807,7 @@ test "each move counts from when it arrives, whatever its player sent just befor
     _ = say("di", "teach about kitten")
     expect receive("cy").contains("ann says: \"sorry bitten about bitten\"")
     wait(87s)
-    _ = say("cy", "peek\n{burst}{right_guess}")
+    _ = say("cy", "peek\n{burst}{guess_of(card)}")
     wait(1m)
 
     ending = receive("di")
@@ -1127,7 +1130,7 @@ test "the writer's team is never sent a byte that depends on a pair that was tak
 test "each phase gets its own ninety seconds" with scenarios {
   with_server(() => {
     seat(four)
-    right_guess = deal_example()
+    deal_example()
     wait(85s)
     expect say("ann", "send sorry") == "Your opponents are still teaching.\n"
     wait(5s)
@@ -1138,7 +1141,7 @@ test "each phase gets its own ninety seconds" with scenarios {
     expect not receive("cy").contains("meant")
     wait(5s)
     expect receive("cy").contains("Time's up.\n{choices}The card was")
-    expect say("cy", right_guess).starts_with("No round is on.")
+    expect say("cy", guess_of(example_card)).starts_with("No round is on.")
 
     // The clock doesn't run between rounds.
     wait(1h)
@@ -1160,7 +1163,7 @@ test "a writer who never sends loses the round" with scenarios {
 fn with_short_clock(scenario: fn()) {
   with_server(words: hat_words, turns: none, clock: "2s", scenario: () => {
     seat(four)
-    _ = deal_example()
+    deal_example()
     _ = say("bo", "pass")
     scenario()
   })
@@ -1178,12 +1181,10 @@ fn in_a_pause(length: Duration, moves: [(Str, Str)], gap: Duration = 500ms) {
   wait(max(ends_at - Clock.monotonic(), 0s))
 }
 
-const example_guess = "guess washed cat bake cake"
-
 test "a guess that came in time counts, though a pause outlasts the clock" with scenarios {
   with_short_clock(() => {
     _ = say("ann", "send cat")
-    in_a_pause(3s, [("cy", "look\n\nwho\n{example_guess}")])
+    in_a_pause(3s, [("cy", "look\n\nwho\n{guess_of(example_card)}")])
     for name in four {
       seen = receive(name)
       expect seen.contains("4 points for Red.") and not seen.contains("Time's up.")
@@ -1244,7 +1245,7 @@ test "a move that's sent in time counts, whatever came before it and however lon
   has_moved: Bool,
 ) with scenarios {
   (mover, move, answer) = if is_guess {
-    ("cy", example_guess, "4 points for Red.")
+    ("cy", guess_of(example_card), "4 points for Red.")
   } else {
     ("ann", "send cat", "ann says: \"cat\"")
   }
@@ -1407,22 +1408,22 @@ test "lessons keep their order while the writer is behind" with scenarios {
 
 const away_goodbye = "You've been away too long. Goodbye.\n"
 
-// Deals a round, and plays it up to the guess. Returns the right guess.
-fn deal_and_send(writer: Str, opponent: Str) -> Text {
+// Deals a round, and plays it up to the guess. Returns its card.
+fn deal_and_send(writer: Str, opponent: Str) -> Card {
   _ = receive(writer)
-  right_guess = deal(writer)
+  card = deal(writer)
   _ = say(opponent, "pass")
   _ = say(writer, "send sorry")
-  right_guess
+  card
 }
 
 fn play_round(writer: Str, opponent: Str, guesser: Str) {
-  expect say(guesser, deal_and_send(writer, opponent)).contains("4 points for")
+  expect say(guesser, guess_of(deal_and_send(writer, opponent))).contains("4 points for")
 }
 
 // Plays a round in which the guesser peeks, and earns this many points.
 fn play_for(points: Int, writer: Str, opponent: Str, guesser: Str) -> Text {
-  var words = deal_and_send(writer, opponent).words().map(word => "{word.trim_suffix(".")}")
+  var words = guess_of(deal_and_send(writer, opponent)).words().map(word => "{word}")
   _ = receive(guesser)
   board = say(guesser, "peek").split('[').map(part => part.cut(']').0.words().list()).list()
   for at in [1, 3][points..] {
@@ -1455,9 +1456,9 @@ test "a player who misses twice loses their seat, unless they typed something in
     wait(90s)
     expect say("ann", "who").ends_with("Red: ann, cy, eve\nBlue: bo, di\n")
 
-    right_guess = deal_and_send("di", "ann")
+    card = deal_and_send("di", "ann")
     expect send("eve", between).contains("isn't a command") == (between == "dance\n")
-    _ = say("bo", right_guess)
+    _ = say("bo", guess_of(card))
 
     Random.below.answer_next(example_seed)
     expect say("ann", "start").contains("Round 5 of 8: eve owes ann an apology.")
@@ -1583,11 +1584,11 @@ test "the rules publish the mix, and the habits show what earlier rounds left" w
     expect rules.contains("taught 11 5 overheard 3 1")
     expect rules.contains("At a second miss you're taken to be away, and lose your seat.")
 
-    right_guess = deal("ann")
+    card = deal("ann")
     _ = send("bo", "teach about flowers\npass\n")
     _ = say("ann", "send sorry kitten")
     expect say("cy", "habits").ends_with("The autocorrect has no habits from earlier rounds.\n")
-    _ = say("cy", right_guess)
+    _ = say("cy", guess_of(card))
     expect say("cy", "habits").lines()[1..3]
       == ["  bo taught \"about flowers\"", "  it overheard \"sorry kitten\""]
   })
