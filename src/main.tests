@@ -593,6 +593,26 @@ test "someone who works out one deal's random number can't tell the later cards"
 // What may differ between two runs of a round.
 data Secrets { deal: Deal, original: Text = "sorry kitten", lesson: Text = "about flowers" }
 
+// Seats the four, plays the moves, and returns all that each player was sent. After each move,
+// everyone at the table types their `probes`. The first moves draw their random numbers from
+// `seeds`.
+fn record(moves: [(Text, Text)], seeds: [Int], probes: fn(Str) -> Text) -> Map<Text, Text> {
+  seat(four)
+  var seen = Map<Text, Text>(), present = four.map(name => "{name}")
+  began = checkpoint().at
+  for at, (mover, lines) in moves {
+    // A scene drifts by a few milliseconds, so keep each prompt's clock away from a whole second.
+    wait(Duration.from_ms(began + 1050 * (at + 1) - checkpoint().at))
+    if seeds.get(at) is some(seed) { Random.below.answer_next(seed) }
+    seen.get_or_insert(mover, "").add(say(mover, lines))
+    if lines == "quit" { present.retain(name => name != mover) } else { present.push_unique(mover) }
+
+    for name in present { seen.get_or_insert(name, "").add(send(name, probes(name))) }
+  }
+
+  seen
+}
+
 // Plays a round in which everyone tries everything in each phase. Returns all that each of the four
 // and a newcomer were sent before the guess. The probes are the same whatever the secrets are.
 // They include `peek` unless it's none, and then a guess that the peek gets refused.
@@ -615,23 +635,7 @@ fn transcripts(secrets: Secrets, peek: Str?) -> Map<Text, Text> {
   ]
 
   with_server(() => {
-    seat(four)
-    Random.below.answer_next(secrets.deal.seed)
-    var present: List<Text> = ["ann", "bo", "cy", "di"]
-    began = checkpoint().at
-    for at, (mover, lines) in moves {
-      // A scene drifts by a few milliseconds, so keep each prompt's clock away from a whole second.
-      wait(Duration.from_ms(began + 1050 * (at + 1) - checkpoint().at))
-      seen.get_or_insert(mover, "").add(say(mover, lines))
-      if lines == "quit" {
-        present.retain(name => name != mover)
-      } else {
-        present.push_unique(mover)
-      }
-
-      for name in present { seen.get_or_insert(name, "").add(send(name, probes)) }
-    }
-
+    seen = record(moves, [secrets.deal.seed], _ => probes)
     ending = say("cy", guess_of(secrets.deal.card))
     expect ending.contains("The card was: {secrets.deal.card.sentence()}\n")
     expect ending.words().list().join(" ").contains("meant: {secrets.original} slipped:")
@@ -776,26 +780,31 @@ test "a lesson counts against a writer who pauses partway through a line" with s
   })
 }
 
-// Lines that change nothing during a round, whoever sends them, once the guesser has peeked.
-table Filler | line: Text {
-  blank      | ""
-  nonsense   | "dance"
-  too_long   | "x".repeat(600)
-  lookup     | "lookup kitten"
-  look       | "look"
-  rules      | "rules"
-  switch     | "switch"
-  start      | "start"
-  bad_move   | "guess a b c d"
+// Lines that change nothing during a round, whoever sends them. The one exception is `bad_guess`
+// from a guesser who hasn't peeked, since any words will do for a blind guess.
+table Aside     | line: Text {
+  blank         | ""
+  nonsense      | "dance"
+  too_long      | "x".repeat(600)
+  lookup_cat    | "lookup cat"
+  lookup_kitten | "lookup kitten"
+  look          | "look"
+  rules         | "rules"
+  switch        | "switch"
+  start         | "start"
+  bad_lesson    | "teach your dog"
+  bad_guess     | "guess a b c d"
 }
+
+fn Aside.times(self, count: Size) -> Text { "{@line}\n".repeat(count) }
 
 type Burst = Int where 0 <= it <= 200
 
 test "each move counts from when it arrives, whatever its player sent just before" (
-  filler: Filler,
+  aside: Aside,
   count: Burst,
 ) with scenarios {
-  burst = "{filler.line}\n".repeat(count)
+  burst = aside.times(count)
   with_server(() => {
     seat(four)
     card = deal("ann")
@@ -823,13 +832,13 @@ type Lag = Duration where 100ms <= it <= 5s
 
 // The writer stays behind until the lesson, but may read some of the replies first.
 test "however long an apology waits to be read, a later lesson never changes it" (
-  filler: Filler,
+  aside: Aside,
   backlog: Backlog,
   stage: Stage,
   lag: Lag,
   reads_a_little: Bool,
 ) with scenarios {
-  lines = "{"{filler.line}\n".repeat(backlog)}{"rules\n".repeat(backlog)}send cat\n"
+  lines = "{aside.times(backlog)}{"rules\n".repeat(backlog)}send cat\n"
   with_server(words: hat_words, scenario: () => {
     seat(four)
     if stage is not :before_the_deal { _ = deal("ann") }
@@ -1084,9 +1093,9 @@ test "of two who take back a lesson at once, one does" with scenarios {
 
 // All that each of the four is sent in a round, and in the next, if this pair is taught and taken
 // back both before the message and after it. Meanwhile, the writer's team tries to find it out.
-fn take_back_transcripts(pair: Str) -> List<Text> {
-  var seen: List<Text> = ["", "", "", ""]
-  probes = "look\nhabits\nunteach your hat\nunteach cat cat"
+fn take_back_transcripts(pair: Str) -> Map<Text, Text> {
+  var seen = Map<Text, Text>()
+  probes = "look\nhabits\nunteach your hat\nunteach cat cat\n"
   moves: List<(Text, Text)> = [
     ("ann", "start"),
     ("bo", "teach hat your\nteach {pair}"),
@@ -1102,18 +1111,8 @@ fn take_back_transcripts(pair: Str) -> List<Text> {
   ]
 
   with_server(words: hat_words, scenario: () => {
-    seat(four)
-    began = checkpoint().at
-    for at, (mover, lines) in moves {
-      // A scene drifts by a few milliseconds, so keep each prompt's clock away from a whole second.
-      wait(Duration.from_ms(began + 1050 * (at + 1) - checkpoint().at))
-      Random.below.answer_next(example_seed)
-      reply = say(mover, lines)
-      for place, name in four {
-        if name == mover { seen[place].add(reply) }
-        seen[place].add(if place % 2 == 0 { say(name, probes) } else { receive(name) })
-      }
-    }
+    seeds = List.filled(moves.size, example_seed)
+    seen = record(moves, seeds, name => if name is "ann" | "cy" { probes } else { "" })
   })
 
   seen
@@ -1123,8 +1122,9 @@ test "the writer's team is never sent a byte that depends on a pair that was tak
     with scenarios {
   one = take_back_transcripts("your hat")
   other = take_back_transcripts(each("cat cat", "hat your"))
-  expect one[0].count("takes something back") == 2 and one[0].count("The card was") == 2
-  for place in 0..four.size { expect (one[place] == other[place]) == (place % 2 == 0) }
+  expect one["ann"].count("takes something back") == 2 and one["ann"].count("The card was") == 2
+  for name in ["ann", "cy"] { expect one[name] == other[name] }
+  for name in ["bo", "di"] { expect one[name] != other[name] }
 }
 
 test "each phase gets its own ninety seconds" with scenarios {
@@ -1213,23 +1213,11 @@ test "an apology that came in time counts, though a pause outlasts the clock" wi
   })
 }
 
-// Lines that are no move, whoever sends them.
-table Aside | line: Text {
-  blank     | ""
-  nonsense  | "dance"
-  too_long  | "x".repeat(600)
-  lookup    | "lookup cat"
-  look      | "look"
-  rules     | "rules"
-  start     | "start"
-  lesson    | "teach your dog"
-}
-
 // Few enough that a move after them is within the limit in README.md.
 type AsideCount = Int where 0 <= it < 100
 data Asides { aside: Aside, count: AsideCount }
 
-fn Asides.then(self, move: Str) -> Text { "{"{@aside.line}\n".repeat(@count)}{move}" }
+fn Asides.then(self, move: Str) -> Text { "{@aside.times(@count)}{move}" }
 
 // Has each of the four read whatever comes for a second, and returns what each one got.
 fn read_along() -> List<Text> {
@@ -1237,9 +1225,10 @@ fn read_along() -> List<Text> {
 }
 
 type PauseLength = Duration where 1s <= it <= 1m
+type BlindAsides = Asides where it.aside is not :bad_guess
 
 test "a move that's sent in time counts, whatever came before it and however long the pause" (
-  asides: Asides,
+  asides: BlindAsides,
   length: PauseLength,
   is_guess: Bool,
   has_moved: Bool,
