@@ -4,38 +4,11 @@ import sim
 import tasks
 import server/scenarios { checkpoint, close, send_sigterm, wait, write_bytes, write_bytes_until }
 import ./deck { Board, Card, Part }
-import ./helpers { words_of }
-
-// These words are long and far apart, so every slip is repaired, and a lesson's effect is certain.
-const host_words = "sorry\nabout\nkitten\nbitten\nflowers\ntomorrow\n"
-
-// Runs a scenario against a new server. An option that's none is left to the server's default.
-fn with_server(scenario: fn(), words: Str? = host_words, turns: Str? = "1", clock: Str? = none) {
-  var settings = "--listen 127.0.0.1:8090"
-  if words is not none { settings.add(" --words words.txt") }
-  if turns is some(count) { settings.add(" --turns {count}") }
-  if clock is some(limit) { settings.add(" --clock {limit}") }
-  scenarios.run(
-    main,
-    settings: settings.words().list(),
-    files: [("words.txt", words else "")],
-    scenario,
-  )
-}
-
-// Sends text on the named connection, which stays open, and returns what arrives within a second.
-fn send(connection: Str, text: Str) -> Text {
-  write_bytes(connection, text, 1s).bytes().utf8_lossy()
-}
-
-fn say(connection: Str, line: Str) -> Text { send(connection, "{line}\n") }
-
-fn receive(connection: Str) -> Text { send(connection, "") }
-
-// Seats each player on a connection of the same name, and drops what they've been sent so far.
-fn seat(names: [Str]) {
-  for name in names { _ = say(name, name) }
-  for name in names { _ = receive(name) }
+import ./scenes/harness {
+  blanks, board_in, choices, deal, deal_and_send, deal_example, example_card, example_seed,
+  example_sentence, expect_refusal, four, guess_of, hat_words, lesson_was_used, no_habits,
+  not_a_lesson, offense_blanks, offense_choices, pick_from_brackets, play, receive, remedy_choices,
+  say, seat, send, send_example, with_server,
 }
 
 test "players join the smaller team, and a name is free again when its owner leaves"
@@ -189,40 +162,6 @@ test "without a list of the host's, the built-in one is used" with scenarios {
   })
 }
 
-// Red is ann, who writes first, and cy. Blue is bo and di.
-const four = ["ann", "bo", "cy", "di"]
-
-// Deals a round, and returns the card that the writer is shown.
-fn deal(writer: Str) -> Card {
-  secret = say(writer, "start").cut_text("Your secret: ").1 else panic("no card")
-  words = words_of(secret.cut('\n').0.replace(".", "").lower_ascii())
-  Card { deed: words[1], thing: words[3], fix: words[6], gift: words[9] }
-}
-
-// The command that guesses this card.
-fn guess_of(card: Card) -> Text { "guess {card.deed} {card.thing} {card.fix} {card.gift}" }
-
-// This seed deals the card and the choices below.
-const example_seed = 14_511_496
-const example_card = Card { deed: "washed", thing: "cat", fix: "bake", gift: "cake" }
-const example_sentence = "I washed your cat. I will bake you a cake."
-const offense_choices = "  I [stashed washed smashed mashed] your [rat car cat hat].\n"
-const remedy_choices = "  I will [fake take make bake] you a [cave lake cake cape].\n"
-const choices = offense_choices + remedy_choices
-const offense_blanks = "  I ____ your ____.\n"
-const blanks = offense_blanks + "  I will ____ you a ____.\n"
-
-// Has ann deal the example.
-fn deal_example() {
-  Random.below.answer_next(example_seed)
-  expect deal("ann") == example_card
-}
-
-// The lines of choices or blanks in what a player was sent.
-fn board_in(text: Str) -> Text {
-  text.lines().filter(line => line.starts_with("  I ")).map(line => "{line}\n").join("")
-}
-
 test "in each phase, the opponents see the choices and the writer's team sees blanks"
     with scenarios {
   with_server(() => {
@@ -296,25 +235,10 @@ test "a match is played from the deal to the winner" with scenarios {
   })
 }
 
-// Plays the example up to the guess, and drops what the four have been sent so far.
-fn send_example() {
-  deal_example()
-  _ = say("bo", "pass")
-  _ = say("ann", "send sorry")
-  for name in four { _ = receive(name) }
-}
-
 // Has cy say a line, and expects all four to be told just this.
 fn expect_notice(line: Str, notice: Str) {
   expect say("cy", line) == notice
   for name in ["ann", "bo", "di"] { expect receive(name) == notice }
-}
-
-// Expects a line to get this reply, and nobody else to hear of it.
-fn expect_refusal(name: Str, line: Str, reply: Str) {
-  for other in four { _ = receive(other) }
-  expect say(name, line) == "{reply}\n"
-  for other in four { expect receive(other) == "" }
 }
 
 test "everyone is told of a peek, and of only what it newly shows" with scenarios {
@@ -327,9 +251,6 @@ test "everyone is told of a peek, and of only what it newly shows" with scenario
     expect_refusal("cy", "peek", "You've already seen those choices.")
   })
 }
-
-const pick_from_brackets =
-  "Pick one word from each pair of brackets, in order. Type look to see them."
 
 test "a guess at a part that was peeked at has to be among its choices" with scenarios {
   with_server(() => {
@@ -731,9 +652,6 @@ test "a lesson can't overtake a message that follows a burst of lookups" with sc
   })
 }
 
-// With these, "cat" always gets through, unless "your hat" has been taught.
-const hat_words = "cat\nhat\nyour\n"
-
 test "a lesson can't overtake the message of a writer who has stopped reading" with scenarios {
   is_behind = each(false, true)
   with_server(words: hat_words, scenario: () => {
@@ -868,12 +786,6 @@ test "opponents who teach at once share three lessons" with scenarios {
   })
 }
 
-// Says each line in turn, and then drops what the four have been sent so far.
-fn play(moves: [(Str, Str)]) {
-  for (name, line) in moves { _ = say(name, line) }
-  for name in four { _ = receive(name) }
-}
-
 // The lines that list a lesson in a round's explanation.
 fn lessons_in(ending: Str) -> List<Text> {
   ending.lines()
@@ -881,9 +793,7 @@ fn lessons_in(ending: Str) -> List<Text> {
     .map(line => "{line}")
 }
 
-const no_habits = "The autocorrect has no habits from earlier rounds.\n"
 const habits_heading = "From earlier rounds, oldest first:\n"
-const not_a_lesson = "That isn't one of this round's lessons."
 
 test "a lesson that's taken back is as if it had never been taught" with scenarios {
   with_server(words: hat_words, scenario: () => {
@@ -1005,8 +915,6 @@ test "a team can take back three lessons in each round" with scenarios {
     expect say("bo", there_and_back).ends_with("bo takes back \"your hat\" (3 left).\n")
   })
 }
-
-const lesson_was_used = "The apology has been sent, so it's too late to take that lesson back."
 
 test "once the message is sent, only a lesson that was too late for it can be taken back"
     with scenarios {
@@ -1396,15 +1304,6 @@ test "lessons keep their order while the writer is behind" with scenarios {
 }
 
 const away_goodbye = "You've been away too long. Goodbye.\n"
-
-// Deals a round, and plays it up to the guess. Returns its card.
-fn deal_and_send(writer: Str, opponent: Str) -> Card {
-  _ = receive(writer)
-  card = deal(writer)
-  _ = say(opponent, "pass")
-  _ = say(writer, "send sorry")
-  card
-}
 
 fn play_round(writer: Str, opponent: Str, guesser: Str) {
   expect say(guesser, guess_of(deal_and_send(writer, opponent))).contains("4 points for")
