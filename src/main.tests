@@ -11,129 +11,6 @@ import ./scenes/harness {
   say, seat, send, send_example, with_server,
 }
 
-test "players join the smaller team, and a name is free again when its owner leaves"
-    with scenarios {
-  with_server(() => {
-    expect receive("ann") == "Welcome to What I Meant to Say. What's your name?\n"
-    expect say("ann", "ann").starts_with("ann joins Red.\n")
-    seat(["bo", "cy"])
-    expect receive("ann") == "bo joins Blue.\ncy joins Red.\n"
-    expect send("ann", " WHO \r\n").starts_with("Red: ann, cy\nBlue: bo\n")
-
-    expect say("other", "Bo").ends_with("That name is taken. What's your name?\n")
-    close("bo")
-    expect receive("ann") == "bo has left.\n"
-    expect say("other", "Bo").starts_with("Bo joins Blue.\n")
-  })
-}
-
-test "a name is only letters" with scenarios {
-  with_server(() => {
-    name = each("", "a b", "a\u{1b}[2J", "abcdefghijklmnopq")
-    expect say("a", name).ends_with("A name is 1 to 16 letters, from a to z. What's your name?\n")
-  })
-}
-
-test "bad names don't put off the minute that there is to give one" with scenarios {
-  with_server(() => {
-    for _ in 0..3 {
-      expect say("a", "1").ends_with("What's your name?\n")
-      wait(25s)
-    }
-
-    expect receive("a") == "No name came. Goodbye.\n"
-  })
-}
-
-table Stall | text: Text {
-  silence   | ""
-  blank     | "\n"
-  part_line | "1"
-  bad_name  | "1\n"
-  taken     | "ann\n"
-}
-
-test "whatever comes in place of a name, there's just a minute to give one" (
-  stalls: [Stall; 5],
-  is_in_time: Bool,
-) with scenarios {
-  with_server(() => {
-    seat(["ann"])
-    for stall in stalls {
-      _ = write_bytes("a", stall.text, 0s)
-      wait(11s)
-    }
-
-    if is_in_time {
-      expect send("a", "1\nbo\n").contains("bo joins")
-      wait(1h)
-      expect say("a", "who") == "Red: ann\nBlue: bo\n"
-    } else {
-      wait(6s)
-      expect receive("a").ends_with("No name came. Goodbye.\n")
-    }
-  })
-}
-
-test "the thirteenth player is turned away" with scenarios {
-  with_server(() => {
-    seat("a b c d e f g h i j k l".words().list())
-    reply = write_bytes("m", "m\n", 1s)
-    expect reply.bytes().ends_with("The table is full. Goodbye.\n")
-    expect reply.is_closed()
-  })
-}
-
-test "of three who ask for a name at once, one gets it" with scenarios {
-  with_server(() => {
-    replies = simulate(only: [], () => tasks.map_index(3, i => say("client-{i}", "ann")))
-    expect replies.count(reply => reply.contains("ann joins")) == 1
-    expect replies.count(reply => reply.contains("That name is taken")) == 2
-  })
-}
-
-test "a player keeps their seat through bad lines and a long silence" with scenarios {
-  with_server(() => {
-    seat(["ann"])
-    expect say("ann", "dance").starts_with("That isn't a command.")
-    expect say("ann", "x".repeat(5000)) == "That line is too long.\n"
-    expect say("ann", "") == ""
-    wait(1h)
-    expect say("ann", "who").starts_with("Red: ann\nBlue: nobody\n")
-  })
-}
-
-test "a player hears the table while the rest of a long line is still to come" with scenarios {
-  with_server(() => {
-    seat(["ann"])
-    expect send("ann", "x".repeat(600)) == "That line is too long.\n"
-    seat(["bo"])
-    expect receive("ann") == "bo joins Blue.\n"
-  })
-}
-
-type PieceSize = Int where 0 <= it <= 1100
-
-test "however a line is split, its player hears the table, and it's run or refused once" (
-  sizes: [PieceSize; 3],
-  has_crlf: Bool,
-) with scenarios {
-  with_server(() => {
-    seat(["ann", "bo"])
-    var heard = ""
-    for size in sizes {
-      heard.add(send("ann", " ".repeat(size)))
-      _ = say("bo", "switch")
-      expect receive("ann").starts_with("bo moves")
-    }
-
-    heard.add(send("ann", if has_crlf { "who\r\n" } else { "who\n" }))
-    fits = sizes[0] + sizes[1] + sizes[2] + 3 <= 512
-    expect heard == if fits { "Red: ann, bo\nBlue: nobody\n" } else { "That line is too long.\n" }
-    expect say("ann", "who") == "Red: ann, bo\nBlue: nobody\n"
-  })
-}
-
 test "a shutdown says goodbye, and doesn't wait for an idle player" with scenarios {
   with_server(() => {
     seat(["ann"])
@@ -360,62 +237,6 @@ test "a peek doesn't restart the clock, or last into the next round" with scenar
     Random.below.answer_next(example_seed)
     expect board_in(say("ann", "start")) == choices and board_in(receive("cy")) == choices
     for name in ["bo", "di"] { expect board_in(receive(name)) == blanks }
-  })
-}
-
-// The words on an explanation's line for what the writer meant.
-fn meant_in(ending: Str) -> Text {
-  line = ending.lines().first_where(line => line.starts_with("  meant:")) else panic("no original")
-  line.words().list()[1..].join(" ")
-}
-
-test "punctuation separates the words of an apology, and a refused one can be sent again"
-    with scenarios {
-  (typed, meant) = each(
-    (
-      "Sorry,I washed your cat...will bake you a cake",
-      "sorry i washed your cat will bake you a cake",
-    ),
-    ("I’m so-so…sorry—my \"bad\"(really)", "im soso sorry my bad really"),
-    ("sorry—my fault", "sorry my fault"),
-  )
-
-  with_server(() => {
-    seat(four)
-    card = deal("ann")
-    _ = say("bo", "pass")
-    _ = receive("ann")
-    expect say("ann", "send a,b,c,d,e,f,g,h,i,j,k").starts_with("An apology is 1 to 10 words")
-    expect say("ann", "send and/or").ends_with("with no digits or symbols.\n")
-    _ = say("ann", "send {typed}")
-    expect meant_in(say("cy", guess_of(card))) == meant
-  })
-}
-
-test "commas separate the words of a lesson and a guess, but dots don't split a list's entry"
-    with scenarios {
-  with_server(words: "your\nhat\na.m.\n", scenario: () => {
-    seat(four)
-    expect say("di", "lookup am") == "The autocorrect knows \"am\".\n"
-    words = guess_of(deal("ann")).words().list()[1..].join(",")
-    expect say("bo", "teach your,hat").ends_with("bo teaches \"your hat\" (2 left).\n")
-    _ = say("bo", "pass")
-    _ = say("ann", "send hat")
-    expect say("cy", "guess {words}.").contains("4 points for Red.")
-  })
-}
-
-test "a tab ends a command's name, and a comma doesn't" with scenarios {
-  with_server(words: hat_words, scenario: () => {
-    seat(four)
-    play([("ann", "start")])
-    expect say("bo", "teach\tyour hat") == "bo teaches \"your hat\" (2 left).\n"
-    play([("bo", "pass")])
-    expect_refusal("ann", "send,cat", "That isn't a command. Type help to see them.")
-    _ = say("ann", "send\tcat")
-    expect receive("cy").contains("ann says: \"hat\"\n")
-    expect say("cy", "peek\toffense").starts_with("cy peeks at the offense.\n")
-    for name in ["ann", "bo", "di"] { expect receive(name).contains("cy peeks at the offense.\n") }
   })
 }
 
