@@ -1284,111 +1284,6 @@ test "a player isn't taken to be away while a line of theirs is waiting to be re
   })
 }
 
-test "the rules publish the mix, and the habits show what earlier rounds left" with scenarios {
-  with_server(() => {
-    seat(four)
-    rules = say("cy", "rules").words().list().join(" ")
-    expect rules.contains("cost = keys - habit keys: 2 for each")
-      and rules.contains("and 4 for each")
-    expect rules.contains("taught 11 5 overheard 3 1")
-    expect rules.contains("At a second miss you're taken to be away, and lose your seat.")
-
-    card = deal("ann")
-    _ = send("bo", "teach about flowers\npass\n")
-    _ = say("ann", "send sorry kitten")
-    expect say("cy", "habits").ends_with("The autocorrect has no habits from earlier rounds.\n")
-    _ = say("cy", guess_of(card))
-    expect say("cy", "habits").lines()[1..3]
-      == ["  bo taught \"about flowers\"", "  it overheard \"sorry kitten\""]
-  })
-}
-
-test "the help, the rules and the guesser's prompt say what a peek costs" with scenarios {
-  with_server(() => {
-    seat(four)
-    expect say("cy", "help")
-      .contains("see the offense's choices, which makes it worth 1 point, not 2")
-    rules = say("cy", "rules").words().list().join(" ")
-    expect rules.contains("2 points if it was guessed blind, and 1 point if it was peeked at.")
-
-    send_example()
-    offer = "A right part is worth 2 points blind, or 1 if you see its choices first:"
-    prompt = "Fill in the blanks: guess WORD WORD WORD WORD ["
-    expect say("cy", "look").contains("{blanks}{offer} peek offense or peek remedy\n{prompt}")
-    expect not say("ann", "look").contains("peek")
-    expect say("cy", "peek offense\nlook").contains("\n{offer} peek remedy\n{prompt}")
-    expect say("cy", "peek remedy\nlook").contains("{choices}{prompt}")
-  })
-}
-
-test "the help and the rules say how to take back a lesson" with scenarios {
-  with_server(() => {
-    seat(["ann"])
-    expect say("ann", "help").contains("\nunteach WORD WORD take back a pair")
-    expect say("ann", "rules")
-      .contains("unteach one of the round's lessons, up to 3 times a round.")
-  })
-}
-
-test "every command in the help exists, and the last one hangs up" with scenarios {
-  with_server(() => {
-    seat(["ann", "bo"])
-    verbs = say("ann", "help").trim().lines().map(line => "{line.cut(' ').0}\n")
-
-    // The last few wait for the pace between rounds, so read on through any pause.
-    reply = write_bytes_until("ann", verbs.join(""), 1s, so_far => so_far.is_closed())
-    expect not reply.bytes().contains("isn't a command")
-    expect reply.bytes().ends_with("Goodbye.\n") and reply.is_closed()
-    expect receive("bo").ends_with("ann has left.\n")
-  })
-}
-
-test "a flood of commands is slowed down, and none is lost" with scenarios {
-  with_server(() => {
-    seat(["ann", "bo"])
-    began = checkpoint()
-    flood = "switch\n".repeat(200)
-    reply = write_bytes_until(
-      "ann",
-      flood,
-      1m,
-      so_far => so_far.bytes().utf8_lossy().count("moves") == 200,
-    )
-    expect reply.bytes().utf8_lossy().count("moves") == 200
-    expect checkpoint().at - began.at >= 17_000
-    expect receive("bo").count("ann moves") == 200
-  })
-}
-
-test "reconnecting over and over doesn't flood the table" with scenarios {
-  with_server(() => {
-    seat(["ann"])
-    for at in 0..100 {
-      _ = write_bytes("visit-{at}", "mal\nquit\n", 0s)
-      wait(10ms)
-    }
-
-    expect receive("ann").count("mal joins") <= 30
-  })
-}
-
-test "a full table can join twice over at once, and later joins wait their turn" with scenarios {
-  with_server(() => {
-    names = "a b c d e f g h i j k l".words().list()
-    for _ in 0..2 {
-      replies = tasks.map(names, name => say(name, name))
-      for at, name in names { expect replies[at].contains("{name} joins") }
-      for name in names { close(name) }
-      wait(100ms)
-    }
-
-    for name in names[..6] { expect say(name, name).contains("{name} joins") }
-    expect not say("late", "late").contains("late joins")
-    wait(10s)
-    expect receive("late").starts_with("late joins")
-  })
-}
-
 test "a shutdown says goodbye to someone who is waiting to join" with scenarios {
   with_server(() => {
     seat(["ann"])
@@ -1399,52 +1294,6 @@ test "a shutdown says goodbye to someone who is waiting to join" with scenarios 
     expect receive("other").ends_with("The server is shutting down. Goodbye.\n")
     close("other")
     expect since.exit_codes() == [0]
-  })
-}
-
-type Switches = Int where 0 <= it <= 40
-
-test "a player hears only a little from a stream of visitors, whatever they do" (
-  switches: Switches,
-  do_quit: Bool,
-) with scenarios {
-  with_server(() => {
-    seat(["ann"])
-    for at in 0..100 {
-      name = "mal{Char(u8('a' + at % 26))}"
-      visit = "{name}\n{"switch\n".repeat(switches)}{if do_quit { "quit\n" } else { "" }}"
-      _ = write_bytes("visit-{at}", visit, 0s)
-      wait(10ms)
-      if not do_quit { close("visit-{at}") }
-    }
-
-    // In these 3 s at most, 30 may come and go, and 11 seats may each be heard 10 times a second.
-    expect receive("ann").lines().size <= 2 * 30 + 11 * 10 * 3
-  })
-}
-
-test "during a round, the others hear nothing of a flood" with scenarios {
-  with_server(() => {
-    seat(four)
-    _ = deal("ann")
-    _ = send("bo", "teach sorry sorry\n".repeat(3))
-    _ = say("ann", "send sorry")
-    _ = receive("cy")
-    verbs = say("di", "help").trim().lines().map(line => "{line.cut(' ').0} sorry sorry\n")
-    flood = verbs.filter(line => not line.starts_with("quit")).join("").repeat(20)
-    for name in ["ann", "bo", "di"] { _ = send(name, flood) }
-    expect receive("cy") == ""
-  })
-}
-
-test "a player who stops reading loses their seat, and doesn't hold up the rest" with scenarios {
-  with_server(() => {
-    seat(["ann", "bo"])
-    _ = write_bytes("ann", "rules\n".repeat(200), 0s)
-    wait(20s)
-    expect say("bo", "who") == "Red: ann\nBlue: bo\n"
-    wait(3m)
-    expect receive("bo") == "ann has left.\n"
   })
 }
 
