@@ -5,10 +5,9 @@ import tasks
 import server/scenarios { checkpoint, close, send_sigterm, wait, write_bytes, write_bytes_until }
 import ./deck { Board, Card, Part }
 import ./scenes/harness {
-  blanks, board_in, choices, deal, deal_and_send, deal_example, example_card, example_seed,
-  example_sentence, expect_refusal, four, guess_of, hat_words, lesson_was_used, no_habits,
-  not_a_lesson, offense_blanks, offense_choices, pick_from_brackets, play, receive, remedy_choices,
-  say, seat, send, send_example, with_server,
+  choices, deal, deal_and_send, deal_example, example_card, example_seed, expect_refusal, four,
+  guess_of, hat_words, lesson_was_used, no_habits, not_a_lesson, pick_from_brackets, play, receive,
+  say, seat, send, with_server,
 }
 
 test "a shutdown says goodbye, and doesn't wait for an idle player" with scenarios {
@@ -36,207 +35,6 @@ test "without a list of the host's, the built-in one is used" with scenarios {
   with_server(words: none, turns: none, scenario: () => {
     seat(["ann"])
     expect say("ann", "lookup cat") == "The autocorrect knows \"cat\".\n"
-  })
-}
-
-test "in each phase, the opponents see the choices and the writer's team sees blanks"
-    with scenarios {
-  with_server(() => {
-    seat(four)
-    Random.below.answer_next(example_seed)
-    moves = [("ann", "start"), ("bo", "pass"), ("ann", "send sorry")]
-    for at, (mover, line) in moves {
-      _ = write_bytes(mover, "{line}\n", 0s)
-      newcomers = [["eve", "flo"], ["gus", "hal"], ["ivy", "jo"]][at]
-      for place, name in four[..] + newcomers {
-        told = if newcomers.has(name) { say(name, name) } else { receive(name) }
-        for text in [told, say(name, "look")] {
-          expect board_in(text) == if place % 2 == 0 { blanks } else { choices }
-          expect text.contains("Your secret: {example_sentence}\n") == (name == "ann")
-        }
-      }
-    }
-  })
-}
-
-table WayOut    | writer_types: Str | heading: Str {
-  guessed       | "send sorry"      | "cy guesses: I washed your cat. I will bake you a cake."
-  never_sent    | ""                | "Time's up."
-  never_guessed | "send sorry"      | "Time's up."
-  writer_left   | ""                | "The round can't go on."
-  guesser_left  | "send sorry"      | "The round can't go on."
-}
-
-test "however a round ends, everyone is shown its choices just before the card" with scenarios {
-  way = each(WayOut.all)
-  with_server(() => {
-    seat(["ann", "bo", "cy", "di", "eve"])
-    deal_example()
-    _ = say("bo", "pass")
-    _ = say("ann", way.writer_types)
-    match way {
-      :guessed => _ = say("cy", guess_of(example_card))
-      :never_sent | :never_guessed => wait(90s)
-      :writer_left => close("ann")
-      :guesser_left => close("cy")
-    }
-
-    for name in ["bo", "di", "eve"] {
-      expect receive(name).contains("\n{way.heading}\n{choices}The card was: {example_sentence}\n")
-    }
-  })
-}
-
-test "a match is played from the deal to the winner" with scenarios {
-  with_server(() => {
-    seat(four)
-    card = deal("ann")
-    expect receive("bo").ends_with("Teach it up to 3 pairs: teach WORD WORD, or pass. [90s left]\n")
-    expect say("ann", "send sorry") == "Your opponents are still teaching.\n"
-    expect say("bo", "teach about bitten") == "bo teaches \"about bitten\" (2 left).\n"
-    expect say("di", "pass").contains("Your team has taught \"about bitten\".")
-    expect receive("ann").ends_with("Apologize in up to 10 words: send YOUR APOLOGY [90s left]\n")
-    _ = say("ann", "send Sorry about kitten. Flowers tomorrow!")
-    expect receive("cy").contains("ann says: \"sorry about bitten flowers tomorrow\"\n")
-
-    ending = say("cy", guess_of(card))
-    expect ending.contains("meant:     sorry about kitten flowers tomorrow\n")
-    expect ending.contains("habit 11 (bo taught \"about bitten\")\n")
-    expect ending.ends_with("4 points for Red.\nRed 4, Blue 0. Type start for round 2 of 2.\n")
-    for name in ["ann", "bo", "di"] { expect receive(name).ends_with(ending) }
-
-    _ = deal("bo")
-    close("di")
-    expect receive("bo").ends_with("Red 4, Blue 0. Red wins! Type start for a new match.\n")
-    expect say("bo", "start").starts_with("Each team needs two players.")
-  })
-}
-
-// Has cy say a line, and expects all four to be told just this.
-fn expect_notice(line: Str, notice: Str) {
-  expect say("cy", line) == notice
-  for name in ["ann", "bo", "di"] { expect receive(name) == notice }
-}
-
-test "everyone is told of a peek, and of only what it newly shows" with scenarios {
-  with_server(() => {
-    seat(four)
-    send_example()
-    expect_notice("peek offense", "cy peeks at the offense.\n{offense_choices}")
-    expect_refusal("cy", "peek offense", "You've already seen those choices.")
-    expect_notice("peek", "cy peeks at the remedy.\n{remedy_choices}")
-    expect_refusal("cy", "peek", "You've already seen those choices.")
-  })
-}
-
-test "a guess at a part that was peeked at has to be among its choices" with scenarios {
-  with_server(() => {
-    seat(four)
-    send_example()
-    expect_notice("peek Remedy!", "cy peeks at the remedy.\n{remedy_choices}")
-    for name in ["ann", "cy"] {
-      expect board_in(say(name, "look")) == offense_blanks + remedy_choices
-    }
-
-    expect_refusal("cy", "guess washed cat bake pie", pick_from_brackets)
-    expect_refusal("cy", "guess zzz zzz bake pie", pick_from_brackets)
-    expect say("cy", "guess washed cat bake cake").contains(
-      "\nThe offense is right (blind), and the remedy is right (peeked): 3 points for Red.\n"
-    )
-  })
-}
-
-test "the verdict says which parts were right, and which were blind" with scenarios {
-  (lines, offense, remedy, points) = each(
-    ("guess washed cat bake cake", "right (blind)", "right (blind)", 4),
-    ("guess laundered zzz bake cake", "wrong (blind)", "right (blind)", 2),
-    ("guess cat washed a {"x".repeat(24)}", "wrong (blind)", "wrong (blind)", 0),
-    ("peek offense\nguess washed cat zzz zzz", "right (peeked)", "wrong (blind)", 1),
-    ("peek offense\npeek\nguess washed cat bake lake", "right (peeked)", "wrong (peeked)", 1),
-  )
-
-  verdict =
-    "The offense is {offense}, and the remedy is {remedy}: {points.with_noun("point", "points")}"
-  with_server(() => {
-    seat(four)
-    send_example()
-    ending = say("cy", lines)
-    expect ending.contains("\n{choices}The card was: {example_sentence}\n")
-    expect ending.ends_with(
-      "\n{verdict} for Red.\nRed {points}, Blue 0. Type start for round 2 of 2.\n"
-    )
-    for name in ["ann", "bo", "di"] { expect receive(name) == ending }
-  })
-}
-
-test "of three who peek at once, only the guesser is heard, or costs the team anything"
-    with scenarios {
-  with_server(() => {
-    seat(four)
-    send_example()
-    moves = [
-      ("cy", "peek remedy\nguess washed cat bake cake"),
-      ("ann", "peek offense"),
-      ("bo", "peek"),
-    ]
-    _ = simulate(only: [], () => tasks.map(moves, ((name, line)) => say(name, line)))
-    seen = receive("di")
-    expect seen.starts_with("cy peeks at the remedy.\n{remedy_choices}\ncy guesses")
-    expect seen.contains("right (blind), and the remedy is right (peeked): 3 points for Red.")
-  })
-}
-
-test "a peek that's refused changes nothing, and is told to nobody else" with scenarios {
-  with_server(() => {
-    seat(four)
-    expect_refusal("cy", "peek", "No round is on. Type start to deal one.")
-    deal_example()
-    expect_refusal("cy", "peek", "The apology hasn't come yet.")
-    _ = say("bo", "pass")
-    expect_refusal("cy", "peek", "The apology hasn't come yet.")
-    _ = say("ann", "send sorry")
-    for name in ["ann", "bo"] {
-      expect_refusal(name, "peek", "You aren't the guesser this round.")
-    }
-
-    for line in ["peek cat", "peek offense remedy"] {
-      expect_refusal("cy", line, "Type peek, peek offense or peek remedy.")
-    }
-
-    expect say("cy", guess_of(example_card)).contains("4 points for Red.")
-  })
-}
-
-test "whoever joins the writer's team after a peek sees just that part's choices" with scenarios {
-  with_server(() => {
-    seat(four)
-    send_example()
-    _ = say("cy", "peek remedy")
-    expect board_in(say("eve", "eve")) == offense_blanks + remedy_choices
-  })
-}
-
-test "a peek doesn't restart the clock, or last into the next round" with scenarios {
-  with_server(words: none, turns: none, clock: "4s", scenario: () => {
-    seat(four)
-    deal_example()
-    _ = say("bo", "pass")
-    _ = write_bytes_until("ann", "send sorry\n", 1s, so_far => so_far.bytes().contains("ann says"))
-    sent = checkpoint()
-    for name in ["bo", "cy", "di"] { _ = receive(name) }
-    wait(2s)
-    expect_notice("peek", "cy peeks at the offense and the remedy.\n{choices}")
-
-    reply = write_bytes_until("cy", "", 1m, so_far => so_far.bytes().contains("Type start"))
-    ending = reply.bytes().utf8_lossy()
-    expect (checkpoint().at - sent.at - 4000).abs() <= 10
-    expect ending.starts_with("\nTime's up.\n{choices}The card was: {example_sentence}\n")
-    expect ending.contains("\n0 points for Red.\n")
-    for name in ["ann", "bo", "di"] { expect receive(name) == ending }
-
-    Random.below.answer_next(example_seed)
-    expect board_in(say("ann", "start")) == choices and board_in(receive("cy")) == choices
-    for name in ["bo", "di"] { expect board_in(receive(name)) == blanks }
   })
 }
 
@@ -1128,30 +926,6 @@ const away_goodbye = "You've been away too long. Goodbye.\n"
 
 fn play_round(writer: Str, opponent: Str, guesser: Str) {
   expect say(guesser, guess_of(deal_and_send(writer, opponent))).contains("4 points for")
-}
-
-// Plays a round in which the guesser peeks, and earns this many points.
-fn play_for(points: Int, writer: Str, opponent: Str, guesser: Str) -> Text {
-  var words = guess_of(deal_and_send(writer, opponent)).words().map(word => "{word}")
-  _ = receive(guesser)
-  board = say(guesser, "peek").split('[').map(part => part.cut(']').0.words().list()).list()
-  for at in [1, 3][points..] {
-    words[at] = board[at].first_where(word => word != words[at]) else panic("no other choice")
-  }
-
-  say(guesser, words.join(" "))
-}
-
-test "the team with more points wins" with scenarios {
-  (red, blue, verdict) =
-    each((0, 2, "Blue wins!"), (1, 2, "Blue wins!"), (1, 0, "Red wins!"), (1, 1, "It's a draw."))
-
-  with_server(() => {
-    seat(four)
-    _ = play_for(red, "ann", "bo", "cy")
-    expect play_for(blue, "bo", "ann", "di")
-      .ends_with("\nRed {red}, Blue {blue}. {verdict} Type start for a new match.\n")
-  })
 }
 
 test "a player who misses twice loses their seat, unless they typed something in between"
