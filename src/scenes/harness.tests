@@ -107,6 +107,14 @@ pub fn send_example() {
 
 // ---- Checking what players were sent.
 
+// Has a player say a line, and expects all four to be told just this.
+pub fn expect_notice(name: Str, line: Str, notice: Str) {
+  expect say(name, line) == notice
+  for other in four {
+    if other != name { expect receive(other) == notice }
+  }
+}
+
 // Expects a line to get this reply, and nobody else to hear of it.
 pub fn expect_refusal(name: Str, line: Str, reply: Str) {
   for other in four { _ = receive(other) }

@@ -1,7 +1,9 @@
-// Giving a name, and getting a seat.
+// Giving a name, getting a seat, and changing teams.
 import tasks
 import server/scenarios { close, wait, write_bytes }
-import ./harness { receive, say, seat, send, with_server }
+import ./harness {
+  expect_notice, expect_refusal, four, hat_words, play, receive, say, seat, send, with_server,
+}
 
 table Stall | text: Text {
   silence   | ""
@@ -81,5 +83,20 @@ test "of three who ask for a name at once, one gets it" with scenarios {
     replies = simulate(only: [], () => tasks.map_index(3, i => say("client-{i}", "ann")))
     expect replies.count(reply => reply.contains("ann joins")) == 1
     expect replies.count(reply => reply.contains("That name is taken")) == 2
+  })
+}
+
+test "a player can switch teams between rounds, and a round needs two on each" with scenarios {
+  with_server(words: hat_words, scenario: () => {
+    seat(four)
+    expect_notice("di", "switch", "di moves to Red.\n")
+    expect say("ann", "who") == "Red: ann, cy, di\nBlue: bo\n"
+    too_few = "Each team needs two players. Type who to see them, or switch to move."
+    expect_refusal("ann", "start", too_few)
+    expect_notice("di", "switch", "di moves to Blue.\n")
+    play([("ann", "start")])
+    for line in ["switch", "start"] {
+      expect_refusal("di", line, "That has to wait until this round is over.")
+    }
   })
 }

@@ -15,6 +15,47 @@ fn lessons_in(ending: Str) -> List<Text> {
 
 const habits_heading = "From earlier rounds, oldest first:\n"
 
+test "only opponents teach, with words from the list, and are told how many are left"
+    with scenarios {
+  with_server(words: hat_words, scenario: () => {
+    seat(four)
+    play([("ann", "start")])
+    expect_refusal("bo", "teach dog frog", "The autocorrect doesn't know \"dog\".")
+    expect_refusal("bo", "teach your frog", "The autocorrect doesn't know \"frog\".")
+    for (name, line) in [("ann", "teach dog frog"), ("cy", "pass")] {
+      expect_refusal(name, line, "The other team does the teaching this round.")
+    }
+
+    for (pair, left) in [("your hat", "2 pairs"), ("cat your", "1 pair")] {
+      play([("bo", "teach {pair}")])
+      expect say("di", "look").contains("\nTeach it up to {left}: teach WORD WORD, or pass. [")
+      expect say("cy", "look").contains("\nBlue is teaching the autocorrect. [")
+    }
+  })
+}
+
+test "a pass lets the writer begin, and then only the writer sends, and only once" with scenarios {
+  with_server(words: hat_words, scenario: () => {
+    seat(four)
+    play([("ann", "start"), ("bo", "teach your hat")])
+    reply = say("bo", "PASS now, please")
+    for name in four {
+      told = if name == "bo" { reply } else { receive(name) }
+      expect told.starts_with("bo passes.\n")
+      expect told.contains("\nWaiting for ann. [") == (name != "ann")
+    }
+
+    expect_refusal("di", "pass", "The writer isn't waiting for you any more.")
+    for name in ["cy", "bo"] {
+      expect_refusal(name, "send cat", "You aren't the writer this round.")
+    }
+
+    _ = say("ann", "send cat")
+    expect receive("cy").contains("ann says: \"hat\"\n")
+    expect_refusal("ann", "send hat", "You've sent it, and there's no taking it back.")
+  })
+}
+
 test "opponents who teach at once share three lessons" with scenarios {
   with_server(() => {
     seat(four)

@@ -101,3 +101,20 @@ test "a tab ends a command's name, and a comma doesn't" with scenarios {
     for name in ["ann", "bo", "di"] { expect receive(name).contains("cy peeks at the offense.\n") }
   })
 }
+
+test "in a lookup, a dash splits a word, a hyphen is dropped and a symbol is refused"
+    with scenarios {
+  with_server(words: hat_words, scenario: () => {
+    seat(four)
+    for line in ["lookup c-a'T", "lookup (cat)…", "lookup - ' cat"] {
+      expect say("ann", line) == "The autocorrect knows \"cat\".\n"
+    }
+
+    for line in ["lookup ca—t", "lookup"] {
+      expect_refusal("ann", line, "Give one word: lookup kitten")
+    }
+
+    not_a_word = "A word is up to 24 letters from a to z, with no digits or symbols."
+    expect_refusal("ann", "lookup ca_t", not_a_word)
+  })
+}

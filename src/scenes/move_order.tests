@@ -219,6 +219,28 @@ test "a take-back can't overtake the message of a writer who has stopped reading
   })
 }
 
+test "a writer who is overtaken by both a lesson and a take-back is told of the lesson"
+    with scenarios {
+  (first, second, heard) = each(
+    ("teach cat your", "unteach your hat", "cat"),
+    ("unteach your hat", "teach cat your", "cat"),
+    ("teach cat your", "unteach cat your", "hat"),
+  )
+
+  with_server(words: hat_words, scenario: () => {
+    seat(four)
+    play([("ann", "start"), ("bo", "teach your hat\npass")])
+    _ = write_bytes("ann", "{"rules\n".repeat(10_000)}send cat\n", 0s)
+    wait(2s)
+    replies = say("bo", first) + say("bo", second)
+    expect replies.contains("bo teaches \"cat your\"") and replies.contains("bo takes back")
+    expect receive("ann")
+      .ends_with("\nA lesson came while your apology was waiting to be read. Send it again.\n")
+    _ = say("ann", "send cat")
+    expect receive("cy").contains("ann says: \"{heard}\"\n")
+  })
+}
+
 test "a writer who falls behind is only refused for a lesson that came meanwhile" with scenarios {
   with_server(() => {
     seat(four)

@@ -3,23 +3,17 @@ import tasks
 import server/scenarios { checkpoint, wait, write_bytes_until }
 import ./harness {
   blanks, board_in, choices, deal_example, example_card, example_seed, example_sentence,
-  expect_refusal, four, guess_of, offense_blanks, offense_choices, pick_from_brackets, receive,
-  remedy_choices, say, seat, send_example, with_server,
-}
-
-// Has cy say a line, and expects all four to be told just this.
-fn expect_notice(line: Str, notice: Str) {
-  expect say("cy", line) == notice
-  for name in ["ann", "bo", "di"] { expect receive(name) == notice }
+  expect_notice, expect_refusal, four, guess_of, offense_blanks, offense_choices,
+  pick_from_brackets, receive, remedy_choices, say, seat, send_example, with_server,
 }
 
 test "everyone is told of a peek, and of only what it newly shows" with scenarios {
   with_server(() => {
     seat(four)
     send_example()
-    expect_notice("peek offense", "cy peeks at the offense.\n{offense_choices}")
+    expect_notice("cy", "peek offense", "cy peeks at the offense.\n{offense_choices}")
     expect_refusal("cy", "peek offense", "You've already seen those choices.")
-    expect_notice("peek", "cy peeks at the remedy.\n{remedy_choices}")
+    expect_notice("cy", "peek", "cy peeks at the remedy.\n{remedy_choices}")
     expect_refusal("cy", "peek", "You've already seen those choices.")
   })
 }
@@ -28,7 +22,7 @@ test "a guess at a part that was peeked at has to be among its choices" with sce
   with_server(() => {
     seat(four)
     send_example()
-    expect_notice("peek Remedy!", "cy peeks at the remedy.\n{remedy_choices}")
+    expect_notice("cy", "peek Remedy!", "cy peeks at the remedy.\n{remedy_choices}")
     for name in ["ann", "cy"] {
       expect board_in(say(name, "look")) == offense_blanks + remedy_choices
     }
@@ -120,7 +114,7 @@ test "a peek doesn't restart the clock, or last into the next round" with scenar
     sent = checkpoint()
     for name in ["bo", "cy", "di"] { _ = receive(name) }
     wait(2s)
-    expect_notice("peek", "cy peeks at the offense and the remedy.\n{choices}")
+    expect_notice("cy", "peek", "cy peeks at the offense and the remedy.\n{choices}")
 
     reply = write_bytes_until("cy", "", 1m, so_far => so_far.bytes().contains("Type start"))
     ending = reply.bytes().utf8_lossy()
