@@ -4,53 +4,24 @@ import contextlib
 import itertools
 import os
 import signal
-import socket
 import string
-import subprocess
 import threading
 import time
 
-PROGRAM, PORT = os.environ["PROGRAM"], int(os.environ["PORT"])
-
-
-class Player:
-    def __init__(self, name, until="Type start"):
-        self.socket = socket.create_connection(("127.0.0.1", PORT), timeout=30)
-        self.socket.setsockopt(socket.IPPROTO_TCP, socket.TCP_NODELAY, 1)
-        self.input = self.socket.makefile()
-        self.type(name)
-        self.read_until(until)
-
-    def type(self, *lines):
-        self.socket.sendall("".join(f"{line}\n" for line in lines).encode())
-
-    def read_until(self, *markers):
-        lines = []
-        while not lines or not any(marker in lines[-1] for marker in markers):
-            lines.append(self.input.readline())
-            assert lines[-1], f"the server hung up after: {''.join(lines)}"
-        return "".join(lines)
+from harness import Player, table
 
 
 @contextlib.contextmanager
-def writing(clock, more_words=""):
+def writing(clock, more_words=()):
     """Yields the server and its four players, once bo has passed and ann may write to cy."""
-    with open("words.txt", "w") as file:
-        file.write(f"cat\nhat\nyour\n{more_words}")
-    command = [PROGRAM, "--listen", f"127.0.0.1:{PORT}", "--words", "words.txt", "--clock", clock]
-    server = subprocess.Popen(command, stdout=subprocess.PIPE)
-    try:
-        assert server.stdout.readline().startswith(b"listening")
-        players = ann, bo, _, _ = [Player(name) for name in ["ann", "bo", "cy", "di"]]
+    with table(["cat", "hat", "your", *more_words], "--clock", clock) as (server, players):
+        ann, bo, _, _ = players
         ann.type("start")
         bo.read_until("or pass.")
         bo.type("pass")
         for player in players:
             player.read_until("ann is typing")
         yield server, players
-    finally:
-        server.kill()
-        server.wait()
 
 
 @contextlib.contextmanager
@@ -98,7 +69,7 @@ def check_a_guesser_who_never_stops_typing():
 
 def check_a_guess_among_floods():
     # These lookups are slow enough that the guesser's connection has to wait long for its turn.
-    words = "\n".join(map("".join, itertools.product(string.ascii_lowercase, repeat=4)))
+    words = map("".join, itertools.product(string.ascii_lowercase, repeat=4))
     with writing("2s", words) as (server, (ann, _, cy, di)):
         flooders = [Player(name, until="s left]") for name in "efghijkl"]
         ann.type("send cat")

@@ -4,15 +4,13 @@ plain model of the rules in README.md. Then it fills a writer's socket, and time
 on the largest list."""
 import contextlib
 import functools
-import os
 import random
 import re
-import socket
 import string
-import subprocess
 import time
 
-PROGRAM, PORT = os.environ["PROGRAM"], int(os.environ["PORT"])
+from harness import table
+
 ROWS = ["qwertyuiop", "asdfghjkl", "zxcvbnm"]
 KEYS = {key: (y, 2 * x + y) for y, row in enumerate(ROWS) for x, key in enumerate(row)}
 rng = random.Random(1)
@@ -39,37 +37,14 @@ def habit(pairs, previous, word):
     return max(pulls, default=0)
 
 
-class Player:
-    def __init__(self, name):
-        self.socket = socket.create_connection(("127.0.0.1", PORT), timeout=60)
-        self.input = self.socket.makefile()
-        self.say(name, "Type start")
-
-    def read_until(self, marker):
-        lines = []
-        while not lines or marker not in lines[-1]:
-            lines.append(self.input.readline())
-            assert lines[-1], f"the server hung up after: {''.join(lines)}"
-        return "".join(lines)
-
-    def say(self, line, marker):
-        self.socket.sendall(f"{line}\r\n".encode())
-        return self.read_until(marker)
-
-
 @contextlib.contextmanager
-def table(words):
-    with open("words.txt", "w") as file:
-        file.write("\n".join(words))
-    command = [PROGRAM, "--listen", f"127.0.0.1:{PORT}", "--words", "words.txt", "--turns", "6"]
-    server = subprocess.Popen(command, stdout=subprocess.PIPE)
-    try:
-        assert server.stdout.readline().startswith(b"listening")
-        players = [Player(name) for name in ["ann", "bo", "cy", "di"]]
+def a_match(words):
+    """Yields four players whose lines end in CR LF. Then they quit, and the server has to exit
+    cleanly when it's told to."""
+    with table(words, "--turns", "6", line_end="\r\n") as (server, players):
         yield players
         for player in players:
             player.say("quit", "Goodbye.")
-    finally:
         server.terminate()
         assert server.wait(10) == 0
 
@@ -109,7 +84,7 @@ def check_a_match():
         return "".join(rng.choices("asdwex", k=rng.randint(1, 4)))
 
     words, pairs = list(dict.fromkeys(make_up() for _ in range(60))), []
-    with table(words) as players:
+    with a_match(words) as players:
         for number in range(12):
             early, late = ([rng.sample(words[:12], 2) for _ in range(n)] for n in (2, 1))
             meant = [rng.choice([make_up(), rng.choice(words)]) for _ in range(rng.randint(1, 10))]
@@ -136,7 +111,7 @@ def check_a_match():
 
 
 def check_a_writer_who_falls_behind():
-    with table(["cat", "hat", "your"]) as (ann, bo, cy, _):
+    with a_match(["cat", "hat", "your"]) as (ann, bo, cy, _):
         ann.say("start", "is teaching the autocorrect")
         bo.say("pass", "is typing")
         ann.socket.sendall(b"rules\n" * 10_000 + b"send cat\n")
@@ -152,7 +127,7 @@ def time_the_largest_list():
         return "".join(rng.choices(string.ascii_lowercase, k=24))
 
     words = [make_up() for _ in range((4 << 20) // 25)]
-    with table(words) as players:
+    with a_match(words) as players:
         began = time.monotonic()
         play_round(players, 0, [], [make_up() for _ in range(10)], [], words[-2:])
         print(f"the slowest kind of message took {time.monotonic() - began:.1f} s")
