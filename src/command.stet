@@ -1,6 +1,7 @@
 // What a player can type.
 import ./deck { Card, Part }
-import ./keyboard { Word, is_punctuation, max_word_size }
+import ./keyboard { Word, max_word_size }
+import ./marks
 import ./round { Apology, max_apology_size }
 
 pub type Command =
@@ -72,7 +73,7 @@ pub fn parse(line: Str) -> Command {
 
 // The part that's named, or both if none is.
 fn parse_parts(text: Str) -> List<Part>? {
-  match parse_words(text) catch _ { return none } {
+  match try marks.words_in_command(text) {
     [] => [:offense, :remedy]
     [word] => [try Part.from_name(word)]
     else => none
@@ -80,26 +81,7 @@ fn parse_parts(text: Str) -> List<Part>? {
 }
 
 fn parse_words(text: Str) -> List<Word> {
-  var words = List<Word>()
-  spaced = marks_to_spaces(text)
-  for part in spaced.words() {
-    if part.char_list().all(is_punctuation) { continue }
-    words.push(keyboard.parse_word(part) else fail BadCommand {
-      advice: "A word is up to {max_word_size} letters from a to z, with no digits or symbols.",
-    })
+  marks.words_in_command(text) else fail BadCommand {
+    advice: "A word is up to {max_word_size} letters from a to z, with no digits or symbols.",
   }
-
-  words
-}
-
-// These marks separate words. Apostrophes and hyphens don't, and `parse_word` drops them.
-const separators = ".,!?;:()\"“”…—–".char_list()
-
-fn marks_to_spaces(text: Str) -> Text {
-  var spaced = ""
-  for char in text.chars {
-    spaced.push_char(if separators.has(char) { ' ' } else { char })
-  }
-
-  spaced
 }

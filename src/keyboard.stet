@@ -7,21 +7,6 @@ pub const far_cost = 4   // for a letter in place of any other, or one that's ad
 
 pub type Word = Text where 1 <= it.size <= max_word_size and it.bytes.all(key => key is 'a'..='z')
 
-// Reads a word as people write it, so that "I'll," is "ill". Punctuation is dropped, but a digit or
-// a letter that has no key means that this isn't a word.
-pub fn parse_word(text: Str) -> Word? {
-  var letters = ""
-  for char in text.chars {
-    if not is_punctuation(char) { letters.push_char(char.lower_ascii()) }
-  }
-
-  Word.of(letters)
-}
-
-pub fn is_punctuation(char: Char) -> Bool {
-  char is '.' | ',' | '!' | '?' | ';' | ':' | '-' | '(' | ')' | '"' | '\'' | '‘' | '’' | '“' | '”'
-}
-
 // The letters whose keys touch this one.
 pub table neighbors(key: u8) -> Str {
   'q'  => "wa"

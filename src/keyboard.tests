@@ -1,11 +1,3 @@
-expect parse_word("I'll,") == "ill"
-expect parse_word("“Don’t!”") == "dont"
-expect parse_word("x".repeat(24)) is not none
-
-test "what can't be typed on the letter keys isn't a word" {
-  expect parse_word(each("", "...", "b4", "café", "a b", "a\u{1b}", "x".repeat(25))) is none
-}
-
 // A key's row, and how far along it is in half keys. Each row starts half a key further right.
 fn position(key: u8) -> (Int, Int) {
   for row, keys in ["qwertyuiop", "asdfghjkl", "zxcvbnm"] {

@@ -1,5 +1,6 @@
 // The host's word list, which is all that the autocorrect can say.
 import ./keyboard { Word }
+import ./marks
 
 // In the host's order, since an earlier word wins a tie.
 pub data WordList { words: List<Word> } where words.size > 0
@@ -14,7 +15,7 @@ pub const built_in: [u8] = embed "words.txt"
 pub fn parse(text: Str) -> Parsed? {
   var words = List<Word>(), skipped = 0
   for entry in text.trim_prefix("\u{feff}").words() {
-    if keyboard.parse_word(entry) is some(word) { words.push(word) } else { skipped += 1 }
+    if marks.word_in_entry(entry) is some(word) { words.push(word) } else { skipped += 1 }
   }
 
   if words.is_empty() { none } else { Parsed { list: WordList { words }, skipped } }
