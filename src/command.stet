@@ -54,7 +54,7 @@ pub fn parse(line: Str) -> Command {
         advice: "Give one word for each of the four blanks, in order: guess washed cat bake cake",
       }
 
-      :guess(Card { deed, thing, fix, gift })
+      :guess(deck.card_of(deed, thing, fix, gift))
     }
     "switch" => :switch
     "look" => :look

@@ -14,8 +14,7 @@ expect parse("Unteach Your, HAT!") == :unteach("your", "hat")
 expect parse("send Sorry, I'll fix it.") is :send(words) and words == ["sorry", "ill", "fix", "it"]
 expect parse("send{" a".repeat(10)}") is :send(_)
 
-expect parse("guess hid cat buy pie")
-  == :guess(Card { deed: "hid", thing: "cat", fix: "buy", gift: "pie" })
+expect parse("guess hid cat buy pie") == :guess(deck.card_of("hid", "cat", "buy", "pie"))
 
 expect parse(each("peek", " PEEK  ", "peek ...")) == :peek([:offense, :remedy])
 expect parse(each("peek offense", "Peek (OF-FENSE)")) == :peek([:offense])

@@ -61,54 +61,53 @@ const gifts = [
   "snack snake shake steak",
 ]
 
-// The choices for one round.
-pub data Board { deeds: List<Word>, things: List<Word>, fixes: List<Word>, gifts: List<Word> }
-
-// The two sentences of a card, which have two blanks each.
+// The two sentences of a card. Each has two blanks, for a verb and a noun.
 pub type Part = offense | remedy
 
-// The choices for one part's blanks.
-pub data Choices { verbs: List<Word>, nouns: List<Word> }
+// Something of each part.
+pub data ByPart<T> { offense: T, remedy: T }
 
-pub fn Board.choices(self, part: Part) -> Choices {
+pub fn ByPart.at(self, part: Part) -> read T {
   match part {
-    :offense => Choices { verbs: @deeds, nouns: @things }
-    :remedy => Choices { verbs: @fixes, nouns: @gifts }
+    :offense => @offense
+    :remedy => @remedy
   }
 }
 
-// One choice for each blank. It's either the writer's secret, or a guess at it.
-pub data Card { deed: Word, thing: Word, fix: Word, gift: Word }
+// The choices for one part's blanks, and one word for each of them.
+pub data Choices { verbs: List<Word>, nouns: List<Word> }
+pub data Pick { verb: Word, noun: Word }
 
-pub fn Card.sentence(self) -> Text { "I {@deed} your {@thing}. I will {@fix} you a {@gift}." }
+pub fn Choices.offers(self, pick: Pick) -> Bool { @verbs.has(pick.verb) and @nouns.has(pick.noun) }
+
+// The choices for one round.
+pub type Board = ByPart<Choices>
+
+// Either the writer's secret, or a guess at it.
+pub type Card = ByPart<Pick>
+
+// Makes a card from its four words, in the order that they're read.
+pub fn card_of(deed: Word, thing: Word, fix: Word, gift: Word) -> Card {
+  Card { offense: Pick { verb: deed, noun: thing }, remedy: Pick { verb: fix, noun: gift } }
+}
+
+pub fn sentence_of(card: Card) -> Text {
+  Card { offense, remedy } = card
+  "I {offense.verb} your {offense.noun}. I will {remedy.verb} you a {remedy.noun}."
+}
 
 pub fn deal_board(edit rng: random.Rng) -> Board {
   Board {
-    deeds: deal_choices(edit rng, deeds),
-    things: deal_choices(edit rng, things),
-    fixes: deal_choices(edit rng, fixes),
-    gifts: deal_choices(edit rng, gifts),
+    offense: Choices {
+      verbs: deal_choices(edit rng, deeds),
+      nouns: deal_choices(edit rng, things),
+    },
+    remedy: Choices { verbs: deal_choices(edit rng, fixes), nouns: deal_choices(edit rng, gifts) },
   }
 }
 
-pub fn Board.deal_card(self, edit rng: random.Rng) -> Card {
-  Card {
-    deed: pick(edit rng, @deeds),
-    thing: pick(edit rng, @things),
-    fix: pick(edit rng, @fixes),
-    gift: pick(edit rng, @gifts),
-  }
-}
-
-pub fn Board.offers(self, card: Card) -> Bool {
-  @offers_part(:offense, card) and @offers_part(:remedy, card)
-}
-
-pub fn Board.offers_part(self, part: Part, card: Card) -> Bool {
-  match part {
-    :offense => @deeds.has(card.deed) and @things.has(card.thing)
-    :remedy => @fixes.has(card.fix) and @gifts.has(card.gift)
-  }
+pub fn deal_card(edit rng: random.Rng, board: Board) -> Card {
+  Card { offense: board.offense.pick(edit rng), remedy: board.remedy.pick(edit rng) }
 }
 
 // Every word that can be on a card.
@@ -123,7 +122,9 @@ fn deal_choices(edit rng: random.Rng, lines: [Str]) -> List<Word> {
   choices
 }
 
-fn pick(edit rng: random.Rng, choices: [Word]) -> Word { choices[rng.below(choices.size)] }
+fn Choices.pick(self, edit rng: random.Rng) -> Pick {
+  Pick { verb: @verbs[rng.below(@verbs.size)], noun: @nouns[rng.below(@nouns.size)] }
+}
 
 fn words_in(line: Str) -> List<Word> {
   line.words().map(word => Word.of(word) else panic("the deck has only words"))

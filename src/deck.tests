@@ -1,23 +1,31 @@
+fn blanks_of(board: Board) -> List<List<Word>> {
+  [board.offense.verbs, board.offense.nouns, board.remedy.verbs, board.remedy.nouns]
+}
+
+fn words_on(card: Card) -> List<Word> {
+  [card.offense.verb, card.offense.noun, card.remedy.verb, card.remedy.noun]
+}
+
 test "a board has four choices for each blank, and offers the card that's dealt" (seed: Int) {
   var rng = random.new(seed)
   board = deal_board(edit rng)
-  for choices in [board.deeds, board.things, board.fixes, board.gifts] {
-    expect Set.of(choices).size == 4
-  }
+  for choices in blanks_of(board) { expect Set.of(choices).size == 4 }
 
-  card = board.deal_card(edit rng)
-  expect board.offers(card)
-  expect not board.offers(Card { ..card, deed: "zzz" })
-  expect not board.offers(Card { ..card, thing: "zzz" })
-  expect not board.offers(Card { ..card, fix: "zzz" })
-  expect not board.offers(Card { ..card, gift: "zzz" })
+  card = deal_card(edit rng, board)
+  for part in Part.all {
+    (choices, pick) = (board.at(part), card.at(part))
+    expect choices.offers(pick)
+    expect not choices.offers(Pick { ..pick, verb: "zzz" })
+    expect not choices.offers(Pick { ..pick, noun: "zzz" })
+  }
 }
 
 test "every word in the deck gets dealt" {
   var rng = random.new(1), seen = Set<Word>()
   for _ in 0..1000 {
-    card = deal_board(edit rng).deal_card(edit rng)
-    seen.extend([card.deed, card.thing, card.fix, card.gift])
+    board = deal_board(edit rng)
+    card = deal_card(edit rng, board)
+    seen.extend(words_on(card))
   }
 
   expect seen == Set.of(all_words())
@@ -26,7 +34,7 @@ test "every word in the deck gets dealt" {
 test "a board's 256 cards are dealt about equally often" {
   var rng = random.new(each(1..=3)), counts = Map<Text, Int>()
   board = deal_board(edit rng)
-  for _ in 0..256 * 400 { counts.increment(board.deal_card(edit rng).sentence()) }
+  for _ in 0..256 * 400 { counts.increment(sentence_of(deal_card(edit rng, board))) }
 
   // A fair count is 400, with a standard deviation of 20.
   expect counts.size == 256
@@ -39,9 +47,9 @@ test "a blank's 24 orders are dealt about equally often, whichever word is on th
   var both = Map<(Int, List<Int>, Int), Int>()
   for _ in 0..96 * 200 {
     board = deal_board(edit rng)
-    card = board.deal_card(edit rng)
-    words = [card.deed, card.thing, card.fix, card.gift]
-    for blank, choices in [board.deeds, board.things, board.fixes, board.gifts] {
+    card = deal_card(edit rng, board)
+    words = words_on(card)
+    for blank, choices in blanks_of(board) {
       order = choices.map(word => choices.count(other => other < word))
       place = choices.find(words[blank]) else panic("the card is on the board")
       orders.increment((blank, order))

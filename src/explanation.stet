@@ -29,15 +29,15 @@ fn lines_of(outcome: Reveal) -> List<Text> {
 
   var lines: List<Text> = [
     match outcome.ending {
-      :guessed(guess) => "{outcome.guesser.name} guesses: {guess.sentence()}"
+      :guessed(guess) => "{outcome.guesser.name} guesses: {deck.sentence_of(guess)}"
       :out_of_time => "Time's up."
       :walked_out => "The round can't go on."
     },
   ]
 
-  lines.push(choices_line(:offense, outcome.board.choices(:offense)))
-  lines.push(choices_line(:remedy, outcome.board.choices(:remedy)))
-  lines.push("The card was: {outcome.card.sentence()}")
+  lines.push(choices_line(:offense, outcome.board.offense))
+  lines.push(choices_line(:remedy, outcome.board.remedy))
+  lines.push("The card was: {deck.sentence_of(outcome.card)}")
   for at, lesson in outcome.lessons {
     is_late = not outcome.message.is_empty() and at >= outcome.lessons_in_time
     lines.push("{lesson.story()}{if is_late { ", too late for this message" } else { "" }}.")

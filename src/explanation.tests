@@ -1,17 +1,21 @@
-import ./deck { Board, Card }
+import ./deck { Board, Choices }
 import ./helpers { lesson, memory_of, words_of }
 import ./memory { Pair }
 import ./players { Player, PlayerId }
 import ./word_list { WordList }
 
 const board = Board {
-  deeds: words_of("washed mashed smashed stashed"),
-  things: words_of("cat car hat rat"),
-  fixes: words_of("bake make fake take"),
-  gifts: words_of("cake cape cave lake"),
+  offense: Choices {
+    verbs: words_of("washed mashed smashed stashed"),
+    nouns: words_of("cat car hat rat"),
+  },
+  remedy: Choices {
+    verbs: words_of("bake make fake take"),
+    nouns: words_of("cake cape cave lake"),
+  },
 }
 
-const card = Card { deed: "washed", thing: "cat", fix: "bake", gift: "cake" }
+const card = deck.card_of("washed", "cat", "bake", "cake")
 
 fn corrections(meant: Str, typed: Str, pairs: [Pair] = []) -> List<Correction> {
   list = WordList { words: words_of("sorry your cat car hat cart") }
@@ -38,7 +42,8 @@ fn outcome_of(message: List<Correction>, ending: round.Ending) -> Reveal {
 
 test "a round is explained from the guess to the points" {
   message = corrections("sorry your cat", "sprry your cat", [lesson("your hat")])
-  expect of_round(outcome_of(message, :guessed(Card { ..card, thing: "hat" }))) == """
+  guess = deck.card_of("washed", "hat", "bake", "cake")
+  expect of_round(outcome_of(message, :guessed(guess))) == """
     cy guesses: I washed your hat. I will bake you a cake.
       I [washed mashed smashed stashed] your [cat car hat rat].
       I will [bake make fake take] you a [cake cape cave lake].

@@ -1,4 +1,4 @@
-import ./deck { Card }
+import ./deck
 import ./helpers { sturdy_list, words_of }
 
 type Seat = Int where 0 <= it < 5
@@ -33,13 +33,15 @@ fn command_for(move: Move, view: round.View?) -> Command? {
     :send => :send(words_of("sorry {original}"))
     :peek(part) => :peek([part])
     :guess => {
-      (offense, remedy) = ((try view).offense, (try view).remedy)
-      :guess(Card {
-        deed: offense?.verbs.first() else "zzz",
-        thing: offense?.nouns.first() else "zzz",
-        fix: remedy?.verbs.first() else "zzz",
-        gift: remedy?.nouns.first() else "zzz",
-      })
+      (offense, remedy) = ((try view).choices.offense, (try view).choices.remedy)
+      :guess(
+        deck.card_of(
+          offense?.verbs.first() else "zzz",
+          offense?.nouns.first() else "zzz",
+          remedy?.verbs.first() else "zzz",
+          remedy?.nouns.first() else "zzz",
+        )
+      )
     }
     :switch => :switch
     :look => :look

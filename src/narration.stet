@@ -76,8 +76,8 @@ pub fn situation(state: Game, id: PlayerId, left: Duration?) -> Text {
     },
   ]
 
-  for part in Part.all { lines.push(choices_line(part, view.choices(part))) }
-  if view.card is some(card) { lines.push("Your secret: {card.sentence()}") }
+  for part in Part.all { lines.push(choices_line(part, view.choices.at(part))) }
+  if view.card is some(card) { lines.push("Your secret: {deck.sentence_of(card)}") }
   if view.lessons is some(pairs) and not pairs.is_empty() {
     lines.push("Your team has taught {pairs.map(pair => pair.quoted()).join(", ")}.")
   }
@@ -117,7 +117,7 @@ fn next_move(view: View, player: Player) -> Text {
 
 // A line on what the guesser can still peek at, if there's anything.
 fn peek_offer(view: View) -> Text {
-  blind = Part.all.filter(part => view.choices(part) is none)
+  blind = Part.all.filter(part => view.choices.at(part) is none)
   if blind.is_empty() { return "" }
   commands = blind.map(part => "peek {part.name}").join(" or ")
   "A right part is worth {blind_points} points blind, or {peeked_points} if you see its choices first: {commands}\n"
@@ -142,7 +142,7 @@ pub fn take_back(name: Name, first: Word, second: Word, view: View) -> Text {
 // Tells one player of the parts that were just peeked at.
 pub fn peek(parts: [Part], view: View) -> Text {
   names = parts.map(part => "the {part.name}").join(" and ")
-  lines = parts.map(part => choices_line(part, view.choices(part)))
+  lines = parts.map(part => choices_line(part, view.choices.at(part)))
   "{view.guesser.name} peeks at {names}.\n{lines.join("\n")}"
 }
 

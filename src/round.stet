@@ -2,7 +2,7 @@
 // module, and get out only through `view`, and in the Reveal that ends the round.
 import random
 import ./autocorrect { Correction, is_corrected }
-import ./deck { Board, Card, Choices, Part }
+import ./deck { Board, ByPart, Card, Choices, Part }
 import ./keyboard { Word }
 import ./memory { Memory, Pair }
 import ./players { Player, PlayerId }
@@ -58,7 +58,7 @@ pub type Round {
   claim every method { @continues(old self) }
 
   // The right answer is always one that may be guessed.
-  claim @board.offers(@card)
+  claim @board.offense.offers(@card.offense) and @board.remedy.offers(@card.remedy)
 
 // Whether this is still the round that `was`. Nothing changes its players or its card, takes
 // back a peek, or makes the writer wait again. No lesson goes without a take-back being counted.
@@ -84,7 +84,7 @@ pub fn Round.deal(edit rng: random.Rng, writer: Player, guesser: Player) -> Roun
   proved require guesser.team == writer.team and guesser.id != writer.id
 
   board = deck.deal_board(edit rng)
-  Round { writer, guesser, board, card: board.deal_card(edit rng) }
+  Round { writer, guesser, board, card: deck.deal_card(edit rng, board) }
 }
 
 pub spec fn Round.accepts_lesson(
@@ -285,37 +285,19 @@ pub data View {
   phase: Phase,
   lessons_left: Int,
   delivered: List<Word>,
-  offense: Choices?,     // for the writer's team, only after a peek
-  remedy: Choices?,      // the same
-  card: Card?,           // only for the writer
-  lessons: List<Pair>?,  // only for the opponents
-}
-
-pub fn View.choices(self, part: Part) -> Choices? {
-  match part {
-    :offense => @offense
-    :remedy => @remedy
-  }
+  choices: ByPart<Choices?>,  // for the writer's team, only after a peek
+  card: Card?,                // only for the writer
+  lessons: List<Pair>?,       // only for the opponents
 }
 
 pub fn Round.view(self, viewer: Player) -> View {
   claim result.phase == @phase
   claim result.delivered == @message.map(word => word.chosen.word)
   claim result.card == if viewer.id == @writer.id { @card } else { none }
-  claim result.offense
-    == if viewer.team != @writer.team or @peeked.has(:offense) {
-      Choices { verbs: @board.deeds, nouns: @board.things }
-    } else {
-      none
-    }
-
-  claim result.remedy
-    == if viewer.team != @writer.team or @peeked.has(:remedy) {
-      Choices { verbs: @board.fixes, nouns: @board.gifts }
-    } else {
-      none
-    }
-
+  claim result.choices.offense
+    == if viewer.team != @writer.team or @peeked.has(:offense) { @board.offense } else { none }
+  claim result.choices.remedy
+    == if viewer.team != @writer.team or @peeked.has(:remedy) { @board.remedy } else { none }
   claim (result.lessons is none) == (viewer.team == @writer.team)
 
   View {
@@ -324,15 +306,17 @@ pub fn Round.view(self, viewer: Player) -> View {
     phase: @phase,
     lessons_left: max_lessons - @lessons.size,
     delivered: @message.map(word => word.chosen.word),
-    offense: @choices_for(viewer, :offense),
-    remedy: @choices_for(viewer, :remedy),
+    choices: ByPart {
+      offense: @choices_for(viewer, :offense),
+      remedy: @choices_for(viewer, :remedy),
+    },
     card: if viewer.id == @writer.id { @card } else { none },
     lessons: if viewer.team != @writer.team { @lessons } else { none },
   }
 }
 
 fn Round.choices_for(self, viewer: Player, part: Part) -> Choices? {
-  if viewer.team != @writer.team or @peeked.has(part) { @board.choices(part) } else { none }
+  if viewer.team != @writer.team or @peeked.has(part) { @board.at(part) } else { none }
 }
 
 pub spec fn Round.delivered(self) -> [Word] { @message.map(word => word.chosen.word) }
@@ -342,14 +326,9 @@ pub type Role = writer | teammate | opponent
 
 // Whether two rounds agree on as much of the card and the board as this role may see.
 pub spec fn Round.is_dealt_like(self, other: Round, role: Role) -> Bool {
-  (one, two) = (@board, other.board)
   (if role is :writer { @card == other.card })
-    and (if role is :opponent or @peeked.has(:offense) {
-      one.deeds == two.deeds and one.things == two.things
-    })
-    and (if role is :opponent or @peeked.has(:remedy) {
-      one.fixes == two.fixes and one.gifts == two.gifts
-    })
+    and (if role is :opponent or @peeked.has(:offense) { @board.offense == other.board.offense })
+    and (if role is :opponent or @peeked.has(:remedy) { @board.remedy == other.board.remedy })
 }
 
 // Whether two rounds differ in nothing but what this role may not see of the card and the board,
@@ -413,9 +392,11 @@ pub spec fn Round.accepts_guess(self, player: PlayerId, guess: Card) -> Bool {
   player == @guesser.id
     and @phase is :guessing
     and (if @peeked.has(:offense) {
-      @board.deeds.has(guess.deed) and @board.things.has(guess.thing)
+      @board.offense.verbs.has(guess.offense.verb) and @board.offense.nouns.has(guess.offense.noun)
     })
-    and (if @peeked.has(:remedy) { @board.fixes.has(guess.fix) and @board.gifts.has(guess.gift) })
+    and (if @peeked.has(:remedy) {
+      @board.remedy.verbs.has(guess.remedy.verb) and @board.remedy.nouns.has(guess.remedy.noun)
+    })
 }
 
 pub fn Round.guess(self, player: PlayerId, guess: Card) -> Reveal {
@@ -426,7 +407,10 @@ pub fn Round.guess(self, player: PlayerId, guess: Card) -> Reveal {
   if @phase is not :guessing { fail Refusal.not_sent_yet }
 
   // A blind part isn't checked, since a refusal would tell of its choices.
-  if @peeked.any(part => not @board.offers_part(part, guess)) { fail Refusal.not_on_the_board }
+  if @peeked.any(part => not @board.at(part).offers(guess.at(part))) {
+    fail Refusal.not_on_the_board
+  }
+
   @disclose(:guessed(guess))
 }
 
@@ -475,10 +459,7 @@ fn Round.disclose(self, ending: Ending) -> Reveal {
 }
 
 pub fn Reveal.got(self, part: Part) -> Bool {
-  @ending is :guessed(guess) and match part {
-    :offense => guess.deed == @card.deed and guess.thing == @card.thing
-    :remedy => guess.fix == @card.fix and guess.gift == @card.gift
-  }
+  @ending is :guessed(guess) and guess.at(part) == @card.at(part)
 }
 
 spec fn published_points(is_right: Bool, is_peeked: Bool) -> Int {
@@ -489,10 +470,8 @@ pub fn Reveal.points(self) -> Int {
   // Each part is scored by itself, and needs both of its words.
   claim if @ending is :guessed(guess) {
     result
-      == published_points(
-        (guess.deed, guess.thing) == (@card.deed, @card.thing),
-        @peeked.has(:offense),
-      ) + published_points((guess.fix, guess.gift) == (@card.fix, @card.gift), @peeked.has(:remedy))
+      == published_points(guess.offense == @card.offense, @peeked.has(:offense))
+        + published_points(guess.remedy == @card.remedy, @peeked.has(:remedy))
   }
 
   // Only the card itself, guessed blind, gets full marks, and there's nothing without a guess.

@@ -96,10 +96,10 @@ test "the opponents see all of the choices, and the writer's team only those tha
   peeked = Part.all.filter(_ => each(false, true))
   for part in peeked { _ = round.peek(cy.id, [part]) }
   for part in Part.all {
-    choices = round.board.choices(part)
-    expect round.view(bo).choices(part) == choices
+    choices = round.board.at(part)
+    expect round.view(bo).choices.at(part) == choices
     for viewer in [ann, cy, Player { ..cy, id: PlayerId(9) }] {
-      expect round.view(viewer).choices(part) == if peeked.has(part) { choices } else { none }
+      expect round.view(viewer).choices.at(part) == if peeked.has(part) { choices } else { none }
     }
   }
 }
@@ -137,12 +137,12 @@ test "each part is checked and scored by its two words, and by whether it was pe
   if at_remedy { _ = round.peek(cy.id, [:remedy]) }
 
   (deed, thing, fix, gift) = (each(Fill.all), each(Fill.all), each(Fill.all), each(Fill.all))
-  guess = Card {
-    deed: deed.word(round.card.deed, round.board.deeds),
-    thing: thing.word(round.card.thing, round.board.things),
-    fix: fix.word(round.card.fix, round.board.fixes),
-    gift: gift.word(round.card.gift, round.board.gifts),
-  }
+  guess = deck.card_of(
+    deed.word(round.card.offense.verb, round.board.offense.verbs),
+    thing.word(round.card.offense.noun, round.board.offense.nouns),
+    fix.word(round.card.remedy.verb, round.board.remedy.verbs),
+    gift.word(round.card.remedy.noun, round.board.remedy.nouns),
+  )
 
   if worth(at_offense, deed, thing) is some(offense)
       and worth(at_remedy, fix, gift) is some(remedy) {

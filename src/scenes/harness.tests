@@ -64,11 +64,13 @@ pub fn play(moves: [(Str, Str)]) {
 pub fn deal(writer: Str) -> Card {
   secret = say(writer, "start").cut_text("Your secret: ").1 else panic("no card")
   words = words_of(secret.cut('\n').0.replace(".", "").lower_ascii())
-  Card { deed: words[1], thing: words[3], fix: words[6], gift: words[9] }
+  deck.card_of(words[1], words[3], words[6], words[9])
 }
 
 // The command that guesses this card.
-pub fn guess_of(card: Card) -> Text { "guess {card.deed} {card.thing} {card.fix} {card.gift}" }
+pub fn guess_of(card: Card) -> Text {
+  "guess {card.offense.verb} {card.offense.noun} {card.remedy.verb} {card.remedy.noun}"
+}
 
 // Deals a round, and plays it up to the guess. Returns its card.
 pub fn deal_and_send(writer: Str, opponent: Str) -> Card {
@@ -83,7 +85,7 @@ pub fn deal_and_send(writer: Str, opponent: Str) -> Card {
 
 // This seed deals the card and the choices below.
 pub const example_seed = 14_511_496
-pub const example_card = Card { deed: "washed", thing: "cat", fix: "bake", gift: "cake" }
+pub const example_card = deck.card_of("washed", "cat", "bake", "cake")
 pub const example_sentence = "I washed your cat. I will bake you a cake."
 pub const offense_choices = "  I [stashed washed smashed mashed] your [rat car cat hat].\n"
 pub const remedy_choices = "  I will [fake take make bake] you a [cave lake cake cape].\n"

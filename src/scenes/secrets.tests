@@ -14,7 +14,7 @@ data Deal { seed: Int, board: Board, card: Card }
 fn deal_from(seed: Int) -> Deal {
   var rng = random.new(seed)
   board = deck.deal_board(edit rng)
-  Deal { seed, board, card: board.deal_card(edit rng) }
+  Deal { seed, board, card: deck.deal_card(edit rng, board) }
 }
 
 // Such a pair takes some 200,000 seeds to find, so search again only if the dealing changes.
@@ -83,7 +83,7 @@ fn transcripts(secrets: Secrets, peek: Str?) -> Map<Text, Text> {
   with_server(() => {
     seen = record(moves, [secrets.deal.seed], _ => probes)
     ending = say("cy", guess_of(secrets.deal.card))
-    expect ending.contains("The card was: {secrets.deal.card.sentence()}\n")
+    expect ending.contains("The card was: {deck.sentence_of(secrets.deal.card)}\n")
     expect ending.words().list().join(" ").contains("meant: {secrets.original} slipped:")
   })
 
@@ -95,7 +95,7 @@ fn deals_that_share(part: Part) -> (Deal, Deal) {
   var earlier = Map<Text, Deal>()
   for seed in 0..10_000 {
     dealt = deal_from(seed)
-    key = "{dealt.board.choices(part)}"
+    key = "{dealt.board.at(part)}"
     if earlier.get(key) is some(twin) { return (twin, dealt) }
     earlier[key] = dealt
   }
@@ -190,8 +190,8 @@ test "someone who works out one deal's random number can't tell the later cards"
 test "the twins have the same board, and cards with no word in common" {
   (one, other) = (twins[0].card, twins[1].card)
   expect twins[0].board == twins[1].board
-  expect one.deed != other.deed and one.thing != other.thing
-  expect one.fix != other.fix and one.gift != other.gift
+  expect one.offense.verb != other.offense.verb and one.offense.noun != other.offense.noun
+  expect one.remedy.verb != other.remedy.verb and one.remedy.noun != other.remedy.noun
 }
 
 test "before the guess, nobody else is sent a byte that depends on the card or the original"
