@@ -1,8 +1,8 @@
 // Lets a player's waiting lines be run before something that would spoil a move among them. The
 // server can't tell when a line arrived, so after a stall, any that's waiting may have come first.
 import tasks
-import ./hall
 import ./players { PlayerId }
+import ./wakeup
 
 // A player who keeps sending lines is given this many, or `near_tie` if that's longer.
 const max_lines = 200
@@ -46,7 +46,7 @@ fn Waits.begin(edit self, player: PlayerId?) -> Ticket {
   @waits.push(Wait { number: @next_number, player })
 
   // A connection that's listening has to look again, to see that nothing has come.
-  if player is some(id) { hall.output_for(id).wake_all() }
+  if player is some(id) { wakeup.for_player(id).wake_all() }
   Ticket { number: @next_number }
 }
 

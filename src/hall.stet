@@ -7,49 +7,24 @@ import shared_state { SharedState, Table, Tx, Visitor }
 import tasks
 import ./backlog
 import ./command { Command }
-import ./deck { Part }
-import ./explanation
 import ./game { Game, Turns }
 import ./help
 import ./keyboard { Word }
 import ./narration { LessonChange }
+import ./news { News, is_told, round_ended }
+import ./outbox { Outbox }
 import ./players { Name, Player, PlayerId }
 import ./round { Reveal, Role }
+import ./wakeup
 import ./word_list { WordList }
 
-const max_outbox_size = 64 << 10  // A player who falls further behind than this is disconnected.
 const max_misses = 2  // A player whose time runs out this often with nothing typed between is away.
-const output_added = tasks.Notify.new()
 const deadline_moved = tasks.Notify.new()
 
 // How long each phase of a round may take.
 pub type TimeLimit = Duration where 1s <= it <= 24h
 
 pub shared port Shared = SharedState<Hall>
-
-// If `is_last` is set, the connection ends once `text` has been sent.
-pub data Outbox { text: Text = "", is_last: Bool = false }
-
-const fell_behind = "You fell too far behind. Goodbye.\n"
-
-// Whether this is `was` with one more text, or with the news that there's no room for it.
-spec fn Outbox.is_after(self, was: Outbox, text: Str) -> Bool {
-  if was.is_last {
-    self == was
-  } else if was.text.size + text.size > max_outbox_size {
-    @is_last and @text.bytes == was.text.bytes + fell_behind.bytes
-  } else {
-    not @is_last and @text.bytes == was.text.bytes + text.bytes + ['\n']
-  }
-}
-
-fn Outbox.add(edit self, text: Str) {
-  claim @is_after(old self, text)
-
-  if @is_last { return }
-  @is_last = @text.size + text.size > max_outbox_size
-  @text.add(if @is_last { fell_behind } else { "{text}\n" })
-}
 
 // The times between which a command reached the server.
 pub data Arrival { earliest: MonotonicTime, latest: MonotonicTime }
@@ -69,9 +44,6 @@ fn Hall.visit_tables(edit self, edit visitor: Visitor) { @outboxes.visit(edit vi
 pub fn new(turns: Turns, time_limit: TimeLimit) -> SharedState<Hall> {
   shared_state.new(Hall { game: Game.new(turns), time_limit }, Hall.visit_tables)
 }
-
-// Wakes when something is added to this player's outbox.
-pub fn output_for(id: PlayerId) -> tasks.Notify { output_added.derive(Int(id)) }
 
 pub fn Hall.is_in_round(self) -> Bool { @game.phase() is not none }
 
@@ -111,47 +83,6 @@ pub fn Hall.dismiss_if_away(edit self, edit tx: Tx, id: PlayerId) {
   @outboxes.at_to_edit(id).is_last = true
 }
 
-// Something to be said. Each player gets their own wording of it, or none. All that goes into an
-// outbox starts as News, which is what lets secrecy.stet cover it.
-type News =
-  | nothing
-  | public(Text)
-  | private(PlayerId, Text)
-  | situation(PlayerId, Duration?)
-  | lesson(Name)
-  | take_back(Name, Word, Word)
-  | peek(List<Part>)
-  | new_phase(Duration)
-
-fn News.wording(self, state: Game, reader: PlayerId) -> Text? {
-  match self {
-    :nothing => none
-    :public(text) => text
-    :private(id, text) => if id == reader { text } else { none }
-    :situation(id, left) => if id == reader {
-      narration.situation(state, reader, left)
-    } else {
-      none
-    }
-    :lesson(teacher) => narration.lesson(teacher, state.view(reader) else panic("a round is on"))
-    :take_back(name, first, second) =>
-      narration.take_back(name, first, second, state.view(reader) else panic("a round is on"))
-    :peek(parts) => narration.peek(parts, state.view(reader) else panic("a round is on"))
-    :new_phase(left) => "\n{narration.situation(state, reader, left)}"
-  }
-}
-
-// Whether a player's outbox went from `before` to `after` by getting their own wording of the news.
-spec fn is_told(before: Outbox?, after: Outbox?, news: News, state: Game, id: PlayerId) -> Bool {
-  opaque
-
-  if not state.roster.ids().has(id) { return after == before }
-  news.wording(state, id) returns _ and match news.wording(state, id) {
-    some(text) => before is some(was) and after is some(now) and now.is_after(was, text)
-    none => after == before
-  }
-}
-
 // Tells each player the text that's worded for them, and nobody else's.
 fn Hall.announce(edit self, edit tx: Tx, news: News) {
   claim identical(self, Hall { ..old self, outboxes: @outboxes })
@@ -172,7 +103,7 @@ fn Hall.announce(edit self, edit tx: Tx, news: News) {
 
     text = news.wording(@game, id) else continue
     @outboxes.at_to_edit(id).add(text)
-    tx.wake_all(output_for(id))
+    tx.wake_all(wakeup.for_player(id))
   }
 }
 
@@ -195,7 +126,7 @@ pub fn Hall.leave(edit self, edit tx: Tx, id: PlayerId) {
   @misses.swap_remove(id)
   @announce(edit tx, :public("{name} has left."))
   if outcome is some(ended) {
-    @announce(edit tx, ending(@game, ended))
+    @announce(edit tx, round_ended(@game, ended))
     @begin_phase(edit tx)
   }
 }
@@ -273,7 +204,7 @@ pub fn Hall.run(
         is_told(
           (old @outboxes).get(reader),
           @outboxes.get(reader),
-          ending(@game, outcome),
+          round_ended(@game, outcome),
           @game,
           reader,
         )
@@ -371,7 +302,7 @@ fn obey(
     :peek(parts) => :peek(state.peek(player.id, parts))
     :guess(card) => {
       outcome = state.guess(player.id, card)
-      ending(state, outcome)
+      round_ended(state, outcome)
     }
     :switch => {
       state.switch_team(player.id)
@@ -385,10 +316,6 @@ fn obey(
     :help => :private(player.id, help.commands())
     :quit => :private(player.id, "Goodbye.")
   }
-}
-
-fn ending(state: Game, outcome: Reveal) -> News {
-  :public("\n{explanation.of_round(outcome)}\n{narration.between_rounds(state)}")
 }
 
 fn Hall.time_left(self) -> Duration? { (try @deadline) - Clock.monotonic() }
@@ -429,7 +356,7 @@ fn Hall.check_deadline(edit self, edit tx: Tx, time: MonotonicTime) {
 
   if not @is_due(time) { return }
   if @game.player_to_move() is some(id) { @misses[id] = @misses_of(id) + 1 }
-  if @game.time_out() is some(outcome) { @announce(edit tx, ending(@game, outcome)) }
+  if @game.time_out() is some(outcome) { @announce(edit tx, round_ended(@game, outcome)) }
   @begin_phase(edit tx)
 }
 

@@ -1,4 +1,4 @@
-import ./deck
+import ./deck { Part }
 import ./helpers { sturdy_list, words_of }
 
 type Seat = Int where 0 <= it < 5

@@ -9,6 +9,7 @@ import ./command
 import ./hall { Arrival, Shared }
 import ./narration
 import ./players { Name, PlayerId }
+import ./wakeup
 import ./word_list { WordList }
 
 const max_line_size = 512
@@ -164,7 +165,7 @@ fn read_line(edit connection: listener.Connection, id: PlayerId) -> List<u8>? {
   socket = connection.socket
   connection.read_line_or(
     max_line_size,
-    hall.output_for(id),
+    wakeup.for_player(id),
     () => shared_state.read(Shared, state => state.has_output(id))
       or (Backlogs.is_waiting_for(id) and Net.peek(socket) is :quiet),
   )
