@@ -235,7 +235,7 @@ pub fn give_way_to_writer(id: PlayerId) {
   view = shared_state.read(Shared, state => state.game.view(id)) else return
 
   // The writer's team can't teach, and may be waited for itself.
-  if view.lessons is none { return }
+  if not view.is_opponent { return }
   backlog.wait_for(if view.phase is :guessing { none } else { view.writer.id })
 }
 

@@ -103,7 +103,7 @@ fn blank(choices: List<Word>?) -> Text {
 
 fn next_move(view: View, player: Player) -> Text {
   match view.phase {
-    :teaching if player.team != view.writer.team =>
+    :teaching if view.is_opponent =>
       "Teach it up to {view.lessons_left.with_noun("pair", "pairs")}: teach WORD WORD, or pass."
     :teaching => "{view.writer.team.other().title} is teaching the autocorrect."
     :writing if player.id == view.writer.id =>
@@ -133,9 +133,9 @@ pub fn lesson(teacher: Name, view: View) -> Text {
   "{teacher} teaches {what}{timing} ({view.lessons_left} left)."
 }
 
-// Tells one player of the lesson that was just taken back. It's named only if they see the lessons.
+// Tells one player of the lesson that was just taken back. Only an opponent is told which.
 pub fn take_back(name: Name, first: Word, second: Word, view: View) -> Text {
-  what = if view.lessons is none { "something back" } else { "back \"{first} {second}\"" }
+  what = if view.is_opponent { "back \"{first} {second}\"" } else { "something back" }
   "{name} takes {what} ({view.lessons_left} left)."
 }
 

@@ -282,6 +282,7 @@ pub fn Round.peek(edit self, player: PlayerId, parts: [Part]) -> List<Part> {
 pub data View {
   writer: Player,
   guesser: Player,
+  is_opponent: Bool,  // whether this player is on the team that teaches
   phase: Phase,
   lessons_left: Int,
   delivered: List<Word>,
@@ -291,6 +292,7 @@ pub data View {
 }
 
 pub fn Round.view(self, viewer: Player) -> View {
+  claim result.is_opponent == (viewer.team != @writer.team)
   claim result.phase == @phase
   claim result.delivered == @message.map(word => word.chosen.word)
   claim result.card == if viewer.id == @writer.id { @card } else { none }
@@ -300,9 +302,11 @@ pub fn Round.view(self, viewer: Player) -> View {
     == if viewer.team != @writer.team or @peeked.has(:remedy) { @board.remedy } else { none }
   claim (result.lessons is none) == (viewer.team == @writer.team)
 
+  is_opponent = viewer.team != @writer.team
   View {
     writer: @writer,
     guesser: @guesser,
+    is_opponent,
     phase: @phase,
     lessons_left: max_lessons - @lessons.size,
     delivered: @message.map(word => word.chosen.word),
@@ -311,7 +315,7 @@ pub fn Round.view(self, viewer: Player) -> View {
       remedy: @choices_for(viewer, :remedy),
     },
     card: if viewer.id == @writer.id { @card } else { none },
-    lessons: if viewer.team != @writer.team { @lessons } else { none },
+    lessons: if is_opponent { @lessons } else { none },
   }
 }
 
