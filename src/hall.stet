@@ -5,11 +5,11 @@ part secrecy
 import random
 import shared_state { SharedState, Table, Tx, Visitor }
 import tasks
-import ./backlog
 import ./command { Command }
 import ./game { Game, Turns }
 import ./help
 import ./keyboard { Word }
+import ./move_order { Arrival, Need }
 import ./narration { LessonChange }
 import ./news { News, is_told, round_ended }
 import ./outbox { Outbox }
@@ -25,9 +25,6 @@ const deadline_moved = tasks.Notify.new()
 pub type TimeLimit = Duration where 1s <= it <= 24h
 
 pub shared port Shared = SharedState<Hall>
-
-// The times between which a command reached the server.
-pub data Arrival { earliest: MonotonicTime, latest: MonotonicTime }
 
 pub type Hall {
   game: Game,
@@ -46,6 +43,10 @@ pub fn new(turns: Turns, time_limit: TimeLimit) -> SharedState<Hall> {
 }
 
 pub fn Hall.is_in_round(self) -> Bool { @game.phase() is not none }
+
+pub fn Hall.need_of_lesson_change(self, id: PlayerId) -> Need? {
+  move_order.need_of_lesson_change(try @game.view(id))
+}
 
 pub fn Hall.has_output(self, id: PlayerId) -> Bool { @outboxes.at(id).text != "" }
 
@@ -229,16 +230,6 @@ fn advance(edit latest: MonotonicTime?, time: MonotonicTime) {
   latest = max(latest else time, time)
 }
 
-// Call this before running a player's lesson or take-back, so that an apology that's waiting goes
-// first. One that's left waiting is refused by `run`, which may cost its writer the round.
-pub fn give_way_to_writer(id: PlayerId) {
-  view = shared_state.read(Shared, state => state.game.view(id)) else return
-
-  // The writer's team can't teach, and may be waited for itself.
-  if not view.is_opponent { return }
-  backlog.wait_for(if view.phase is :guessing { none } else { view.writer.id })
-}
-
 fn Hall.change_since(self, since: MonotonicTime) -> LessonChange? {
   if @last_lesson_at is some(taught) and taught > since { return :taught }
   if @last_take_back_at is some(taken) and taken > since { :taken_back } else { none }
@@ -374,7 +365,7 @@ pub fn keep_time() {
     time = Clock.monotonic()
     if shared_state.read(Shared, state => state.is_due(time))
         and shared_state.read(Shared, state => state.game.player_to_move()) is some(id) {
-      backlog.wait_for(id)
+      move_order.wait_for(:lines_of(id))
     }
 
     shared_state.change(Shared, (state, tx) => state.check_deadline(edit tx, time))

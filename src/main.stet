@@ -7,10 +7,10 @@ import rate_limit { Limiter }
 import tasks
 import server/config
 import server/listener
-import ./backlog { Backlogs }
 import ./deck
 import ./game { Turns }
 import ./hall { Shared, TimeLimit }
+import ./move_order { WaitList, Waits }
 import ./talk { JoinQueue }
 import ./word_list { WordList }
 
@@ -30,7 +30,7 @@ fn main() {
   Options { listen: address, words, turns, clock } = cli.read<Options>("meant")
   list = load_words(words)
   with Shared = hall.new(turns, clock),
-      Backlogs = backlog.new(),
+      Waits = WaitList.new(),
       JoinQueue = Limiter.new(talk.join_pace) {
     has_listened = listener.serve(
       address.host,

@@ -4,9 +4,9 @@ import rate_limit { Bucket, BucketLimit, Limiter, WindowLimit }
 import shared_state
 import tasks
 import server/listener
-import ./backlog { Backlogs }
 import ./command
-import ./hall { Arrival, Shared }
+import ./hall { Shared }
+import ./move_order { Backlog, Waits }
 import ./narration
 import ./players { Name, PlayerId }
 import ./wakeup
@@ -35,23 +35,24 @@ unique type Seat { id: PlayerId } cleanup leave(id)
 
 fn leave(id: PlayerId) {
   shared_state.change(Shared, (state, tx) => state.leave(edit tx, id))
-  Backlogs.release(id)
+  Waits.stop_waiting_for(id)
 }
 
-// How far a player's lines have been read. They pile up while a write to that player is waiting,
-// while the player is being slowed down, and while the whole server is held up.
+// How far a player's lines have been read.
 type Input {
-  caught_up_at: MonotonicTime,  // no line that's still to be run arrived before this
-  is_dropping: Bool = false,    // whether the rest of a line that's too long is still to come
+  backlog: Backlog,
+  is_dropping: Bool = false,  // whether the rest of a line that's too long is still to come
 }
 
 pub fn handle_connection(edit connection: listener.Connection, list: WordList) {
-  var input = Input { caught_up_at: Clock.monotonic() }
+  connected_at = Clock.monotonic()
   seat = take_seat(edit connection) else return
+  var input = Input { backlog: Backlog.new(seat.id, connected_at) }
   connection.idle_timeout = forever  // Players mostly listen. TCP keepalive drops a dead one.
   var allowance = empty_allowance()
   loop {
-    if check_caught_up(connection, seat.id, edit input) {
+    if caught_up_at(connection) is some(time) {
+      input.backlog.report_empty(time)
       shared_state.change(Shared, (state, tx) => state.dismiss_if_away(edit tx, seat.id))
     }
 
@@ -68,8 +69,12 @@ pub fn handle_connection(edit connection: listener.Connection, list: WordList) {
       continue
     }
 
-    arrival = Arrival { earliest: input.caught_up_at, latest: Clock.monotonic() }
-    if parsed is :teach(_, _) | :unteach(_, _) { hall.give_way_to_writer(seat.id) }
+    arrival = input.backlog.arrival()
+    if parsed is :teach(_, _) | :unteach(_, _)
+        and shared_state.read(Shared, state => state.need_of_lesson_change(seat.id)) is some(need) {
+      move_order.wait_for(need)
+    }
+
     seed = Random.below(Int.max_value())
     shared_state.change(
       Shared,
@@ -78,13 +83,11 @@ pub fn handle_connection(edit connection: listener.Connection, list: WordList) {
   }
 }
 
-// Returns whether every line that has arrived has been read, and if so records that.
-fn check_caught_up(connection: listener.Connection, id: PlayerId, edit input: Input) -> Bool {
+// Returns the time, if every line that had arrived by then has been read.
+fn caught_up_at(connection: listener.Connection) -> MonotonicTime? {
   now = Clock.monotonic()  // This comes first, since the server may stall just after it has looked.
-  if connection.buffered().has('\n') or Net.peek(connection.socket) is not :quiet { return false }
-  input.caught_up_at = now
-  Backlogs.release(id)
-  true
+  if connection.buffered().has('\n') or Net.peek(connection.socket) is not :quiet { return none }
+  now
 }
 
 // A newcomer has no burst saved up, or reconnecting would be a way to get another.
@@ -146,7 +149,7 @@ fn line_by(edit connection: listener.Connection, deadline: MonotonicTime) -> Tex
 fn next_line(edit connection: listener.Connection, id: PlayerId, edit input: Input) -> Text? {
   // Writing may have taken a while, so look again once it's done.
   if not connection.buffered().has('\n') { connection.flush() }
-  _ = check_caught_up(connection, id, edit input)
+  if caught_up_at(connection) is some(time) { input.backlog.report_empty(time) }
   line = read_line(edit connection, id) catch :too_long {
     note_line(id, connection.buffered()[..max_line_size].utf8_lossy())
     if not input.is_dropping { connection.send("That line is too long.\n") }
@@ -161,18 +164,18 @@ fn next_line(edit connection: listener.Connection, id: PlayerId, edit input: Inp
 }
 
 fn read_line(edit connection: listener.Connection, id: PlayerId) -> List<u8>? {
-  _reading = Backlogs.begin_read(id)
+  _reading = Waits.begin_read(id)
   socket = connection.socket
   connection.read_line_or(
     max_line_size,
     wakeup.for_player(id),
     () => shared_state.read(Shared, state => state.has_output(id))
-      or (Backlogs.is_waiting_for(id) and Net.peek(socket) is :quiet),
+      or (Waits.is_waiting_for(id) and Net.peek(socket) is :quiet),
   )
 }
 
 fn note_line(id: PlayerId, typed: Str) {
-  Backlogs.count_line(id)
+  Waits.count_line(id)
   if not typed.is_blank() {
     shared_state.change(Shared, (state, _) => state.hear_from(id))
   }
