@@ -92,6 +92,10 @@ pub fn Game.player_to_move(self) -> PlayerId? {
   }
 }
 
+pub fn Game.awaits_apology_from(self, id: PlayerId) -> Bool {
+  @phase() == :writing and @player_to_move() == id
+}
+
 // What this player may know of the current round, if there is one.
 pub fn Game.view(self, id: PlayerId) -> View? {
   claim result?.phase == @current?.phase

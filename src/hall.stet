@@ -9,8 +9,8 @@ import ./command { Command }
 import ./game { Game, Turns }
 import ./help
 import ./keyboard { Word }
-import ./move_order { Arrival, Need }
-import ./narration { LessonChange }
+import ./move_order { Arrival, LessonChange, LessonChanges, Need }
+import ./narration
 import ./news { News, is_told, round_ended }
 import ./outbox { Outbox }
 import ./players { Name, Player, PlayerId }
@@ -30,8 +30,7 @@ pub type Hall {
   game: Game,
   time_limit: TimeLimit,
   deadline: MonotonicTime? = none,  // when the current phase ends, if a round is on
-  last_lesson_at: MonotonicTime? = none,  // every lesson so far had arrived by this time
-  last_take_back_at: MonotonicTime? = none,  // and every take-back by this one
+  lesson_changes: LessonChanges = LessonChanges.new(),
   misses: Map<PlayerId, Int> = Map(),  // how often each player's time ran out since they last typed
   outboxes: Table<PlayerId, Outbox> = Table(),
 }
@@ -150,28 +149,25 @@ pub fn Hall.run(
 
   // But an apology is never taken if a lesson may have been taught or taken back since it arrived.
   claim if command is :send(apology) {
-    if (old @last_lesson_at is some(taught) and taught > arrival.earliest)
-        or (old @last_take_back_at is some(taken) and taken > arrival.earliest) {
+    if any change: LessonChange {
+      (old @lesson_changes).latest[Int(change)] is some(time) and time > arrival.earliest
+    } {
       @game == old @game
     } else {
       @game.is_after_send(old @game, list, id, apology)
     }
   }
 
-  // Those two times cover each lesson and take-back that's accepted, and nothing else moves them.
-  claim @last_lesson_at
-    == if command is :teach(_, _) and @game != old @game {
-      max(old @last_lesson_at else arrival.latest, arrival.latest)
-    } else {
-      old @last_lesson_at
-    }
-
-  claim @last_take_back_at
-    == if command is :unteach(_, _) and @game != old @game {
-      max(old @last_take_back_at else arrival.latest, arrival.latest)
-    } else {
-      old @last_take_back_at
-    }
+  // Those times cover each lesson and take-back that's accepted, and nothing else moves them.
+  claim every change: LessonChange {
+    before = (old @lesson_changes).latest[Int(change)]
+    @lesson_changes.latest[Int(change)]
+      == if asks_for(command, change) and @game != old @game {
+        max(before else arrival.latest, arrival.latest)
+      } else {
+        before
+      }
+  }
 
   // A peek leaves the clock running, and no other command counts as a peek.
   claim if command is :peek(parts) {
@@ -217,56 +213,57 @@ pub fn Hall.run(
 
   phase_before = @game.phase()
   left = @time_left()
-  overtaker = @change_since(arrival.earliest)
-  news = answer(edit @game, seed, list, id, command, left, overtaker)
-  if news is :lesson(_) { advance(edit @last_lesson_at, arrival.latest) }
-  if news is :take_back(_, _, _) { advance(edit @last_take_back_at, arrival.latest) }
+  news = answer(edit @game, edit @lesson_changes, list, id, command, seed, arrival, left)
   @announce(edit tx, news)
   if command is :quit { @outboxes.at_to_edit(id).is_last = true }
   if @game.phase() != phase_before { @begin_phase(edit tx) }
 }
 
-fn advance(edit latest: MonotonicTime?, time: MonotonicTime) {
-  latest = max(latest else time, time)
-}
-
-fn Hall.change_since(self, since: MonotonicTime) -> LessonChange? {
-  if @last_lesson_at is some(taught) and taught > since { return :taught }
-  if @last_take_back_at is some(taken) and taken > since { :taken_back } else { none }
+spec fn asks_for(command: Command, change: LessonChange) -> Bool {
+  match change {
+    :taught => command is :teach(_, _)
+    :taken_back => command is :unteach(_, _)
+  }
 }
 
 // Changes the game as a command asks, and returns what's to be said of that or of its refusal.
 fn answer(
   edit state: Game,
-  seed: Int,
+  edit changes: LessonChanges,
   list: WordList,
   id: PlayerId,
   command: Command,
+  seed: Int,
+  arrival: Arrival,
   left: Duration?,
-  overtaker: LessonChange?,
 ) -> News {
-  if overtaker is some(change)
-      and command is :send(_)
-      and state.phase() == :writing
-      and state.player_to_move() == id {
-    return :private(id, narration.overtaken(change))
-  }
-
   var rng = random.new(seed)
-  obey(edit state, edit rng, list, state.roster.at(id), command, left) catch e {
+  obey(
+    edit state,
+    edit changes,
+    edit rng,
+    list,
+    state.roster.at(id),
+    command,
+    arrival,
+    left,
+  ) catch e {
     :private(id, match e {
       game.Refusal(refusal) => narration.game_refusal(refusal)
       round.Refusal(refusal) => narration.round_refusal(refusal)
+      move_order.Overtaken(overtaken) => narration.overtaken(overtaken.by)
     })
   }
 }
 
 fn obey(
   edit state: Game,
+  edit changes: LessonChanges,
   edit rng: random.Rng,
   list: WordList,
   player: Player,
   command: Command,
+  arrival: Arrival,
   left: Duration?,
 ) -> News {
   match command {
@@ -276,10 +273,12 @@ fn obey(
     }
     :teach(first, second) => {
       state.teach(list, player.id, first, second)
+      changes.record(:taught, arrival)
       :lesson(player.name)
     }
     :unteach(first, second) => {
       state.unteach(player.id, first, second)
+      changes.record(:taken_back, arrival)
       :take_back(player.name, first, second)
     }
     :pass => {
@@ -287,6 +286,7 @@ fn obey(
       :public("{player.name} passes.")
     }
     :send(apology) => {
+      if state.awaits_apology_from(player.id) { changes.check_apology(arrival) }
       state.send(edit rng, list, player.id, apology)
       :nothing
     }

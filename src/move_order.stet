@@ -5,6 +5,8 @@
 // 2. Before something could spoil a player's move, `wait_for` lets their waiting lines be run,
 //    within limits. The clock waits for the writer or the guesser, and a lesson or take-back for
 //    the writer.
+// 3. If a lesson or take-back goes ahead of an apology anyway, `LessonChanges` refuses the apology.
+//    So nothing that came later ever changes what the guesser reads.
 import tasks
 import ./players { PlayerId }
 import ./round { View }
@@ -151,4 +153,29 @@ pub fn WaitList.stop_waiting_for(edit self, id: PlayerId) {
   }
 
   wait_ended.wake_all()
+}
+
+// ---- 3. Refusing an apology that was overtaken.
+
+// An apology that's overtaken by both is refused for the first of these.
+pub type LessonChange = taught | taken_back
+
+pub data Overtaken { by: LessonChange }
+
+// For each kind of change, a time by which all that have been accepted had arrived.
+pub type LessonChanges { pub readonly latest: [MonotonicTime?; 2] = [none, none] }
+
+pub fn LessonChanges.new() -> LessonChanges { LessonChanges {} }
+
+pub fn LessonChanges.record(edit self, change: LessonChange, arrival: Arrival) {
+  @latest[Int(change)] = max(@latest[Int(change)] else arrival.latest, arrival.latest)
+}
+
+// Fails if a lesson may have been taught or taken back since this apology arrived.
+pub fn LessonChanges.check_apology(self, apology: Arrival) {
+  for change in LessonChange.all {
+    if @latest[Int(change)] is some(time) and time > apology.earliest {
+      fail Overtaken { by: change }
+    }
+  }
 }

@@ -2,6 +2,7 @@
 import ./deck { Choices, Part }
 import ./game { Game }
 import ./keyboard { Word }
+import ./move_order { LessonChange }
 import ./players { JoinRefusal, Name, Player, PlayerId, Roster, Team, max_name_size }
 import ./round { View, blind_points, max_apology_size, max_lessons, max_take_backs, peeked_points }
 
@@ -10,8 +11,6 @@ pub const first_steps = "Type rules to learn the game, or help for the commands.
 pub const bad_name = "A name is 1 to {max_name_size} letters, from a to z. What's your name?"
 
 pub const away_too_long = "You've been away too long. Goodbye."
-
-pub type LessonChange = taught | taken_back
 
 pub table overtaken(change: LessonChange) -> Str {
   :taught     => "A lesson came while your apology was waiting to be read. Send it again."

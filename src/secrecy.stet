@@ -10,8 +10,7 @@ spec fn look_alike(a: Hall, b: Hall, viewer: PlayerId, role: Role) -> Bool {
   a.game.looks_like(b.game, role)
     and a.time_limit == b.time_limit
     and a.deadline == b.deadline
-    and a.last_lesson_at == b.last_lesson_at
-    and a.last_take_back_at == b.last_take_back_at
+    and a.lesson_changes == b.lesson_changes
     and a.misses == b.misses
     and a.outboxes.get(viewer) == b.outboxes.get(viewer)
 }
@@ -70,10 +69,9 @@ pub fn a_command_keeps_the_secret(
 
   with Clock = StoppedClock { time } {
     left = a.time_left()
-    overtaker = a.change_since(arrival.earliest)
-    (game_a, news) = answered(a, list, id, command, seed, left, overtaker)
-    (game_b, news_b) = answered(b, list, id, twin, twin_seed, left, overtaker)
-    proof same_answer(a, b, role, list, id, command, twin, seed, twin_seed, left, overtaker)
+    (game_a, news) = answered(a, list, id, command, seed, arrival, left)
+    (game_b, news_b) = answered(b, list, id, twin, twin_seed, arrival, left)
+    proof same_answer(a, b, role, list, id, command, twin, seed, twin_seed, arrival, left)
     prove news == news_b
     prove a.game.phase() == b.game.phase()
 
@@ -286,11 +284,11 @@ fn answered(
   id: PlayerId,
   command: Command,
   seed: Int,
+  arrival: Arrival,
   left: Duration?,
-  overtaker: LessonChange?,
 ) -> (Game, News) {
-  var state = copy hall.game
-  news = answer(edit state, seed, list, id, command, left, overtaker)
+  var state = copy hall.game, changes = copy hall.lesson_changes
+  news = answer(edit state, edit changes, list, id, command, seed, arrival, left)
   (state, news)
 }
 
@@ -304,18 +302,18 @@ proof fn same_answer(
   twin: Command,
   seed: Int,
   twin_seed: Int,
+  arrival: Arrival,
   left: Duration?,
-  overtaker: LessonChange?,
 ) {
-  require a.game.looks_like(b.game, role)
+  require a.game.looks_like(b.game, role) and a.lesson_changes == b.lesson_changes
   require twin == command or (command is :send(_) and twin is :send(_))
   require not (command is :guess(card) and a.game.accepts_guess(id, card))
-  claim if answered(a, list, id, command, seed, left, overtaker) returns x
-      and answered(b, list, id, twin, twin_seed, left, overtaker) returns y {
+  claim if answered(a, list, id, command, seed, arrival, left) returns x
+      and answered(b, list, id, twin, twin_seed, arrival, left) returns y {
     x.1 == y.1 and (x.0.looks_like(y.0, role) or differ_openly(command, x.0, y.0, role))
   } by {
     if command is :unteach(first, second) {
-      same_take_back(a, b, role, list, id, first, second, seed, twin_seed, left, overtaker)
+      same_take_back(a, b, role, list, id, first, second, seed, twin_seed, arrival, left)
     }
 
     cases command
@@ -332,12 +330,12 @@ proof fn same_take_back(
   second: Word,
   seed: Int,
   twin_seed: Int,
+  arrival: Arrival,
   left: Duration?,
-  overtaker: LessonChange?,
 ) {
   require a.game.looks_like(b.game, role)
-  claim if answered(a, list, id, :unteach(first, second), seed, left, overtaker) returns x
-      and answered(b, list, id, :unteach(first, second), twin_seed, left, overtaker) returns y {
+  claim if answered(a, list, id, :unteach(first, second), seed, arrival, left) returns x
+      and answered(b, list, id, :unteach(first, second), twin_seed, arrival, left) returns y {
     x.1 == y.1 and x.0.looks_like(y.0, role)
   }
 }
