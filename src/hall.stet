@@ -2,18 +2,17 @@
 // A change runs on a draft, so if it fails or panics, the state stays as it was.
 part secrecy
 
-import random
 import shared_state { SharedState, Table, Tx, Visitor }
 import tasks
 import ./command { Command }
 import ./game { Game, Turns }
-import ./help
 import ./keyboard { Word }
 import ./move_order { Arrival, LessonChange, LessonChanges, Need }
 import ./narration
 import ./news { News, is_told, round_ended }
 import ./outbox { Outbox }
 import ./players { Name, Player, PlayerId }
+import ./requests { Request }
 import ./round { Reveal, Role }
 import ./wakeup
 import ./word_list { WordList }
@@ -131,17 +130,12 @@ pub fn Hall.leave(edit self, edit tx: Tx, id: PlayerId) {
   }
 }
 
-// Carries out a player's command, or tells them why it can't be. Each command needs a fresh `seed`
-// from the system, or the boards and slips that players have seen would predict later cards.
-pub fn Hall.run(
-  edit self,
-  edit tx: Tx,
-  list: WordList,
-  id: PlayerId,
-  command: Command,
-  seed: Int,
-  arrival: Arrival,
-) {
+// Carries out a player's command, or tells them why it can't be.
+pub fn Hall.run(edit self, edit tx: Tx, list: WordList, request: Request) {
+  spec id = request.id
+  spec command = request.command
+  spec arrival = request.arrival
+
   // A move is made as the player who asked for it, with their words and the host's list.
   claim if command is :teach(first, second) {
     @game.is_after_teach(old @game, list, (old @game).roster.at(id), first, second)
@@ -213,9 +207,9 @@ pub fn Hall.run(
 
   phase_before = @game.phase()
   left = @time_left()
-  news = answer(edit @game, edit @lesson_changes, list, id, command, seed, arrival, left)
+  news = requests.answer(edit @game, edit @lesson_changes, list, request, left)
   @announce(edit tx, news)
-  if command is :quit { @outboxes.at_to_edit(id).is_last = true }
+  if request.command is :quit { @outboxes.at_to_edit(request.id).is_last = true }
   if @game.phase() != phase_before { @begin_phase(edit tx) }
 }
 
@@ -223,89 +217,6 @@ spec fn asks_for(command: Command, change: LessonChange) -> Bool {
   match change {
     :taught => command is :teach(_, _)
     :taken_back => command is :unteach(_, _)
-  }
-}
-
-// Changes the game as a command asks, and returns what's to be said of that or of its refusal.
-fn answer(
-  edit state: Game,
-  edit changes: LessonChanges,
-  list: WordList,
-  id: PlayerId,
-  command: Command,
-  seed: Int,
-  arrival: Arrival,
-  left: Duration?,
-) -> News {
-  var rng = random.new(seed)
-  obey(
-    edit state,
-    edit changes,
-    edit rng,
-    list,
-    state.roster.at(id),
-    command,
-    arrival,
-    left,
-  ) catch e {
-    :private(id, match e {
-      game.Refusal(refusal) => narration.game_refusal(refusal)
-      round.Refusal(refusal) => narration.round_refusal(refusal)
-      move_order.Overtaken(overtaken) => narration.overtaken(overtaken.by)
-    })
-  }
-}
-
-fn obey(
-  edit state: Game,
-  edit changes: LessonChanges,
-  edit rng: random.Rng,
-  list: WordList,
-  player: Player,
-  command: Command,
-  arrival: Arrival,
-  left: Duration?,
-) -> News {
-  match command {
-    :start => {
-      state.start(edit rng)
-      :nothing
-    }
-    :teach(first, second) => {
-      state.teach(list, player.id, first, second)
-      changes.record(:taught, arrival)
-      :lesson(player.name)
-    }
-    :unteach(first, second) => {
-      state.unteach(player.id, first, second)
-      changes.record(:taken_back, arrival)
-      :take_back(player.name, first, second)
-    }
-    :pass => {
-      state.pass(player.id)
-      :public("{player.name} passes.")
-    }
-    :send(apology) => {
-      if state.awaits_apology_from(player.id) { changes.check_apology(arrival) }
-      state.send(edit rng, list, player.id, apology)
-      :nothing
-    }
-    :peek(parts) => :peek(state.peek(player.id, parts))
-    :guess(card) => {
-      outcome = state.guess(player.id, card)
-      round_ended(state, outcome)
-    }
-    :switch => {
-      state.switch_team(player.id)
-      :public("{player.name} moves to {player.team.other().title}.")
-    }
-    :look => :situation(player.id, left)
-    :who => :private(player.id, narration.teams(state.roster))
-    :lookup(word) => :private(player.id, narration.lookup(word, list.has(word)))
-    :habits => :private(player.id, help.habits(state.memory))
-    :rules => :private(player.id, help.rules())
-    :help => :private(player.id, help.commands())
-    :quit => :private(player.id, "Goodbye.")
   }
 }
 

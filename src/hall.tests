@@ -66,7 +66,7 @@ test "whatever players do, a live round keeps its secrets and its message" (
     before = hall.game.view(ids[seat])
     if command_for(move, before) is some(command) {
       arrival = Arrival { earliest: Clock.monotonic(), latest: Clock.monotonic() }
-      hall.run(edit tx, sturdy_list(), ids[seat], command, seed, arrival)
+      hall.run(edit tx, sturdy_list(), Request { id: ids[seat], command, seed, arrival })
     } else if move is :rejoin {
       hall.leave(edit tx, ids[seat])
       ids[seat] = hall.join(edit tx, name_at(seat))

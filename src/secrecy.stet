@@ -45,6 +45,17 @@ spec fn differ_openly(command: Command, a: Game, b: Game, role: Role) -> Bool {
   }
 }
 
+// Whether two requests differ in nothing but their seeds, and the words of an apology.
+spec fn are_twins(one: Request, other: Request) -> Bool {
+  one.id == other.id
+    and one.arrival == other.arrival
+    and (one.command == other.command or (one.command is :send(_) and other.command is :send(_)))
+}
+
+spec fn ends_the_round(request: Request, state: Game) -> Bool {
+  request.command is :guess(card) and state.accepts_guess(request.id, card)
+}
+
 // Covers each command and each refusal, apart from the guess that ends the round. The two halls may
 // deal different boards and cards, and be sent different apologies.
 pub fn a_command_keeps_the_secret(
@@ -54,35 +65,31 @@ pub fn a_command_keeps_the_secret(
   list: WordList,
   viewer: PlayerId,
   role: Role,
-  id: PlayerId,
-  command: Command,
-  twin: Command,
-  seed: Int,
-  twin_seed: Int,
-  arrival: Arrival,
+  request: Request,
+  twin: Request,
   time: MonotonicTime,
 ) -> ProofOnly<Bool> fails nothing {
   proved require look_alike(a, b, viewer, role)
-  proved require twin == command or (command is :send(_) and twin is :send(_))
-  proved require not (command is :guess(card) and a.game.accepts_guess(id, card))
+  proved require are_twins(request, twin) and not ends_the_round(request, a.game)
   claim result
 
   with Clock = StoppedClock { time } {
     left = a.time_left()
-    (game_a, news) = answered(a, list, id, command, seed, arrival, left)
-    (game_b, news_b) = answered(b, list, id, twin, twin_seed, arrival, left)
-    proof same_answer(a, b, role, list, id, command, twin, seed, twin_seed, arrival, left)
+    (game_a, news) = answered(a, list, request, left)
+    (game_b, news_b) = answered(b, list, twin, left)
+    proof same_answer(a, b, role, list, request, twin, left)
     prove news == news_b
     prove a.game.phase() == b.game.phase()
 
-    a.run(edit tx, list, id, command, seed, arrival)
+    a.run(edit tx, list, request)
     prove a.game == game_a
     prove a.deadline == deadline_after(old a, a.game, time)
-    b.run(edit tx, list, id, twin, twin_seed, arrival)
+    b.run(edit tx, list, twin)
     prove b.game == game_b
     prove b.deadline == deadline_after(old b, b.game, time)
     prove a.game.phase() == b.game.phase()
-    prove if not (sees_more(a.game, viewer, role) or differ_openly(command, a.game, b.game, role)) {
+    prove if not (sees_more(a.game, viewer, role)
+        or differ_openly(request.command, a.game, b.game, role)) {
       look_alike(a, b, viewer, role)
     } by {
       prove a.deadline == b.deadline
@@ -96,7 +103,7 @@ pub fn a_command_keeps_the_secret(
   proof_only(
     look_alike(a, b, viewer, role)
       or sees_more(a.game, viewer, role)
-      or differ_openly(command, a.game, b.game, role)
+      or differ_openly(request.command, a.game, b.game, role)
   )
 }
 
@@ -122,8 +129,9 @@ pub fn a_take_back_keeps_its_pair(
     and current.accepts_take_back(player, other.0, other.1)
   claim result
 
-  a.run(edit tx, list, player.id, :unteach(one.0, one.1), seed, arrival)
-  b.run(edit tx, list, player.id, :unteach(other.0, other.1), seed, arrival)
+  request = Request { id: player.id, command: :unteach(one.0, one.1), seed, arrival }
+  a.run(edit tx, list, request)
+  b.run(edit tx, list, Request { ..request, command: :unteach(other.0, other.1) })
   prove (old a.game).roster.at(player.id) == player
   prove a.game.roster == b.game.roster
   prove a.game.roster.at(viewer.id) == viewer
@@ -278,17 +286,9 @@ fn deadline_after(was: Hall, state: Game, time: MonotonicTime) -> MonotonicTime?
 }
 
 // The game and the news that `Hall.run` would work out, so that a proof can name them.
-fn answered(
-  hall: Hall,
-  list: WordList,
-  id: PlayerId,
-  command: Command,
-  seed: Int,
-  arrival: Arrival,
-  left: Duration?,
-) -> (Game, News) {
+fn answered(hall: Hall, list: WordList, request: Request, left: Duration?) -> (Game, News) {
   var state = copy hall.game, changes = copy hall.lesson_changes
-  news = answer(edit state, edit changes, list, id, command, seed, arrival, left)
+  news = requests.answer(edit state, edit changes, list, request, left)
   (state, news)
 }
 
@@ -297,26 +297,17 @@ proof fn same_answer(
   b: Hall,
   role: Role,
   list: WordList,
-  id: PlayerId,
-  command: Command,
-  twin: Command,
-  seed: Int,
-  twin_seed: Int,
-  arrival: Arrival,
+  request: Request,
+  twin: Request,
   left: Duration?,
 ) {
   require a.game.looks_like(b.game, role) and a.lesson_changes == b.lesson_changes
-  require twin == command or (command is :send(_) and twin is :send(_))
-  require not (command is :guess(card) and a.game.accepts_guess(id, card))
-  claim if answered(a, list, id, command, seed, arrival, left) returns x
-      and answered(b, list, id, twin, twin_seed, arrival, left) returns y {
-    x.1 == y.1 and (x.0.looks_like(y.0, role) or differ_openly(command, x.0, y.0, role))
+  require are_twins(request, twin) and not ends_the_round(request, a.game)
+  claim if answered(a, list, request, left) returns x and answered(b, list, twin, left) returns y {
+    x.1 == y.1 and (x.0.looks_like(y.0, role) or differ_openly(request.command, x.0, y.0, role))
   } by {
-    if command is :unteach(first, second) {
-      same_take_back(a, b, role, list, id, first, second, seed, twin_seed, arrival, left)
-    }
-
-    cases command
+    if request.command is :unteach(_, _) { same_take_back(a, b, role, list, request, twin, left) }
+    cases request.command
   }
 }
 
@@ -325,17 +316,13 @@ proof fn same_take_back(
   b: Hall,
   role: Role,
   list: WordList,
-  id: PlayerId,
-  first: Word,
-  second: Word,
-  seed: Int,
-  twin_seed: Int,
-  arrival: Arrival,
+  request: Request,
+  twin: Request,
   left: Duration?,
 ) {
   require a.game.looks_like(b.game, role)
-  claim if answered(a, list, id, :unteach(first, second), seed, arrival, left) returns x
-      and answered(b, list, id, :unteach(first, second), twin_seed, arrival, left) returns y {
+  require are_twins(request, twin) and request.command is :unteach(_, _)
+  claim if answered(a, list, request, left) returns x and answered(b, list, twin, left) returns y {
     x.1 == y.1 and x.0.looks_like(y.0, role)
   }
 }

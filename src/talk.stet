@@ -9,6 +9,7 @@ import ./hall { Shared }
 import ./move_order { Backlog, Waits }
 import ./narration
 import ./players { Name, PlayerId }
+import ./requests { Request }
 import ./wakeup
 import ./word_list { WordList }
 
@@ -75,11 +76,8 @@ pub fn handle_connection(edit connection: listener.Connection, list: WordList) {
       move_order.wait_for(need)
     }
 
-    seed = Random.below(Int.max_value())
-    shared_state.change(
-      Shared,
-      (state, tx) => state.run(edit tx, list, seat.id, parsed, seed, arrival),
-    )
+    request = Request { id: seat.id, command: parsed, seed: Random.below(Int.max_value()), arrival }
+    shared_state.change(Shared, (state, tx) => state.run(edit tx, list, request))
   }
 }
 
