@@ -1,6 +1,6 @@
 // The state that all connections share: the game, and what each player has yet to be sent.
 // A change runs on a draft, so if it fails or panics, the state stays as it was.
-part secrecy
+part deadlines, misses, secrecy
 
 import shared_state { SharedState, Table, Tx, Visitor }
 import tasks
@@ -16,9 +16,6 @@ import ./requests { Request }
 import ./round { Reveal, Role }
 import ./wakeup
 import ./word_list { WordList }
-
-const max_misses = 2  // A player whose time runs out this often with nothing typed between is away.
-const deadline_moved = tasks.Notify.new()
 
 // How long each phase of a round may take.
 pub type TimeLimit = Duration where 1s <= it <= 24h
@@ -50,36 +47,6 @@ pub fn Hall.has_output(self, id: PlayerId) -> Bool { @outboxes.at(id).text != ""
 
 pub fn Hall.take_outbox(edit self, id: PlayerId) -> Outbox {
   replace(edit @outboxes.at_to_edit(id), Outbox {})
-}
-
-fn Hall.misses_of(self, id: PlayerId) -> Int { @misses.get(id) else 0 }
-
-// Notes that this player typed a line that isn't blank, whether or not it's a command.
-pub fn Hall.hear_from(edit self, id: PlayerId) {
-  claim @misses_of(id) == 0
-  claim every other: PlayerId {
-    if other != id { @misses_of(other) == (old self).misses_of(other) }
-  }
-
-  claim identical(self, Hall { ..old self, misses: @misses })
-
-  @misses.swap_remove(id)
-}
-
-// Says goodbye to a player who is away. Call it only once all of their lines have been read, since
-// one that's still waiting may clear their misses.
-pub fn Hall.dismiss_if_away(edit self, edit tx: Tx, id: PlayerId) {
-  claim if (old self).misses_of(id) < 2 {
-    identical(self, old self)
-  } else {
-    @outboxes.at(id).is_last
-  }
-
-  claim identical(self, Hall { ..old self, outboxes: @outboxes })
-
-  if @misses_of(id) < max_misses { return }
-  @announce(edit tx, :private(id, narration.away_too_long))
-  @outboxes.at_to_edit(id).is_last = true
 }
 
 // Tells each player the text that's worded for them, and nobody else's.
@@ -217,68 +184,5 @@ spec fn asks_for(command: Command, change: LessonChange) -> Bool {
   match change {
     :taught => command is :teach(_, _)
     :taken_back => command is :unteach(_, _)
-  }
-}
-
-fn Hall.time_left(self) -> Duration? { (try @deadline) - Clock.monotonic() }
-
-// Starts the clock for a phase that has just begun, or stops it if the round has ended.
-fn Hall.begin_phase(edit self, edit tx: Tx) {
-  claim identical(self, Hall { ..old self, deadline: @deadline, outboxes: @outboxes })
-
-  if @game.phase() is none {
-    @deadline = none
-    return
-  }
-
-  @deadline = Clock.monotonic() + @time_limit
-  tx.wake_all(deadline_moved)
-  @announce(edit tx, :new_phase(@time_limit))
-}
-
-fn Hall.is_due(self, time: MonotonicTime) -> Bool {
-  @deadline is some(deadline) and deadline <= time
-}
-
-// Ends the phase if its time had run out by `time`.
-fn Hall.check_deadline(edit self, edit tx: Tx, time: MonotonicTime) {
-  // A round that runs out of time is a miss for whoever should have written or guessed, and for
-  // nobody else. Nothing else is a miss.
-  claim every id: PlayerId {
-    @misses_of(id)
-      == (old self).misses_of(id)
-        + if (old @game).round() is some(was)
-            and @game.round() is none
-            and id == (if was.phase is :guessing { was.guesser.id } else { was.writer.id }) {
-              1
-            } else {
-              0
-            }
-  }
-
-  if not @is_due(time) { return }
-  if @game.player_to_move() is some(id) { @misses[id] = @misses_of(id) + 1 }
-  if @game.time_out() is some(outcome) { @announce(edit tx, round_ended(@game, outcome)) }
-  @begin_phase(edit tx)
-}
-
-// Ends each phase whose time runs out, so that nobody can hold up the table.
-pub fn keep_time() {
-  while not tasks.is_canceled() {
-    deadline = shared_state.read(Shared, state => state.deadline)
-    _ = deadline_moved.wait_until(
-      deadline.map(at => at - Clock.monotonic()) else forever,
-      () => shared_state.read(Shared, state => state.deadline != deadline),
-    )
-
-    // The lines that are waiting may begin a new phase. Even if a stall then outlasts that one too,
-    // it isn't due by this time, so it gets a wait of its own.
-    time = Clock.monotonic()
-    if shared_state.read(Shared, state => state.is_due(time))
-        and shared_state.read(Shared, state => state.game.player_to_move()) is some(id) {
-      move_order.wait_for(:lines_of(id))
-    }
-
-    shared_state.change(Shared, (state, tx) => state.check_deadline(edit tx, time))
   }
 }
