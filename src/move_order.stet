@@ -6,7 +6,6 @@
 //    within limits. The clock waits for the writer or the guesser, and a lesson or take-back for
 //    the writer.
 // 3. If a lesson or take-back goes ahead of an apology anyway, `LessonChanges` refuses the apology.
-//    So nothing that came later ever changes what the guesser reads.
 import tasks
 import ./players { PlayerId }
 import ./round { View }

@@ -1,7 +1,13 @@
-// Proves that what a player is sent depends on nothing that their role may not see: the card, the
-// original, and choices that their team hasn't peeked at. Each public function here does the same
-// thing in two halls that hold different secrets, and finds that they still look alike afterward.
-// So they do after any number of steps. Nothing calls this code.
+// Proves that what a player is sent depends on nothing that they may not see. Nothing calls this
+// code.
+//
+// The card, the original, and choices that the player's team hasn't peeked at are covered by one
+// `..._keeps_the_secret` function for each way to change a hall. Each does the same thing in two
+// halls that hold different secrets, and finds that they still look alike afterward. So they do
+// after any number of steps.
+//
+// `a_take_back_keeps_its_pair` works the other way around. It runs different commands in two halls
+// that are the same, and covers just that one step.
 part of hall
 
 // Whether two halls differ only in what the round keeps secret from this role, and what players
@@ -311,6 +317,8 @@ proof fn same_answer(
   }
 }
 
+// This is the case of `same_answer` for `unteach`. The prover needs a long search for it among the
+// other commands, but finds it quickly by itself.
 proof fn same_take_back(
   a: Hall,
   b: Hall,
