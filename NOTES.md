@@ -34,7 +34,7 @@ None.
 - A newcomer joins the smaller team, or Red if they're level. They may join during a round, and then
   they see the same choices as their team, and can teach at once.
 - Red writes first. A team's players write in the order that they joined, each to the next.
-- A match can be a draw. The memory and each player's misses carry into the next match.
+- A match can be a draw. Misses carry into the next one.
 - Running out of time to teach is nobody's miss. Any line that isn't blank clears a player's misses,
   even one that's refused, too long or still waiting to be read. At a second miss, the round is
   explained before the player is told goodbye.
@@ -44,8 +44,8 @@ None.
   everyone, which is new for each round.
 - Both words of a lesson must be in the word list. The writer's team is told only who taught or took
   back a lesson, and how many are left.
-- Any opponent can use the team's lessons, or pass for it. A lesson can still be taught after a pass,
-  and a take-back never makes the writer wait again.
+- Any opponent can use the team's lessons, or pass for it. A lesson that comes after a pass still
+  counts if it's before the message, and a take-back never makes the writer wait again.
 - An `unteach` is refused, in this order, if it isn't two words, no round is on, it's from the writer's
   team, the pair isn't among the round's lessons, the team has taken back three, or the lesson came
   before a message that's been sent, whether or not it changed a word.

@@ -1,56 +1,112 @@
 # What I Meant to Say
 
-A team word game where you type an apology through an autocorrect that your opponents have been
-teaching bad habits. It's a TCP server, which players reach with a line-by-line client such as `nc`.
+This is a word game for two teams, with 4 to 12 players in all. You have to get a secret offense and
+a promised remedy across to your partner in a short apology. But the apology goes through an
+autocorrect, which your opponents have been teaching bad habits.
 
-## Playing
+One person hosts the server, and everyone connects with a line-by-line client such as `nc`. There's
+one table and no sign-in, so it's meant for a network of friends. Nothing is saved.
+
+## Hosting
+
+Build the server and start it:
 
     stet build
     tmp/main --listen 127.0.0.1:9000
 
-Then 4 to 12 players each run `nc 127.0.0.1 9000`, give a name, and anyone types `start`. To let other
-machines in, listen on `0.0.0.0:9000`. There's one table and no sign-in, so it's for a network of
-friends, and nothing is saved.
+To let other machines in, listen on `0.0.0.0:9000`. There are three more options:
 
-| Option | Default | |
+| Option | Default | What it sets |
 |-|-|-|
 | `--words FILE` | 2,500 everyday words | The word list, up to 4 MB, one word to a line. Put common words first. |
-| `--turns N` | 4 | How many messages each team sends in a match |
-| `--clock TIME` | 90s | How long teaching, writing and guessing may each take |
+| `--turns N` | 4 | How many messages each team sends in a match, from 1 to 100. |
+| `--clock TIME` | 90s | How long teaching, writing and guessing may each take, from 1s to 24h. |
 
-In each round, the writer is secretly dealt a card, with an offense and a remedy. The opponents see
-the choices for each blank, in a random order:
+The table waits while a message is corrected, which takes 2 to 3 s on the largest and slowest lists.
 
-    I [stashed washed smashed mashed] your [rat car cat hat].
-    I will [fake take make bake] you a [cave lake cake cape].
+## A first round
 
-The writer's team sees only the blanks, so the writer has to get the words themselves across:
+You can play this round by yourself. Start the server with a list of five words and a slow clock:
 
-    I ____ your ____.
-    I will ____ you a ____.
+    stet build
+    printf '%s\n' sorry about your kitten mitten > tmp/five.txt
+    tmp/main --listen 127.0.0.1:9000 --words tmp/five.txt --clock 10m
 
-1. The opponents teach up to three pairs of words, as in `teach your hat`, or `pass`. A pair is two
-   words in a row, and not an order to swap one for the other. `unteach your hat` takes one back.
-2. The writer has ten words: `send Sorry I washed your cat. Will bake you a cake!`
-3. The partner reads the mangled result, with nothing to mark which words were changed. They may
-   `peek offense`, `peek remedy`, or `peek` at both, which shows their team those choices.
-4. The partner tries `guess washed hat bake cake`. A part is right if both of its words are the
-   card's. **That's worth 2 points if it was guessed blind, and 1 if it was peeked at.**
-5. Everyone sees the choices, the card, the original, and why each word was replaced:
+It logs that 182 words on the cards aren't in the list, which doesn't matter here. In each of four more
+terminals, run `nc 127.0.0.1 9000`, and give the names ann, bo, cy and di, in that order. That makes
+ann and cy the Red team, and bo and di the Blue team.
 
-       cat -> hat: force of habit.
-           hat costs -7: keys 4 - habit 11 (bo taught "your hat")
-           cat costs 0: keys 0 - habit 0
+**Below, a line that's marked `~` varies,** since the card, the choices and the slips are random. The
+others are always the same. The server doesn't print the mark.
 
-Anyone on the teaching team can `unteach` one of the round's lessons, whoever taught it, and the team
-can do that three times a round. It's then as if that lesson had never been taught, and they have it
-to spend again. The clock runs on, and the writer's team isn't told which pair it was. **Once the
-apology is sent, the lessons that came before it have to stay,** since it's been corrected by them.
+ann types `start`, and is dealt a secret card:
 
-Running out of time to write or to guess is a miss. A player who misses twice, and types nothing in
-between, loses their seat. They may join again as a newcomer.
+      Round 1 of 8: ann owes cy an apology.
+        I ____ your ____.
+        I will ____ you a ____.
+    ~ Your secret: I tricked your bird. I will grow you a candle.
+      Blue is teaching the autocorrect. [600s left]
 
-`help` lists the other commands, and `rules` prints the mix below.
+Her partner, cy, sees only the blanks. Her opponents see four choices for each:
+
+      Round 1 of 8: ann owes cy an apology.
+    ~   I [tickled pickled tricked tackled] your [board beard bread bird].
+    ~   I will [grow draw throw brew] you a [castle canoe camel candle].
+      Teach it up to 3 pairs: teach WORD WORD, or pass. [600s left]
+
+bo types `teach your mitten`, and then `pass`. In a real game, ann would now use the words on her card.
+Here she types `send Sorry about your kitten!`, and cy reads:
+
+      ann says: "sorry about your mitten"
+        I ____ your ____.
+        I will ____ you a ____.
+      A right part is worth 2 points blind, or 1 if you see its choices first: peek offense or peek remedy
+      Fill in the blanks: guess WORD WORD WORD WORD [600s left]
+
+cy types `guess lost mitten knit scarf`, and everyone sees what happened:
+
+      cy guesses: I lost your mitten. I will knit you a scarf.
+    ~   I [tickled pickled tricked tackled] your [board beard bread bird].
+    ~   I will [grow draw throw brew] you a [castle canoe camel candle].
+    ~ The card was: I tricked your bird. I will grow you a candle.
+      bo taught "your mitten".
+        meant:     sorry about your kitten
+    ~   slipped:   sorrg about your kitren
+        corrected: sorry about your mitten
+    ~   sorry -> sorrg -> sorry: the slip was repaired.
+    ~       sorry costs 2: keys 2 - habit 0
+    ~   kitten -> kitren -> mitten: force of habit.
+    ~       mitten costs -7: keys 4 - habit 11 (bo taught "your mitten")
+    ~       kitten costs 2: keys 2 - habit 0
+      The offense is wrong (blind), and the remedy is wrong (blind): 0 points for Red.
+      Red 0, Blue 0. Type start for round 2 of 8.
+
+Each word that slipped or was replaced gets its own reason, so you may see three where this has two.
+
+## How to play
+
+The teams take turns, and the one with more points at the end of the match wins. Anyone can type
+`start` to deal the next round. `help` lists all the commands, and `rules` prints the mix below.
+
+1. **The opponents teach** up to three pairs of words, as in `teach your hat`, or they `pass`. A pair
+   is two words in a row, and not an order to swap one for the other.
+2. **The writer sends** an apology of up to ten words. The partner reads the corrected words, with
+   nothing to mark which were changed.
+3. **The partner may peek** once it has come, while the clock runs on. `peek offense`, `peek remedy`,
+   or `peek` for both, shows their team those choices for the rest of the round.
+4. **The partner guesses** all four blanks. The offense and the remedy are each right if both of their
+   words are the card's. That's worth 2 points if it was guessed blind, and 1 if it was peeked at.
+   After a peek, a guess that isn't among that part's choices is refused, and they can try again.
+
+Anyone on the teaching team can take back one of the round's lessons, as in `unteach your hat`, and
+the team can do that three times a round. It's then as if that lesson had never been taught, and they
+have it to spend again. If the pair was taught twice, only the latest goes. The clock runs on, and only
+the teaching team is told which pair it was. Once the apology is sent, the lessons that came before it
+have to stay, since it's been corrected by them.
+
+A round ends for no points if the writer or guesser runs out of time, the guesser leaves, or the writer
+leaves before sending. Running out of time is also a miss for that player. One who misses twice, and
+types nothing in between, loses their seat. They may join again as a newcomer.
 
 ## The published mix
 
@@ -68,7 +124,8 @@ tie goes to the earlier word in the list.
 | overheard in an earlier corrected message | 3 | 1 |
 
 Both teams share the memory, which holds the last 40 pairs, so your lessons lie in wait for you too.
-A lesson that's taught after the message was sent only affects later rounds.
+It lasts until the table is empty. A lesson that's taught after the message was sent only affects
+later rounds.
 
 ## When the server is held up
 
@@ -88,79 +145,48 @@ apology that may have been waiting by then is refused, and the writer can send i
 
 A wait of up to 50 ms is a near tie, which may go either way.
 
-## What's proved
+## What's proved, and what's only tested
 
-The proofs cover the game's rules, from when a command has been read to when its replies are queued
-for each player. They don't cover the network, how long a reply takes, or what a crash does.
+The proofs cover the game's rules, from when a command has been read to when its replies are queued for
+each player. They don't cover the network, how long a reply takes, or what a crash does.
 
-- **Corrections.** Exactly a third of a message's words, rounded up, slip by one letter to a
-  neighboring key. Each word then becomes the best in the host's list by the mix above, using the
-  memory from before the round and the lessons so far.
-- **A sent message is final.** Once the game has taken it, nothing changes it, or which lessons count
-  as having come before it.
-- **The card and the original are secret.** Nothing that's sent to anyone but the writer depends on
-  them, apart from the corrected words. That goes for refusals, notices, `look` and `habits` too.
-- **The choices are hidden.** Nothing that's sent to the writer's team depends on a part's choices
-  until it's peeked at, apart from the writer's card and the corrected words. That includes whoever
-  joins the team.
-- **Questions are private.** A `lookup`, `look`, `who`, `habits`, `rules` or `help` leaves the game as
-  it was, and nobody but whoever asked is sent anything for it.
-- **Secrets come out only as the round ends.** That's when a guess is accepted, the guesser leaves,
-  the writer leaves before sending, or the time for writing or guessing is up.
-- **Who may do what.** Only opponents can teach, and a round holds at most three lessons. It takes one
-  message, from its writer, and one guess, from the writer's partner. Neither of them can change sides
-  during it. A lesson or message that the rules allow is always accepted, except for an apology that
-  may have arrived before a lesson or take-back that has been accepted. That one is always refused.
-- **Taking back a lesson.** Any opponent can take back one of the round's lessons, unless the team has
-  already done so three times, or the message was sent after that lesson. Nobody else can, and no
-  other command takes a lesson away. Only the latest lesson of that pair goes, and no correction,
-  explanation or memory can then use it. The other lessons keep their order, and the clock runs on.
-  The writer's team gets the same notice and the same `look`, whichever pair it was.
-- **Peeking.** The guesser can peek at any part that's still blind, once the message has come. Nobody
-  else can, and no other command counts as a peek. Only the parts that are named count as peeked at,
-  and the clock runs on. Each round starts with both parts blind.
-- **Guessing.** Once the message has come, the guesser's guess is always accepted, unless a word for a
-  part that was peeked at isn't among its blank's choices. Then it's always refused.
-- **Refusals.** A refused `teach`, `unteach`, `send`, `peek` or `guess` leaves the game as it was.
-- **Misses.** A round that ends by the clock is one miss for whoever should have written or guessed,
-  and none for anyone else. No command is a miss. Nobody is dismissed as away with fewer than two.
-- **Scoring.** A part with both of its words right is worth 2 points, or 1 if it was peeked at, for
-  the writer's team alone. There are no points for a wrong part or without a guess, and the score
-  stands until a new match begins or the table empties. The line that ends a match names the team
-  with more points.
-- **The memory** changes only when a round ends, or when the table empties. A round adds the lessons
-  that weren't taken back, even late ones, and then each two words in a row of the corrected message.
-  The last 40 pairs stay.
-- **The explanation** gives a true reason for each replaced word, and the costs and the pair behind
-  that reason are right. If the word that was meant is in the list, the reason names habit exactly
-  when habit favored the word that replaced it. "Too late for this message" marks exactly the lessons
-  that came after the message, both in a lesson's notice and in the explanation.
+**Corrections are proved to follow the published mix,** with just the slips and the memory that it
+describes. A message that the game has taken never changes. The reason that's given for each replaced
+word is true, and so are its costs and the marks on lessons that came too late. The table of which keys
+touch is only tested.
 
-**The proofs of secrecy don't cover a secret that a player types into another move,** as when an
-opponent teaches one of the choices. Nor does the server police names or second connections, or hide
-the time that a correction takes, which is longer for words that are far from the list.
+**Secrets are proved to last until the round ends.** Apart from the corrected words, nothing that's sent
+to anyone but the writer depends on the card or the original. Apart from those words and the writer's
+card, nothing that's sent to the writer's team depends on choices that haven't been peeked at. Nobody
+else is sent anything for your `lookup`, `look`, `who`, `habits`, `rules` or `help`.
 
-These are only tested:
+Less is proved of lessons: the writer's team gets the same notice and the same `look` whichever pair is
+taken back. It's only tested that they can't tell which pairs were taught, or work out later which were
+taken back, and that nobody else hears of a refused `unteach`. That the deal is even and can't be
+predicted, and that the order of the choices gives nothing away, is only tested too.
 
-- **Connections.** That each one acts as its own player, and gets only that player's replies. Also
-  reading commands and word lists, and players who race, flood or stop reading.
-- **The secrecy of lessons.** That the writer's team can't tell which pairs were taught, or work out
-  from the rest of a round which were taken back, and that nobody else hears of a refused `unteach`.
-- **Which move came first.** That waiting lines are run before a lesson, a take-back or the end of the
-  time, and the limits on that. Also working out the times between which a command can have arrived.
-- **The clock and the turns.** That each phase gets its time and ends when that's up, whose turn it
-  is, and when a match is over.
-- **Being away.** That typing clears a player's misses, and that one who is away is told goodbye and
-  leaves.
-- **The deal.** That it can't be predicted from earlier deals, that every card is equally likely, and
-  that the order of a blank's choices says nothing about the card.
-- **The keyboard.** The table of which keys touch.
-- **The wording.** How the corrected words, choices, notices, costs, verdict and score are printed,
-  the answers to questions, the words and order of refusals, and putting the explanation together and
-  announcing it.
+**Moves and scores are proved to follow the rules.** A lesson, take-back, apology, peek or guess is
+accepted just when the rules allow it, and a refused one leaves the game as it was. The one exception
+is an apology that may have arrived before an accepted lesson or take-back, which is always refused. A
+lesson that's taken back leaves no trace in a correction or the memory. Each part earns the right points
+for the writer's team, and the team with more is named the winner. A miss goes only to the player whose
+time ran out, and nobody is dismissed with fewer than two.
 
-The limits on a word, a name, an apology and the options are checked at run time, as they're read.
+**Timing, connections and wording are only tested.** That includes:
 
-test/match.py also plays the built server, and checks its corrections against a separate model. On
-the largest and slowest kinds of word list, a message takes 2 to 3 s, and the table waits for it.
-test/held_up.py pauses and floods the built server, and checks which moves still count.
+- which move came first, with the limits above, and working out when a command can have arrived
+- that each phase gets its time, whose turn it is, and when a match is over
+- that typing clears a player's misses, and that one who is away is told goodbye and leaves
+- that each connection acts as its own player and gets only that player's replies, even when players
+  race, flood or stop reading
+- reading commands and word lists, the words and order of refusals, and how everything is printed,
+  including putting the explanation together and announcing it
+
+The limits on a word, a name, an apology and the options are checked as they're read.
+
+**Some ways to give away a secret aren't covered at all.** A player can type one into another move, as
+when an opponent teaches one of the choices. The server doesn't police names or second connections. Nor
+does it hide the time that a correction takes, which is longer for words that are far from the list.
+
+To check all this, run `stet prove` and `stet test --scripts`. The scripts play the built server, compare
+its corrections with a separate model, and pause and flood it to see which moves still count.

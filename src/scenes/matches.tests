@@ -2,7 +2,7 @@
 import server/scenarios { close, wait, write_bytes }
 import ./harness {
   blanks, board_in, choices, deal, deal_and_send, deal_example, example_card, example_seed,
-  example_sentence, four, guess_of, receive, say, seat, with_server,
+  example_sentence, four, guess_of, play, receive, say, seat, with_server,
 }
 
 table WayOut    | writer_types: Str | heading: Str {
@@ -23,6 +23,33 @@ fn play_for(points: Int, writer: Str, opponent: Str, guesser: Str) -> Text {
   }
 
   say(guesser, words.join(" "))
+}
+
+test "the first round in README.md goes as shown, whatever the card and the slips" (
+  deal_seed: u32,
+  slip_seed: u32,
+) with scenarios {
+  words = "sorry\nabout\nyour\nkitten\nmitten\n"
+  with_server(words: words, turns: none, clock: "10m", scenario: () => {
+    seat(four)
+    Random.below.answer_next(Int(deal_seed))
+    dealt = say("ann", "start")
+    expect dealt.starts_with("\nRound 1 of 8: ann owes cy an apology.\n{blanks}Your secret: ")
+    expect dealt.ends_with("\nBlue is teaching the autocorrect. [600s left]\n")
+    play([("bo", "teach your mitten"), ("bo", "pass")])
+    Random.below.answer_next(Int(slip_seed))
+    _ = say("ann", "send Sorry about your kitten!")
+    expect receive("cy").starts_with("\nann says: \"sorry about your mitten\"\n{blanks}")
+
+    ending = say("cy", "guess lost mitten knit scarf")
+    expect ending.starts_with("\ncy guesses: I lost your mitten. I will knit you a scarf.\n")
+    expect ending.contains("\nbo taught \"your mitten\".\n  meant:     sorry about your kitten\n")
+    expect ending.contains("\n  corrected: sorry about your mitten\n")
+    expect ending.ends_with(
+      "\nThe offense is wrong (blind), and the remedy is wrong (blind): 0 points for Red.\n"
+        + "Red 0, Blue 0. Type start for round 2 of 8.\n"
+    )
+  })
 }
 
 test "a match is played from the deal to the winner" with scenarios {
