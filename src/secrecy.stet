@@ -76,7 +76,8 @@ pub fn a_command_keeps_the_secret(
   time: MonotonicTime,
 ) -> ProofOnly<Bool> fails nothing {
   proved require look_alike(a, b, viewer, role)
-  proved require are_twins(request, twin) and not ends_the_round(request, a.game)
+  proved require are_twins(request, twin)
+  proved require not ends_the_round(request, a.game)
   claim result
 
   with Clock = StoppedClock { time } {
@@ -87,6 +88,7 @@ pub fn a_command_keeps_the_secret(
     prove news == news_b
     prove a.game.phase() == b.game.phase()
 
+    // Each hall ends up with the game that was worked out above, and the deadline that follows.
     a.run(edit tx, list, request)
     prove a.game == game_a
     prove a.deadline == deadline_after(old a, a.game, time)
@@ -308,7 +310,8 @@ proof fn same_answer(
   left: Duration?,
 ) {
   require a.game.looks_like(b.game, role) and a.lesson_changes == b.lesson_changes
-  require are_twins(request, twin) and not ends_the_round(request, a.game)
+  require are_twins(request, twin)
+  require not ends_the_round(request, a.game)
   claim if answered(a, list, request, left) returns x and answered(b, list, twin, left) returns y {
     x.1 == y.1 and (x.0.looks_like(y.0, role) or differ_openly(request.command, x.0, y.0, role))
   } by {
